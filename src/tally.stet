@@ -1,0 +1,95 @@
+// Samples, and running totals over a stretch of them.
+
+// What a loop was doing at one moment.
+pub data Sample { time: Moment, target: F64, measurement: F64, output: F64 }
+
+pub fn Sample.error(self) -> F64 { @target - @measurement }
+
+// A signal's mean over time, and its squared distance from that mean, summed over time. In this
+// form, a small swing around a large value isn't lost to rounding.
+type Spread { mean: F64 = 0.0, squares: F64 = 0.0 }
+
+// Gives half of the time to each end. A line between them would make a swing look smaller when
+// it's sampled less often.
+fn Spread.between(first: F64, last: F64, seconds: F64) -> Spread {
+  half_step = (last - first) / 2.0
+  Spread { mean: first + half_step, squares: half_step * half_step * seconds }
+}
+
+// `share` is the part of the combined time that `other` covers.
+fn Spread.add(edit self, other: Spread, own_seconds: F64, share: F64) {
+  step = other.mean - @mean
+  @mean += step * share
+  @squares += other.squares + step * step * own_seconds * share
+}
+
+pub type Tally {
+  pub readonly seconds: F64 = 0.0,
+  pub readonly area: F64 = 0.0,  // The absolute error, summed over time.
+  error: Spread = Spread {},
+  target: Spread = Spread {},
+  output: Spread = Spread {},
+}
+
+pub fn Tally.empty() -> Tally { Tally {} }
+
+pub fn Tally.add(edit self, other: Tally) {
+  if other.seconds == 0.0 { return }
+  share = other.seconds / (@seconds + other.seconds)
+  @error.add(other.error, @seconds, share)
+  @target.add(other.target, @seconds, share)
+  @output.add(other.output, @seconds, share)
+  @seconds += other.seconds
+  @area += other.area
+}
+
+pub fn Tally.total(parts: [Tally]) -> Tally {
+  var total = Tally {}
+  for part in parts { total.add(part) }
+  total
+}
+
+pub fn Tally.mean_error(self) -> F64 { @area / @seconds }
+pub fn Tally.mean_target(self) -> F64 { @target.mean }
+
+// A signal's swing is its standard deviation.
+pub fn Tally.error_swing(self) -> F64 { (@error.squares / @seconds).sqrt() }
+pub fn Tally.target_swing(self) -> F64 { (@target.squares / @seconds).sqrt() }
+pub fn Tally.output_swing(self) -> F64 { (@output.squares / @seconds).sqrt() }
+
+// The time from one sample to the next.
+pub data Interval { from: Sample, to: Sample }
+
+pub fn Interval.length(self) -> Duration { @to.time - @from.time }
+
+// If the measurement crossed the target, returns how far through the interval, from 0 to 1.
+pub fn Interval.crossing(self) -> F64? {
+  (first, last) = (@from.error(), @to.error())
+  if (first > 0.0) == (last > 0.0) { none } else { first / (first - last) }
+}
+
+pub fn Interval.target_at(self, share: F64) -> F64 {
+  @from.target + (@to.target - @from.target) * share
+}
+
+// Returns the parts before and after a crossing.
+pub fn Interval.split(self, crossing: F64) -> (Tally, Tally) {
+  (@part(crossing, @from.error().abs() / 2.0), @part(1.0 - crossing, @to.error().abs() / 2.0))
+}
+
+pub fn Interval.tally(self) -> Tally {
+  crossing = @crossing() else return @part(1.0, (@from.error() + @to.error()).abs() / 2.0)
+  (before, after) = @split(crossing)
+  Tally.total([before, after])
+}
+
+fn Interval.part(self, share: F64, mean_error: F64) -> Tally {
+  seconds = @length().float_seconds() * share
+  Tally {
+    seconds,
+    area: mean_error * seconds,
+    error: Spread.between(@from.error(), @to.error(), seconds),
+    target: Spread.between(@from.target, @to.target, seconds),
+    output: Spread.between(@from.output, @to.output, seconds),
+  }
+}
