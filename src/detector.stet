@@ -1,0 +1,31 @@
+// Follows one loop's samples, and knows whether it's swinging now.
+
+import ./crossings { Crossings, HalfCycle }
+import ./swing { Swing, cycles_needed, recognize }
+import ./tally { Interval }
+
+pub type Detector {
+  pub readonly noise_band: F64,
+  pub readonly swing: Swing? = none,
+  crossings: Crossings = Crossings.new(),
+  recent: List<HalfCycle> = [],
+  since_half_cycle: Duration = 0s,
+}
+
+pub fn Detector.new(noise_band: F64) -> Detector { Detector { noise_band } }
+
+// Returns the half cycle that this interval shows to be over, if there is one.
+pub fn Detector.follow(edit self, interval: Interval) -> HalfCycle? {
+  @since_half_cycle += interval.length()
+  if @swing is some(swing) and @since_half_cycle > swing.period * 3 / 2 { @swing = none }
+
+  half = try @crossings.follow(interval, @noise_band)
+  @since_half_cycle = 0s
+  if @recent.size == 2 * cycles_needed { _ = @recent.remove(0) }
+  @recent.push(half)
+
+  // Ringing that dies out isn't news, but a known swing is followed while it fades.
+  found = recognize(@recent, @noise_band)
+  if @swing is not none or found?.is_sustained == true { @swing = found }
+  half
+}

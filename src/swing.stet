@@ -1,0 +1,61 @@
+// Decides whether a run of half cycles is a regular swing, and describes it.
+
+import math { pi }
+import ./crossings { HalfCycle }
+import ./tally { Tally }
+
+// A swing is recognized from this many cycles in a row.
+pub const cycles_needed = 5
+
+// How far a cycle's length may be from the mean length, as a share of that mean.
+const length_tolerance = 0.2
+
+// A swing is dying out if its latest cycle is less than this share of its largest.
+const sustained_share = 0.75
+
+// The sizes are those of the median cycle, so that one upset doesn't distort them.
+pub data Swing { period: Duration, size: F64, mean_error: F64, is_sustained: Bool }
+
+pub fn recognize(halves: [HalfCycle], noise_band: F64) -> Swing? {
+  if halves.size != 2 * cycles_needed { return none }
+  if not halves.all(half => outweighs_noise(half, noise_band)) { return none }
+
+  period = try regular_period(halves)
+  cycles = List.filled_by(cycles_needed, i => cycle_from(halves, 2 * i))
+  sizes = cycles.map(cycle => cycle.error_swing())
+  latest = sizes[cycles_needed - 1]
+  Swing {
+    period,
+    size: median(sizes),
+    mean_error: median(cycles.map(cycle => cycle.mean_error())),
+    is_sustained: sizes.all(size => latest >= sustained_share * size),
+  }
+}
+
+// Noise can push the peaks of a small swing out of the band. So a half cycle also has to
+// accumulate more error than a sine that just fills the band (Hägglund's test).
+fn outweighs_noise(half: HalfCycle, noise_band: F64) -> Bool {
+  half.tally.mean_error() > noise_band * 2.0 / pi
+}
+
+// Returns the mean length of the cycles, if there are several and they're all about that long.
+pub fn regular_period(halves: [HalfCycle]) -> Duration? {
+  if halves.size < 4 { return none }
+
+  // A swing may spend longer on one side than the other, so only whole cycles are compared. They
+  // overlap, or halves of 1, 1, 3, 3 would pass whenever they were paired as 1 + 3.
+  lengths = List.filled_by(halves.size - 1, i => cycle_from(halves, i).seconds)
+  mean = lengths.sum() / F64(lengths.size)
+  if not lengths.all(length => (length - mean).abs() <= length_tolerance * mean) { return none }
+  Duration.from_float_seconds(mean) else panic("a cycle lies between two Moments")
+}
+
+fn cycle_from(halves: [HalfCycle], first: Int) -> Tally {
+  Tally.total([halves[first].tally, halves[first + 1].tally])
+}
+
+fn median(values: [F64]) -> F64 {
+  require values.size > 0
+
+  values.sorted_by(value => value)[values.size / 2]
+}
