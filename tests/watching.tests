@@ -1,0 +1,45 @@
+import watchdog { Sample, Settings, Watchdog }
+import ../src/signals { sine, stream, with_error }
+
+const settings = Settings { noise_band: 0.1 }
+
+test "a swing is reported once when it starts, and once when it stops" {
+  var dog = Watchdog.new(), said = List<Text>()
+  dog.watch("flow", settings)
+  for sample in stream(900, t => if t < 400.0 { sine(t, 60.0) } else { 0.0 }) {
+    for event in dog.observe("flow", sample) { said.push("{event}") }
+  }
+
+  expect said == ["flow: swinging every 60s", "flow: no longer swinging regularly"]
+  expect dog.status("flow") is some(status) and status.period is none
+}
+
+test "a name has to be watched, and only once" {
+  var dog = Watchdog.new()
+  expect dog.observe("flow", with_error(0, 0.0)) fails :unknown_loop
+  dog.watch("flow", settings)
+  expect dog.watch("flow", settings) fails :already_watched
+  dog.unwatch("flow")
+  expect dog.unwatch("flow") fails :unknown_loop
+  expect dog.status("flow") is none
+}
+
+test "a noise band has to be a size" {
+  var dog = Watchdog.new()
+  noise_band = each(-0.1, F64.nan(), F64.infinity())
+  expect dog.watch("flow", Settings { ..settings, noise_band }) fails :bad_noise_band
+}
+
+test "a bad sample is refused, and the stream can go on" {
+  var dog = Watchdog.new()
+  dog.watch("flow", settings)
+  _ = dog.observe("flow", with_error(5, 0.0))
+  expect dog.observe("flow", with_error(each(4, 5), 0.0)) fails :out_of_order
+
+  good = with_error(6, 0.0)
+  bad = each(F64.nan(), F64.infinity(), -1e101)
+  expect dog.observe("flow", Sample { ..good, target: bad }) fails :bad_sample
+  expect dog.observe("flow", Sample { ..good, measurement: bad }) fails :bad_sample
+  expect dog.observe("flow", Sample { ..good, output: bad }) fails :bad_sample
+  expect dog.observe("flow", good).is_empty()
+}
