@@ -7,11 +7,16 @@
 pub module
 
 import ./src/events
+import ./src/groups { GroupId, Groups }
 import ./src/monitor { Monitor }
+import ./src/options
 import ./src/tally
+
+pub type Fraction = options.Fraction
 
 pub type Sample = tally.Sample
 pub type Event = events.Event
+pub type Options = options.Options
 
 // Errors are squared and summed over time, which could overflow for larger numbers.
 const largest_value = 1e100
@@ -38,11 +43,17 @@ Refusal is Shown {
 
 pub data Status {
   period: Duration?,  // This is none unless the loop is swinging.
+  group: GroupId?,
 }
 
-pub type Watchdog { monitors: Map<Text, Monitor> }
+// Loops that share a period, and so may share a cause.
+pub data Group { id: GroupId, period: Duration, members: List<Text> }
 
-pub fn Watchdog.new() -> Watchdog { Watchdog { monitors: Map() } }
+pub type Watchdog { options: Options, monitors: Map<Text, Monitor>, grouping: Groups }
+
+pub fn Watchdog.new(options: Options = Options {}) -> Watchdog {
+  Watchdog { options, monitors: Map(), grouping: Groups.new() }
+}
 
 pub fn Watchdog.watch(edit self, name: Str, settings: Settings) fails Refusal {
   if @monitors.has(name) { fail :already_watched }
@@ -51,7 +62,8 @@ pub fn Watchdog.watch(edit self, name: Str, settings: Settings) fails Refusal {
 }
 
 pub fn Watchdog.unwatch(edit self, name: Str) fails Refusal {
-  _ = @monitors.swap_remove(name) else fail :unknown_loop
+  monitor = @monitors.swap_remove(name) else fail :unknown_loop
+  if monitor.group is some(id) { @grouping.leave(id) }
 }
 
 // Takes a loop's next sample, and returns what has changed for that loop. That's usually nothing.
@@ -61,7 +73,11 @@ pub fn Watchdog.observe(edit self, name: Str, sample: Sample) -> List<Event> fai
   if monitor.latest is some(latest) and sample.time <= latest.time { fail :out_of_order }
 
   var news = List<Event>()
-  monitor.observe(sample, edit news)
+  has_turned = monitor.observe(sample, edit news)
+  if has_turned or monitor.detector.swing is none {
+    monitor.group = @grouping.place(monitor.group, monitor.detector.swing?.period, @options)
+  }
+
   news
 }
 
@@ -72,5 +88,18 @@ fn is_in_range(sample: Sample) -> Bool {
 // Returns none if the loop isn't being watched.
 pub fn Watchdog.status(self, name: Str) -> Status? {
   monitor = try @monitors.get(name)
-  Status { period: monitor.detector.swing?.period }
+  Status { period: monitor.detector.swing?.period, group: monitor.group }
+}
+
+// Returns the groups, with the shortest period first.
+pub fn Watchdog.groups(self) -> List<Group> {
+  var members = Map<GroupId, List<Text>>()
+  for name, monitor in @monitors {
+    if monitor.group is some(id) { members.get_or_insert(id, []).push(name) }
+  }
+
+  var all =
+    members.map((id, names) => Group { id, period: @grouping.period(id), members: names.sorted() })
+  all.sort_by(group => group.period)
+  all
 }

@@ -43,3 +43,23 @@ test "a bad sample is refused, and the stream can go on" {
   expect dog.observe("flow", Sample { ..good, output: bad }) fails :bad_sample
   expect dog.observe("flow", good).is_empty()
 }
+
+test "loops are grouped by period, for as long as they swing" {
+  var dog = Watchdog.new()
+  loops = [("level", 90.0), ("flow", 30.0), ("heat", 93.0), ("valve", 30.0)]
+  for (name, _) in loops { dog.watch(name, settings) }
+  for second in 0..900 {
+    for (name, period) in loops {
+      error = if name == "valve" and second > 600 { 0.0 } else { sine(F64(second), period) }
+      _ = dog.observe(name, with_error(second, error))
+    }
+
+    if second == 600 {
+      expect dog.groups().map(group => group.members) == [["flow", "valve"], ["heat", "level"]]
+    }
+  }
+
+  expect dog.groups().map(group => group.members) == [["flow"], ["heat", "level"]]
+  dog.unwatch("flow")
+  expect dog.groups() is [only] and 90s <= only.period <= 93s
+}

@@ -1,0 +1,12 @@
+// The choices that apply to every loop of a watchdog.
+
+pub type Fraction = F64 where 0.0 < it < 1.0
+
+pub data Options {
+  // Two periods count as the same if the longer is at most this much longer.
+  period_tolerance: Fraction = 0.15,
+}
+
+pub fn Options.is_same_period(self, a: Duration, b: Duration) -> Bool {
+  max(a, b).float_seconds() <= min(a, b).float_seconds() * (1.0 + @period_tolerance)
+}
