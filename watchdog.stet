@@ -6,6 +6,7 @@
 
 pub module
 
+import ./src/diagnosis
 import ./src/events
 import ./src/groups { GroupId, Groups }
 import ./src/monitor { Monitor }
@@ -16,6 +17,7 @@ pub type Fraction = options.Fraction
 
 pub type Sample = tally.Sample
 pub type Event = events.Event
+pub type Cause = diagnosis.Cause
 pub type Options = options.Options
 
 // Errors are squared and summed over time, which could overflow for larger numbers.
@@ -44,6 +46,7 @@ Refusal is Shown {
 pub data Status {
   period: Duration?,  // This is none unless the loop is swinging.
   group: GroupId?,
+  cause: Cause?,  // Of the latest swing, even if that has stopped. This is none until it's known.
 }
 
 // Loops that share a period, and so may share a cause.
@@ -88,7 +91,7 @@ fn is_in_range(sample: Sample) -> Bool {
 // Returns none if the loop isn't being watched.
 pub fn Watchdog.status(self, name: Str) -> Status? {
   monitor = try @monitors.get(name)
-  Status { period: monitor.detector.swing?.period, group: monitor.group }
+  Status { period: monitor.detector.swing?.period, group: monitor.group, cause: monitor.cause }
 }
 
 // Returns the groups, with the shortest period first.

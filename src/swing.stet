@@ -14,7 +14,14 @@ const length_tolerance = 0.2
 const sustained_share = 0.75
 
 // The sizes are those of the median cycle, so that one upset doesn't distort them.
-pub data Swing { period: Duration, size: F64, mean_error: F64, is_sustained: Bool }
+pub data Swing {
+  period: Duration,
+  size: F64,
+  mean_error: F64,
+  is_sustained: Bool,
+  effort: F64,           // The output's swing, for each unit of the error's.
+  periodic_target: F64,  // The part of the target's swing that has this period.
+}
 
 pub fn recognize(halves: [HalfCycle], noise_band: F64) -> Swing? {
   if halves.size != 2 * cycles_needed { return none }
@@ -29,6 +36,8 @@ pub fn recognize(halves: [HalfCycle], noise_band: F64) -> Swing? {
     size: median(sizes),
     mean_error: median(cycles.map(cycle => cycle.mean_error())),
     is_sustained: sizes.all(size => latest >= sustained_share * size),
+    effort: median(cycles.map(cycle => cycle.effort())),
+    periodic_target: periodic_target(halves),
   }
 }
 
@@ -52,6 +61,23 @@ pub fn regular_period(halves: [HalfCycle]) -> Duration? {
 
 fn cycle_from(halves: [HalfCycle], first: Int) -> Tally {
   Tally.total([halves[first].tally, halves[first + 1].tally])
+}
+
+// The target may be at any phase. What's in step with the error shows in each half cycle's mean,
+// and what's a quarter cycle away shows at the crossings.
+fn periodic_target(halves: [HalfCycle]) -> F64 {
+  in_step = alternation(halves.map(half => half.tally.mean_target())) * pi / 2.0
+  out_of_step = alternation(halves.map(half => half.final_target))
+  in_step.hypot(out_of_step) / 2.0.sqrt()
+}
+
+// The amplitude with which the values go up and down in turn. Second differences leave out a ramp,
+// and their median leaves out a step.
+fn alternation(values: [F64]) -> F64 {
+  median(List.filled_by(values.size - 2, i => {
+    bend = (values[i] - 2.0 * values[i + 1] + values[i + 2]) / 4.0
+    if i % 2 == 0 { bend } else { -bend }
+  })).abs()
 }
 
 fn median(values: [F64]) -> F64 {

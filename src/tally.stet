@@ -57,6 +57,9 @@ pub fn Tally.error_swing(self) -> F64 { (@error.squares / @seconds).sqrt() }
 pub fn Tally.target_swing(self) -> F64 { (@target.squares / @seconds).sqrt() }
 pub fn Tally.output_swing(self) -> F64 { (@output.squares / @seconds).sqrt() }
 
+// The output's swing, for each unit of the error's.
+pub fn Tally.effort(self) -> F64 { @output_swing() / @error_swing() }
+
 // The time from one sample to the next.
 pub data Interval { from: Sample, to: Sample }
 

@@ -1,0 +1,42 @@
+// The causes that show without a trial.
+
+import watchdog { Cause, Sample, Settings, Watchdog }
+import ../src/signals { at, sine }
+
+// The error is always a sine of amplitude 1 and period 60.
+fn causes(target: fn(F64) -> F64, output_gain: F64 = 1.0) -> List<Cause> {
+  var dog = Watchdog.new(), found = List<Cause>()
+  dog.watch("flow", Settings { noise_band: 0.1 })
+  for second in 0..1200 {
+    time = F64(second)
+    error = sine(time, 60.0)
+    sample = Sample {
+      time: at(second),
+      target: target(time),
+      measurement: target(time) - error,
+      output: 40.0 + output_gain * error,
+    }
+
+    for event in dog.observe("flow", sample) {
+      if event is :diagnosed(_, cause) { found.push(cause) }
+    }
+  }
+
+  found
+}
+
+test "a target that swings with the error is the cause, at any phase and on any slope" {
+  (lead, slope) = (F64(each(0..12)) * 5.0, each(0.0, 0.3))
+  expect causes(t => slope * t + 0.6 * sine(t + lead, 60.0)) == [:moving_target]
+}
+
+test "a target that moves too little, or not with the error, isn't the cause" {
+  expect causes(t => 0.4 * sine(t, 60.0)).is_empty()
+  expect causes(t => 0.3 * t).is_empty()
+  expect causes(t => if t < 500.0 { 0.0 } else { 50.0 }).is_empty()
+  expect causes(t => 5.0 * sine(t, 700.0)).is_empty()
+}
+
+test "a loop whose output never moves is being disturbed" {
+  expect causes(_ => 5.0, output_gain: 0.0) == [:disturbance]
+}
