@@ -18,10 +18,16 @@ pub data Swing {
   period: Duration,
   size: F64,
   mean_error: F64,
+  worst_error: F64,  // The largest mean error of any cycle.
+  growth: F64,       // The ratio of each cycle's size to the one before.
   is_sustained: Bool,
   effort: F64,           // The output's swing, for each unit of the error's.
+  target_swing: F64,     // Over all of the cycles.
   periodic_target: F64,  // The part of the target's swing that has this period.
 }
+
+// Whether samples this far apart could miss the swing.
+pub fn Swing.could_hide_in(self, gap: Duration) -> Bool { gap > @period * 3 / 4 }
 
 pub fn recognize(halves: [HalfCycle], noise_band: F64) -> Swing? {
   if halves.size != 2 * cycles_needed { return none }
@@ -30,13 +36,17 @@ pub fn recognize(halves: [HalfCycle], noise_band: F64) -> Swing? {
   period = try regular_period(halves)
   cycles = List.filled_by(cycles_needed, i => cycle_from(halves, 2 * i))
   sizes = cycles.map(cycle => cycle.error_swing())
+  errors = cycles.map(cycle => cycle.mean_error())
   latest = sizes[cycles_needed - 1]
   Swing {
     period,
     size: median(sizes),
-    mean_error: median(cycles.map(cycle => cycle.mean_error())),
+    mean_error: median(errors),
+    worst_error: errors.sorted_by(error => -error)[0],
+    growth: (sizes.last_items(2).sum() / sizes[..2].sum()).pow(1.0 / F64(cycles_needed - 2)),
     is_sustained: sizes.all(size => latest >= sustained_share * size),
     effort: median(cycles.map(cycle => cycle.effort())),
+    target_swing: Tally.total(cycles).target_swing(),
     periodic_target: periodic_target(halves),
   }
 }

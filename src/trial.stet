@@ -1,0 +1,100 @@
+// Measures a loop under a lower gain, and judges whether that helped.
+
+import ./crossings { HalfCycle }
+import ./options { Options }
+import ./swing { Swing, regular_period }
+import ./tally { Interval, Tally }
+
+// A trial waits for the change to take effect, and then measures. Both are in periods of the swing.
+pub const settling_cycles = 3
+const measured_cycles = 5
+
+// A trial ends early if its error is this many times that of the worst cycle before it.
+const alarming_growth = 3.0
+
+pub type Verdict = keep | restore(Reason)
+
+// Why the previous gain has to come back.
+pub type Reason =
+  // The swing didn't ease enough.
+  | no_better
+  // It didn't ease enough, and its period moved with the gain.
+  | period_shifted
+  // It didn't ease enough, and the output worked as hard as before, as it does at its limits.
+  | saturated
+  // The error grew so much that the trial was cut short.
+  | worse
+  // The rest say nothing about the gain, since the comparison wasn't fair.
+  | target_moved
+  | output_idle
+  | missing_samples
+
+pub type Trial {
+  pub readonly before: Swing,
+  gain_ratio: F64,  // The trial's gain, as a share of the previous one.
+  noise_band: F64,
+  whole: Tally = Tally.empty(),
+  pub readonly after: Tally = Tally.empty(),  // This and the next leave out the settling time.
+  halves: List<HalfCycle> = [],
+  has_acted: Bool = false,  // Whether the output has moved since the trial's first period.
+}
+
+pub fn Trial.new(before: Swing, gain_ratio: F64, noise_band: F64) -> Trial {
+  Trial { before, gain_ratio, noise_band }
+}
+
+// Takes the next interval, and any half cycle that it completed. Returns none until it can judge.
+pub fn Trial.follow(edit self, interval: Interval, half: HalfCycle?, options: Options) -> Verdict? {
+  if @before.could_hide_in(interval.length()) { return :restore(:missing_samples) }
+
+  period = @before.period.float_seconds()
+  tally = interval.tally()
+  if @whole.seconds >= F64(settling_cycles) * period {
+    @after.add(tally)
+    if half is some(finished) { @halves.push(finished) }
+  }
+
+  if interval.to.output != interval.from.output and @whole.seconds >= period { @has_acted = true }
+  @whole.add(tally)
+  is_alarming = @whole.area > alarming_growth * @before.worst_error * max(@whole.seconds, period)
+  if not is_alarming and @after.seconds < F64(measured_cycles) * period { return none }
+
+  if @unfairness() is some(reason) { return :restore(reason) }
+  if is_alarming { return :restore(:worse) }
+  if has_eased(@before, @after, options) { :keep } else { :restore(@explain_failure(options)) }
+}
+
+// A swing that was already fading earns the trial no credit for fading further. And a loop that
+// stops swinging only to sit far from its target is no better off.
+fn has_eased(before: Swing, after: Tally, options: Options) -> Bool {
+  // From the middle of the cycles before the trial to the middle of the measured ones.
+  fading = min(before.growth, 1.0).powi(settling_cycles + measured_cycles)
+  after.error_swing() < before.size * fading * (1.0 - options.easing)
+    and after.mean_error() <= before.mean_error
+}
+
+fn Trial.unfairness(self) -> Reason? {
+  // A trial is longer than the cycles before it, so a steady ramp covers up to twice as much.
+  if @whole.target_swing() > 2.0 * @before.target_swing + @before.size / 2.0 {
+    :target_moved
+  } else if @was_idle() {
+    :output_idle
+  } else {
+    none
+  }
+}
+
+// A controller in manual, or a feed that repeats its last values, also looks calm. But a working
+// controller only goes still after the swing has wound down, and then only near its target.
+fn Trial.was_idle(self) -> Bool {
+  @after.seconds > 0.0
+    and @after.output_swing() == 0.0
+    and (not @has_acted or @after.mean_error() > @noise_band)
+}
+
+fn Trial.explain_failure(self, options: Options) -> Reason {
+  // A controller that's within its limits eases off in proportion to its gain.
+  if @after.effort() > @before.effort * (1.0 + @gain_ratio) / 2.0 { return :saturated }
+  period = regular_period(@halves) else return :no_better
+  if options.is_same_period(period, @before.period) { :no_better } else { :period_shifted }
+}

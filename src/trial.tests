@@ -1,0 +1,92 @@
+import ./detector { Detector }
+import ./signals { at, intervals, sine, stream, with_error }
+import ./tally { Sample }
+
+const start = 600
+
+// Ten cycles of `before`, and then a trial at half the gain. Returns the verdict, and how many
+// seconds it took.
+fn judge(before: fn(F64) -> F64, during: fn(Int) -> Sample?) -> (Verdict, Int) {
+  var detector = Detector.new(0.01)
+  history = stream(start, before)
+  for interval in intervals(history) { _ = detector.follow(interval) }
+  var trial = Trial.new(detector.swing else panic("it should be swinging"), 0.5, 0.01)
+
+  var from = history[start]
+  for second in start + 1..start + 1000 {
+    interval = Interval { from, to: during(second) else continue }
+    from = interval.to
+    if trial.follow(interval, detector.follow(interval), Options {}) is some(verdict) {
+      return (verdict, second - start)
+    }
+  }
+
+  panic("the trial never ended")
+}
+
+fn steady(time: F64) -> F64 { sine(time, 60.0) }
+
+fn scaled(second: Int, size: F64) -> Sample { with_error(second, size * steady(F64(second)), 0.5) }
+
+test "a trial takes eight periods, and is kept if the swing shrinks by over a quarter" {
+  expect judge(steady, t => scaled(t, 0.74)) == (:keep, 480)
+}
+
+test "a swing that winds down to perfect stillness has eased" {
+  expect judge(steady, t => scaled(t, max(0.0, F64(750 - t) / 150.0))).0 == :keep
+}
+
+test "a swing that shrinks too little, or grows, is no better" {
+  size = each(0.76, 1.0, 2.0)
+  expect judge(steady, t => scaled(t, size)) == (:restore(:no_better), 480)
+}
+
+test "a swing that was dying out anyway earns no credit" {
+  expect judge(t => (-t / 1000.0).exp() * steady(t), t => scaled(t, (-F64(t) / 1000.0).exp())).0
+    == :restore(:no_better)
+}
+
+test "one upset before the trial doesn't make the usual swing look eased" {
+  expect judge(t => steady(t) * (if t > 500.0 { 9.0 } else { 1.0 }), t => scaled(t, 1.0)).0
+    == :restore(:no_better)
+}
+
+test "trading the swing for a large offset is no better" {
+  expect judge(steady, t => with_error(t, 0.9 + 0.1 * steady(F64(t)), 0.5)).0
+    == :restore(:no_better)
+}
+
+test "losing an offset while the swing goes on is no better" {
+  expect judge(t => 0.9 + steady(t), t => scaled(t, 1.0)).0 == :restore(:no_better)
+}
+
+test "a trial that makes things much worse ends within a period" {
+  (verdict, seconds) = judge(steady, t => scaled(t, 10.0))
+  expect verdict == :restore(:worse) and seconds < 60
+}
+
+test "a failure says whether the period moved, or the output was at its limits" {
+  expect judge(steady, t => with_error(t, sine(F64(t), 85.0), 0.5)).0 == :restore(:period_shifted)
+  expect judge(steady, t => with_error(t, steady(F64(t)), 1.0)).0 == :restore(:saturated)
+}
+
+test "calm doesn't count if the controller was switched to manual" {
+  expect judge(steady, t => Sample { ..scaled(t, 0.1), output: 40.0 }).0 == :restore(:output_idle)
+}
+
+test "calm doesn't count if the feed froze" {
+  expect judge(steady, t => Sample { ..scaled(min(t, 722), 1.0), time: at(t) }).0
+    == :restore(:output_idle)
+}
+
+test "calm doesn't count if the target was moved" {
+  expect judge(steady, t => {
+    level = if t < 800 { 0.0 } else { 5.0 }
+    Sample { ..scaled(t, 0.1), target: level, measurement: level }
+  }).0 == :restore(:target_moved)
+}
+
+test "calm doesn't count if the samples could have missed the swing" {
+  expect judge(steady, t => if t % 60 == 0 { scaled(t, 1.0) } else { none })
+    == (:restore(:missing_samples), 60)
+}
