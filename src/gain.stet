@@ -1,0 +1,97 @@
+// A loop's gain, and the stages of a trial. Nothing outside this module can change a gain.
+
+import ./crossings { HalfCycle }
+import ./options { Options }
+import ./swing { Swing }
+import ./tally { Interval }
+import ./trial { Trial, Verdict }
+
+// Each stage but the first holds the lower gain.
+pub type Stage =
+  | steady
+  | proposed(F64)  // The caller has yet to confirm the lower gain.
+  | trying(F64, Trial)
+  | restoring(F64)  // The caller has yet to confirm the previous gain.
+
+pub type Gain {
+  pub readonly floor: F64,
+  // A trial doesn't touch this unless it succeeds, so restoring a gain takes no arithmetic.
+  pub readonly kept: F64,
+  pub readonly stage: Stage = :steady,
+}
+  claim @floor <= @kept
+  claim if @on_trial() is some(lower) { @floor <= lower < @kept }
+
+// Returns none unless both are finite, and 0 <= floor <= value.
+pub fn Gain.of(value: F64, floor: F64) -> Gain? {
+  if value.is_finite() and 0.0 <= floor <= value { Gain { floor, kept: value } } else { none }
+}
+
+// The lower gain, from when it's proposed until it's kept or the caller has undone it.
+pub fn Gain.on_trial(self) -> F64? {
+  match @stage {
+    :steady => none
+    :proposed(lower) | :trying(lower, _) | :restoring(lower) => lower
+  }
+}
+
+pub fn Gain.is_under_trial(self) -> Bool { @stage is not :steady }
+
+// The gain that the controller should have now.
+pub fn Gain.recommended(self) -> F64 {
+  match @stage {
+    :steady | :restoring(_) => @kept
+    :proposed(lower) | :trying(lower, _) => lower
+  }
+}
+
+// Returns the gain that a cut would lead to, or none if there's no room for one.
+pub fn Gain.after_cut(self, ratio: F64) -> F64? {
+  wanted = @kept * ratio
+  lower = if wanted > @floor { wanted } else { @floor }
+  if lower < @kept { lower } else { none }
+}
+
+// Returns the lower gain, or none if there's no room or a trial is already on.
+pub fn Gain.propose(edit self, ratio: F64) -> F64? {
+  if @is_under_trial() { return none }
+  lower = try @after_cut(ratio)
+  @stage = :proposed(lower)
+  lower
+}
+
+// Starts measuring a proposed gain, now that the controller has it.
+pub fn Gain.begin_trial(edit self, before: Swing, noise_band: F64) {
+  if @stage is :proposed(lower) {
+    @stage = :trying(lower, Trial.new(before, lower / @kept, noise_band))
+  }
+}
+
+// Passes an interval to the running trial, if there is one, and acts on its verdict.
+pub fn Gain.follow(edit self, interval: Interval, half: HalfCycle?, options: Options) -> Verdict? {
+  :trying(gain, trial) = edit @stage else return none
+  lower = gain
+  verdict = try trial.follow(interval, half, options)
+  match verdict {
+    :keep => self = Gain { floor: @floor, kept: lower }
+    :restore(_) => @stage = :restoring(lower)
+  }
+
+  verdict
+}
+
+// Gives up on a proposed or running trial. Returns false if there's neither.
+pub fn Gain.abandon(edit self) -> Bool {
+  match @stage {
+    :steady | :restoring(_) => false
+    :proposed(lower) | :trying(lower, _) => {
+      @stage = :restoring(lower)
+      true
+    }
+  }
+}
+
+// Ends a trial, now that the controller has its previous gain again.
+pub fn Gain.finish_restoring(edit self) {
+  if @stage is :restoring(_) { @stage = :steady }
+}
