@@ -8,43 +8,64 @@ pub module
 
 import ./src/diagnosis
 import ./src/events
+import ./src/gain { Gain }
 import ./src/groups { GroupId, Groups }
 import ./src/monitor { Monitor }
 import ./src/options
 import ./src/tally
+import ./src/trial
+import ./src/turns { Turns }
 
 pub type Fraction = options.Fraction
 
 pub type Sample = tally.Sample
 pub type Event = events.Event
 pub type Cause = diagnosis.Cause
+pub type Reason = trial.Reason
 pub type Options = options.Options
 
 // Errors are squared and summed over time, which could overflow for larger numbers.
 const largest_value = 1e100
 
 pub data Settings {
+  gain: F64,   // What the controller has now. For one that acts in reverse, leave off the sign.
+  floor: F64,  // To watch a loop without ever trying it, make this the same as `gain`.
   // How far the measurement may be from its target, to either side, and still count as noise.
   noise_band: F64,
 }
 
 // Why a call was refused. A refused call changes nothing.
-pub type Refusal = unknown_loop | already_watched | bad_noise_band | bad_sample | out_of_order
+pub type Refusal =
+  | unknown_loop
+  | already_watched
+  | bad_gain
+  | bad_noise_band
+  | bad_sample
+  | out_of_order
+  | not_recommended
+  | under_trial
 
 Refusal is Shown {
   fn text(self) -> Text {
     match self {
       :unknown_loop => "no loop with that name is being watched"
       :already_watched => "a loop with that name is already being watched"
+      :bad_gain => "the gain must be finite, with 0 <= floor <= gain"
       :bad_noise_band => "the noise band must be finite, and at least 0"
       :bad_sample => "a sample's values must be numbers from -1e100 to 1e100"
       :out_of_order => "a sample must be later than its loop's previous one"
+      :not_recommended => "that isn't the gain that was recommended"
+      :under_trial => "the loop is under trial, so its gain has to be kept or restored first"
     }
   }
 }
 
 pub data Status {
-  period: Duration?,  // This is none unless the loop is swinging.
+  gain: F64,       // What the controller should have now.
+  kept_gain: F64,  // What it goes back to if a trial doesn't help.
+  floor: F64,
+  is_under_trial: Bool,  // From a `lower` event until a `keep`, or until a `restore` is confirmed.
+  period: Duration?,     // This is none unless the loop is swinging.
   group: GroupId?,
   cause: Cause?,  // Of the latest swing, even if that has stopped. This is none until it's known.
 }
@@ -52,21 +73,24 @@ pub data Status {
 // Loops that share a period, and so may share a cause.
 pub data Group { id: GroupId, period: Duration, members: List<Text> }
 
-pub type Watchdog { options: Options, monitors: Map<Text, Monitor>, grouping: Groups }
+pub type Watchdog { options: Options, monitors: Map<Text, Monitor>, grouping: Groups, turns: Turns }
 
 pub fn Watchdog.new(options: Options = Options {}) -> Watchdog {
-  Watchdog { options, monitors: Map(), grouping: Groups.new() }
+  Watchdog { options, monitors: Map(), grouping: Groups.new(), turns: Turns.new() }
 }
 
 pub fn Watchdog.watch(edit self, name: Str, settings: Settings) fails Refusal {
   if @monitors.has(name) { fail :already_watched }
   if not (settings.noise_band.is_finite() and settings.noise_band >= 0.0) { fail :bad_noise_band }
-  @monitors[name] = Monitor.new(name, settings.noise_band)
+  gain = Gain.of(settings.gain, settings.floor) else fail :bad_gain
+  @monitors[name] = Monitor.new(name, gain, settings.noise_band)
 }
 
 pub fn Watchdog.unwatch(edit self, name: Str) fails Refusal {
-  monitor = @monitors.swap_remove(name) else fail :unknown_loop
+  monitor = @monitors.get(name) else fail :unknown_loop
+  if monitor.gain.is_under_trial() { fail :under_trial }
   if monitor.group is some(id) { @grouping.leave(id) }
+  _ = @monitors.swap_remove(name)
 }
 
 // Takes a loop's next sample, and returns what has changed for that loop. That's usually nothing.
@@ -76,12 +100,51 @@ pub fn Watchdog.observe(edit self, name: Str, sample: Sample) -> List<Event> fai
   if monitor.latest is some(latest) and sample.time <= latest.time { fail :out_of_order }
 
   var news = List<Event>()
-  has_turned = monitor.observe(sample, edit news)
+  has_turned = monitor.observe(sample, @options, edit news)
+  release_turn(name, monitor, edit @turns)
   if has_turned or monitor.detector.swing is none {
-    monitor.group = @grouping.place(monitor.group, monitor.detector.swing?.period, @options)
+    regroup(edit monitor, edit @grouping, @turns, @options)
+  }
+
+  if has_turned {
+    seek_turn(name, edit monitor, edit @turns, @options, edit news)
   }
 
   news
+}
+
+// Says that the controller now has the gain that a `lower` or `restore` event asked for.
+pub fn Watchdog.confirm(edit self, name: Str, gain: F64) fails Refusal {
+  edit monitor = @monitors.get(name) else fail :unknown_loop
+  if not monitor.confirm(gain) { fail :not_recommended }
+  release_turn(name, monitor, edit @turns)
+}
+
+fn release_turn(name: Str, monitor: Monitor, edit turns: Turns) {
+  if monitor.group is some(id) and not monitor.gain.is_under_trial() { turns.release(id, name) }
+}
+
+// A trial changes the periods of the loops around it, so nobody leaves a group that has one.
+fn regroup(edit monitor: Monitor, edit grouping: Groups, turns: Turns, options: Options) {
+  if monitor.group is some(id) and turns.holder(id) is not none { return }
+  monitor.group = grouping.place(monitor.group, monitor.detector.swing?.period, options)
+}
+
+fn seek_turn(
+  name: Str,
+  edit monitor: Monitor,
+  edit turns: Turns,
+  options: Options,
+  edit news: List<Event>,
+) {
+  id = monitor.group else return
+  period = monitor.detector.swing?.period else return
+  if monitor.gain.is_under_trial() { return turns.note_period(id, period) }
+  if turns.is_blocked(id, period, options) { return monitor.start_resting() }
+  if monitor.waited <= 0 { return }
+
+  turns.begin(id, name, period)
+  monitor.propose(options, edit news)
 }
 
 fn is_in_range(sample: Sample) -> Bool {
@@ -91,7 +154,15 @@ fn is_in_range(sample: Sample) -> Bool {
 // Returns none if the loop isn't being watched.
 pub fn Watchdog.status(self, name: Str) -> Status? {
   monitor = try @monitors.get(name)
-  Status { period: monitor.detector.swing?.period, group: monitor.group, cause: monitor.cause }
+  Status {
+    gain: monitor.gain.recommended(),
+    kept_gain: monitor.gain.kept,
+    floor: monitor.gain.floor,
+    is_under_trial: monitor.gain.is_under_trial(),
+    period: monitor.detector.swing?.period,
+    group: monitor.group,
+    cause: monitor.cause,
+  }
 }
 
 // Returns the groups, with the shortest period first.

@@ -3,43 +3,112 @@
 import ./detector { Detector }
 import ./diagnosis { Cause, evident_cause }
 import ./events { Event }
+import ./gain { Gain }
 import ./groups { GroupId }
+import ./options { Options }
+import ./swing { cycles_needed }
 import ./tally { Interval, Sample }
+import ./trial { Reason, Verdict, settling_cycles }
+
+// A trial upsets the loops around it. After one, they wait this many half cycles, so that the next
+// trial is compared with cycles that the last one didn't touch.
+const rest = 2 * (settling_cycles + cycles_needed)
 
 pub type Monitor {
   name: Text,
+  pub readonly gain: Gain,
   pub readonly detector: Detector,
   pub readonly latest: Sample? = none,
   pub readonly cause: Cause? = none,
   pub group: GroupId? = none,
+  // How many half cycles the loop has waited for a trial. It's negative while the loop rests.
+  pub readonly waited: Int = 0,
 }
 
-pub fn Monitor.new(name: Str, noise_band: F64) -> Monitor {
-  Monitor { name, detector: Detector.new(noise_band) }
+pub fn Monitor.new(name: Str, take gain: Gain, noise_band: F64) -> Monitor {
+  Monitor { name, gain, detector: Detector.new(noise_band) }
 }
 
 // Returns true if the sample shows that a half cycle is over.
-pub fn Monitor.observe(edit self, sample: Sample, edit events: List<Event>) -> Bool {
+pub fn Monitor.observe(
+  edit self,
+  sample: Sample,
+  options: Options,
+  edit events: List<Event>,
+) -> Bool {
   previous = replace(edit @latest, sample) else return false
+  interval = Interval { from: previous, to: sample }
   was_swinging = @detector.swing is not none
-  half = @detector.follow(Interval { from: previous, to: sample })
+  half = @detector.follow(interval)
+  @announce_swing(was_swinging, edit events)
+
+  if half is not none { @review(options, edit events) }
+  if @gain.follow(interval, half, options) is some(verdict) { @conclude(verdict, edit events) }
+  if @gain.stage is :proposed(_) and not @is_suspect(options) { @abandon(:withdrawn, edit events) }
+  half is not none
+}
+
+fn Monitor.announce_swing(edit self, was_swinging: Bool, edit events: List<Event>) {
   match (was_swinging, @detector.swing) {
     (false, some(swing)) => {
-      @cause = none
+      if not @gain.is_under_trial() { @cause = none }
       events.push(:swinging(@name, swing.period))
     }
     (true, none) => events.push(:stopped(@name))
     else => {}
   }
+}
 
-  if half is not none and @detector.swing is some(swing) {
-    @report(evident_cause(swing), edit events)
-  }
-
-  half is not none
+// Brings the diagnosis and the wait up to date, at the end of a half cycle.
+fn Monitor.review(edit self, options: Options, edit events: List<Event>) {
+  if @gain.is_under_trial() { return }
+  @waited = if @is_suspect(options) { @waited + 1 } else { min(@waited + 1, 0) }
+  if @detector.swing is some(swing) { @report(evident_cause(swing), edit events) }
 }
 
 fn Monitor.report(edit self, cause: Cause?, edit events: List<Event>) {
   if cause is some(known) and cause != @cause { events.push(:diagnosed(@name, known)) }
   @cause = cause
+}
+
+// Whether a lower gain is worth a try.
+pub fn Monitor.is_suspect(self, options: Options) -> Bool {
+  swing = @detector.swing else return false
+  swing.is_sustained
+    and evident_cause(swing) is none
+    and @gain.after_cut(options.gain_ratio) is not none
+}
+
+pub fn Monitor.start_resting(edit self) { @waited = -rest }
+
+pub fn Monitor.propose(edit self, options: Options, edit events: List<Event>) {
+  lower = @gain.propose(options.gain_ratio) else panic("a suspect's gain has room for a cut")
+  events.push(:lower(@name, @gain.kept, lower))
+}
+
+// Notes that the controller now has this gain. Returns false if that was never asked for.
+pub fn Monitor.confirm(edit self, value: F64) -> Bool {
+  match @gain.stage {
+    :proposed(lower) if value == lower => {
+      before = @detector.swing else panic("a proposal is withdrawn when the swing stops")
+      @gain.begin_trial(before, @detector.noise_band)
+    }
+    :restoring(_) if value == @gain.kept => @gain.finish_restoring()
+    // A confirmation may come twice, or after the trial has been called off.
+    else => return value == @gain.recommended() or value == @gain.on_trial()
+  }
+
+  true
+}
+
+fn Monitor.abandon(edit self, reason: Reason, edit events: List<Event>) {
+  if @gain.abandon() { @conclude(:restore(reason), edit events) }
+}
+
+fn Monitor.conclude(edit self, verdict: Verdict, edit events: List<Event>) {
+  @start_resting()
+  events.push(match verdict {
+    :keep => :keep(@name, @gain.kept)
+    :restore(reason) => :restore(@name, @gain.kept, reason)
+  })
 }

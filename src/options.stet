@@ -5,6 +5,8 @@ pub type Fraction = F64 where 0.0 < it < 1.0
 pub data Options {
   // Two periods count as the same if the longer is at most this much longer.
   period_tolerance: Fraction = 0.15,
+  // A trial multiplies the gain by this, unless that would take it below its floor.
+  gain_ratio: Fraction = 0.5,
   // A lower gain is kept only if the swing shrinks by more than this share.
   easing: Fraction = 0.25,
 }

@@ -28,6 +28,8 @@ pub type Reason =
   | target_moved
   | output_idle
   | missing_samples
+  // The swing faded or changed before the lower gain was confirmed.
+  | withdrawn
 
 pub type Trial {
   pub readonly before: Swing,

@@ -6,7 +6,7 @@ import ../src/signals { at, sine }
 // The error is always a sine of amplitude 1 and period 60.
 fn causes(target: fn(F64) -> F64, output_gain: F64 = 1.0) -> List<Cause> {
   var dog = Watchdog.new(), found = List<Cause>()
-  dog.watch("flow", Settings { noise_band: 0.1 })
+  dog.watch("flow", Settings { gain: 1.0, floor: 0.1, noise_band: 0.1 })
   for second in 0..1200 {
     time = F64(second)
     error = sine(time, 60.0)
@@ -22,6 +22,8 @@ fn causes(target: fn(F64) -> F64, output_gain: F64 = 1.0) -> List<Cause> {
     }
   }
 
+  // A loop is tried exactly when nothing else explains its swing.
+  expect dog.status("flow")?.is_under_trial == found.is_empty()
   found
 }
 

@@ -1,7 +1,7 @@
 import watchdog { Sample, Settings, Watchdog }
 import ../src/signals { sine, stream, with_error }
 
-const settings = Settings { noise_band: 0.1 }
+const settings = Settings { gain: 1.0, floor: 1.0, noise_band: 0.1 }
 
 test "a swing is reported once when it starts, and once when it stops" {
   var dog = Watchdog.new(), said = List<Text>()
