@@ -1,18 +1,27 @@
-// Works out why a loop is swinging.
+// Works out why a loop is swinging, from its signals and from what its trials have shown.
 
+import ./options { Options }
 import ./swing { Swing }
+import ./trial { Verdict }
 
 pub type Cause =
+  // The loop's own dynamics: a lower gain eased the swing, or changed its period.
+  | tuning
   // The target swings with the same period, by enough to explain the error.
   | moving_target
   // Something else drives the swing, which may be another loop.
   | disturbance
+  // No trial can tell, since the floor leaves too little room or a lower gain wasn't safe.
+  | unclear
 
 // A well-tuned loop's error is at most about twice the swing of its target.
 const most_amplification = 2.0
 
+// What the trials showed is forgotten after this many periods without a swing.
+const remembered_cycles = 100
+
 // Returns the cause, if the signals show it without a trial.
-pub fn evident_cause(swing: Swing) -> Cause? {
+fn evident_cause(swing: Swing) -> Cause? {
   if swing.size <= most_amplification * swing.periodic_target {
     :moving_target
   } else if swing.effort == 0.0 {
@@ -20,4 +29,72 @@ pub fn evident_cause(swing: Swing) -> Cause? {
   } else {
     none
   }
+}
+
+type Finding =
+  | nothing
+  | helped
+  | cut_deeper(gain_ratio: F64)
+  | closed(Cause)  // Another trial of the same swing would only repeat the last.
+
+pub type Diagnosis {
+  finding: Finding = :nothing,
+  tried: Swing? = none,  // The swing that the latest trial began with.
+  calm_for: Duration = 0s,
+}
+
+pub fn Diagnosis.new() -> Diagnosis { Diagnosis {} }
+
+pub fn Diagnosis.cause(self, swing: Swing, has_room: Bool) -> Cause? {
+  evident_cause(swing) else @proven_cause() else (if has_room { none } else { Cause.unclear })
+}
+
+pub fn Diagnosis.proven_cause(self) -> Cause? {
+  match @finding {
+    :nothing | :cut_deeper(_) => none
+    :helped => :tuning
+    :closed(cause) => cause
+  }
+}
+
+pub fn Diagnosis.calls_for_trial(self, swing: Swing) -> Bool {
+  swing.is_sustained and evident_cause(swing) is none and @finding is not :closed(_)
+}
+
+pub fn Diagnosis.next_gain_ratio(self, options: Options) -> F64 {
+  if @finding is :cut_deeper(ratio) { ratio } else { options.gain_ratio }
+}
+
+pub fn Diagnosis.note_trial(edit self, before: Swing) { @tried = before }
+
+// `floor_ratio` is the floor, as a share of the gain before the trial.
+pub fn Diagnosis.learn(edit self, verdict: Verdict, floor_ratio: F64, options: Options) {
+  :restore(reason) = verdict else {
+    @finding = :helped
+    return
+  }
+
+  ratio = @next_gain_ratio(options)
+  @finding = match reason {
+    // If the floor stopped the cut less than halfway, too little was tried to rule tuning out.
+    :no_better => :closed(if floor_ratio > (1.0 + ratio) / 2.0 { :unclear } else { :disturbance })
+    // An outside disturbance keeps its own period, whatever the gain.
+    :period_shifted => :closed(:tuning)
+    // A gain that's far too high still drives the output from limit to limit after one cut.
+    :saturated if floor_ratio < ratio => :cut_deeper(ratio * options.gain_ratio)
+    :saturated | :worse => :closed(:unclear)
+    :target_moved | :output_idle | :missing_samples | :withdrawn => return
+  }
+}
+
+// A swing with another period, or twice the size, may have another cause.
+pub fn Diagnosis.reconsider(edit self, swing: Swing, options: Options) {
+  tried = @tried else return
+  is_same = options.is_same_period(swing.period, tried.period) and swing.size <= 2.0 * tried.size
+  if @finding is :closed(_) and not is_same { @finding = :nothing }
+}
+
+pub fn Diagnosis.pass_time(edit self, length: Duration, is_calm: Bool) {
+  @calm_for = if is_calm { @calm_for + length } else { 0s }
+  if @tried is some(tried) and @calm_for > tried.period * remembered_cycles { self = Diagnosis {} }
 }

@@ -31,8 +31,10 @@ Event is Shown {
 }
 
 table explanation(cause: Cause) -> Str {
+  :tuning        => "the cause looks like tuning"
   :moving_target => "the cause looks like a moving target"
   :disturbance   => "the cause looks like an outside disturbance"
+  :unclear       => "the cause is unclear"
 }
 
 table because(reason: Reason) -> Str {

@@ -1,7 +1,7 @@
 // All that the watchdog keeps about one loop.
 
 import ./detector { Detector }
-import ./diagnosis { Cause, evident_cause }
+import ./diagnosis { Cause, Diagnosis }
 import ./events { Event }
 import ./gain { Gain }
 import ./groups { GroupId }
@@ -18,6 +18,7 @@ pub type Monitor {
   name: Text,
   pub readonly gain: Gain,
   pub readonly detector: Detector,
+  diagnosis: Diagnosis = Diagnosis.new(),
   pub readonly latest: Sample? = none,
   pub readonly cause: Cause? = none,
   pub group: GroupId? = none,
@@ -41,9 +42,15 @@ pub fn Monitor.observe(
   was_swinging = @detector.swing is not none
   half = @detector.follow(interval)
   @announce_swing(was_swinging, edit events)
+  @diagnosis.pass_time(interval.length(), @detector.swing is none and not @gain.is_under_trial())
 
   if half is not none { @review(options, edit events) }
-  if @gain.follow(interval, half, options) is some(verdict) { @conclude(verdict, edit events) }
+  if @gain.follow(interval, half, options) is some(verdict) {
+    @conclude(verdict, edit events)
+    @diagnosis.learn(verdict, @gain.floor / @gain.kept, options)
+    @report(@diagnosis.proven_cause(), edit events)
+  }
+
   if @gain.stage is :proposed(_) and not @is_suspect(options) { @abandon(:withdrawn, edit events) }
   half is not none
 }
@@ -62,8 +69,12 @@ fn Monitor.announce_swing(edit self, was_swinging: Bool, edit events: List<Event
 // Brings the diagnosis and the wait up to date, at the end of a half cycle.
 fn Monitor.review(edit self, options: Options, edit events: List<Event>) {
   if @gain.is_under_trial() { return }
+  if @detector.swing is some(swing) {
+    if @waited >= 0 { @diagnosis.reconsider(swing, options) }
+    @report(@diagnosis.cause(swing, @has_room(options)), edit events)
+  }
+
   @waited = if @is_suspect(options) { @waited + 1 } else { min(@waited + 1, 0) }
-  if @detector.swing is some(swing) { @report(evident_cause(swing), edit events) }
 }
 
 fn Monitor.report(edit self, cause: Cause?, edit events: List<Event>) {
@@ -72,17 +83,19 @@ fn Monitor.report(edit self, cause: Cause?, edit events: List<Event>) {
 }
 
 // Whether a lower gain is worth a try.
-pub fn Monitor.is_suspect(self, options: Options) -> Bool {
-  swing = @detector.swing else return false
-  swing.is_sustained
-    and evident_cause(swing) is none
-    and @gain.after_cut(options.gain_ratio) is not none
+fn Monitor.is_suspect(self, options: Options) -> Bool {
+  @detector.swing is some(swing) and @diagnosis.calls_for_trial(swing) and @has_room(options)
+}
+
+fn Monitor.has_room(self, options: Options) -> Bool {
+  @gain.after_cut(@diagnosis.next_gain_ratio(options)) is not none
 }
 
 pub fn Monitor.start_resting(edit self) { @waited = -rest }
 
 pub fn Monitor.propose(edit self, options: Options, edit events: List<Event>) {
-  lower = @gain.propose(options.gain_ratio) else panic("a suspect's gain has room for a cut")
+  ratio = @diagnosis.next_gain_ratio(options)
+  lower = @gain.propose(ratio) else panic("a suspect's gain has room for a cut")
   events.push(:lower(@name, @gain.kept, lower))
 }
 
@@ -91,6 +104,7 @@ pub fn Monitor.confirm(edit self, value: F64) -> Bool {
   match @gain.stage {
     :proposed(lower) if value == lower => {
       before = @detector.swing else panic("a proposal is withdrawn when the swing stops")
+      @diagnosis.note_trial(before)
       @gain.begin_trial(before, @detector.noise_band)
     }
     :restoring(_) if value == @gain.kept => @gain.finish_restoring()

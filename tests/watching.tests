@@ -10,7 +10,11 @@ test "a swing is reported once when it starts, and once when it stops" {
     for event in dog.observe("flow", sample) { said.push("{event}") }
   }
 
-  expect said == ["flow: swinging every 60s", "flow: no longer swinging regularly"]
+  expect said == [
+    "flow: swinging every 60s",
+    "flow: the cause is unclear",
+    "flow: no longer swinging regularly",
+  ]
   expect dog.status("flow") is some(status) and status.period is none
 }
 

@@ -1,0 +1,69 @@
+// What the watchdog concludes from a trial, and for how long.
+
+import watchdog { Cause, Reason }
+import ./bench { Bench, Wave }
+
+// Runs a trial at this gain, in which the swing turns into `during`, and expects it to be undone.
+fn fail_trial(edit bench: Bench, to: F64, reason: Reason, during: Wave) {
+  before = bench.waves["flow"]
+  expect bench.next_advice() == :lower("flow", before.gain, to)
+  bench.apply("flow", to)
+  bench.waves["flow"] = Wave { ..during, phase: bench.waves["flow"].phase }
+  expect bench.next_advice() == :restore("flow", before.gain, reason)
+  bench.waves["flow"] = Wave { ..before, phase: bench.waves["flow"].phase }
+  bench.apply("flow", before.gain)
+}
+
+fn expect_closed(edit bench: Bench, cause: Cause) {
+  expect bench.next_advice() is none and bench.status("flow").cause == cause
+}
+
+fn disturbed() -> Bench {
+  var bench = Bench.of([("flow", Wave {})])
+  fail_trial(edit bench, 2.0, :no_better, Wave { gain: 2.0, size: 2.0 })
+  bench
+}
+
+test "a swing that ignores the gain is a disturbance, and isn't tried again" {
+  var bench = disturbed()
+  expect_closed(edit bench, :disturbance)
+}
+
+test "a swing whose period follows the gain is tuning, though the gain is restored" {
+  var bench = Bench.of([("flow", Wave {})])
+  fail_trial(edit bench, 2.0, :period_shifted, Wave { gain: 2.0, period: 85.0 })
+  expect_closed(edit bench, :tuning)
+}
+
+test "a saturated output gets deeper cuts, until the floor stops them" {
+  var bench = Bench.of([("flow", Wave {})])
+  for to in [2.0, 1.0, 0.75] { fail_trial(edit bench, to, :saturated, Wave {}) }
+  expect_closed(edit bench, :unclear)
+}
+
+test "a token cut doesn't show that the cause is outside" {
+  var bench = Bench.of([("flow", Wave { gain: 0.8 })])
+  fail_trial(edit bench, 0.75, :no_better, Wave { gain: 0.75 })
+  expect_closed(edit bench, :unclear)
+}
+
+test "a cut that made things much worse isn't repeated" {
+  var bench = Bench.of([("flow", Wave {})])
+  fail_trial(edit bench, 2.0, :worse, Wave { gain: 2.0, size: 9.0 })
+  expect_closed(edit bench, :unclear)
+}
+
+test "a different swing gets a new trial" {
+  var bench = disturbed()
+  bench.waves["flow"] = each(Wave { size: 2.5 }, Wave { period: 90.0 })
+  expect bench.next_advice() == :lower("flow", 4.0, 2.0)
+}
+
+test "the same swing gets a new trial only after a long calm" {
+  var bench = disturbed()
+  calm_cycles = each(50, 110)
+  bench.waves["flow"].size = 0.0
+  for _ in 0..calm_cycles * 60 { _ = bench.step() }
+  bench.waves["flow"].size = 1.0
+  expect (bench.next_advice() is not none) == (calm_cycles == 110)
+}
