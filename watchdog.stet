@@ -107,7 +107,7 @@ pub fn Watchdog.observe(edit self, name: Str, sample: Sample) -> List<Event> fai
   }
 
   if has_turned {
-    seek_turn(name, edit monitor, edit @turns, @options, edit news)
+    seek_turn(name, edit monitor, edit @grouping, edit @turns, @options, edit news)
   }
 
   news
@@ -133,6 +133,7 @@ fn regroup(edit monitor: Monitor, edit grouping: Groups, turns: Turns, options: 
 fn seek_turn(
   name: Str,
   edit monitor: Monitor,
+  edit grouping: Groups,
   edit turns: Turns,
   options: Options,
   edit news: List<Event>,
@@ -141,7 +142,7 @@ fn seek_turn(
   period = monitor.detector.swing?.period else return
   if monitor.gain.is_under_trial() { return turns.note_period(id, period) }
   if turns.is_blocked(id, period, options) { return monitor.start_resting() }
-  if monitor.waited <= 0 { return }
+  if not grouping.bid(id, monitor.bid() else return, monitor.waited) { return }
 
   turns.begin(id, name, period)
   monitor.propose(options, edit news)

@@ -5,7 +5,15 @@ import ./options { Options }
 // The number of a group that has emptied is never used again.
 pub type GroupId = Int
 
-type Group { id: GroupId, period: Duration, members: Int }
+// A loop's case for being its group's next trial. A higher rank goes first.
+pub data Bid { name: Text, rank: F64 }
+
+// Loops that share a cause are recognized at slightly different times. So the best bid is held
+// for this many half cycles, and if its loop then doesn't come forward, any other may go.
+const bidding_time = 4
+const longest_wait = 8
+
+type Group { id: GroupId, period: Duration, members: Int, best: Bid? = none }
 
 pub type Groups { oldest_first: List<Group> = [], next_id: GroupId = 1 }
 
@@ -37,6 +45,21 @@ fn Groups.join(edit self, period: Duration, current: GroupId?, options: Options)
 pub fn Groups.leave(edit self, id: GroupId) {
   @find(id).members -= 1
   @oldest_first.retain(group => group.members > 0)
+}
+
+// Returns true if the bidder, which has waited this many half cycles, should be tried now.
+pub fn Groups.bid(edit self, id: GroupId, take bid: Bid, waited: Int) -> Bool {
+  edit group = @find(id)
+  is_best = if group.best is some(best) {
+    best.name == bid.name or bid.rank > best.rank
+  } else {
+    true
+  }
+
+  if is_best { group.best = bid }
+  has_won = waited > (if is_best { bidding_time } else { longest_wait })
+  if has_won { group.best = none }
+  has_won
 }
 
 pub fn Groups.period(self, id: GroupId) -> Duration { @find(id).period }

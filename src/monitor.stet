@@ -4,7 +4,7 @@ import ./detector { Detector }
 import ./diagnosis { Cause, Diagnosis }
 import ./events { Event }
 import ./gain { Gain }
-import ./groups { GroupId }
+import ./groups { Bid, GroupId }
 import ./options { Options }
 import ./swing { cycles_needed }
 import ./tally { Interval, Sample }
@@ -89,6 +89,13 @@ fn Monitor.is_suspect(self, options: Options) -> Bool {
 
 fn Monitor.has_room(self, options: Options) -> Bool {
   @gain.after_cut(@diagnosis.next_gain_ratio(options)) is not none
+}
+
+// A swing is usually largest where it starts, so the loop that's furthest outside its noise band
+// goes first.
+pub fn Monitor.bid(self) -> Bid? {
+  swing = try @detector.swing
+  if @waited > 0 { Bid { name: @name, rank: swing.size / @detector.noise_band } } else { none }
 }
 
 pub fn Monitor.start_resting(edit self) { @waited = -rest }

@@ -59,3 +59,40 @@ test "loops on either side of the edge between two groups take turns too" {
   expect bench.next_advice() is none
   expect bench.status("b").group != bench.status("c").group
 }
+
+test "a group's loops are tried from the largest swing to the smallest" {
+  var bench = Bench.of([
+    ("a", Wave {}),
+    ("b", Wave { size: 3.0, phase: 0.3 }),
+    ("c", Wave { size: 2.0, phase: 0.6 }),
+  ])
+  for name in ["b", "c", "a"] {
+    expect bench.next_advice() == :lower(name, 4.0, 2.0)
+    bench.apply(name, 2.0)
+    expect bench.next_advice() == :restore(name, 4.0, :no_better)
+    bench.apply(name, 4.0)
+  }
+
+  expect bench.next_advice() is none
+}
+
+test "a group doesn't wait for a favorite that has gone" {
+  var bench = Bench.of([("a", Wave {}), ("b", Wave { size: 3.0 })])
+  while bench.status("b").group is none { _ = bench.step() }
+  bench.dog.unwatch("b")
+  _ = bench.waves.swap_remove("b")
+  expect bench.next_advice() == :lower("a", 4.0, 2.0)
+}
+
+test "a loop earns no credit for the end of its neighbor's trial" {
+  var bench = Bench.of([("a", Wave { size: 3.0 }), ("b", Wave {})])
+  expect bench.next_advice() == :lower("a", 4.0, 2.0)
+  bench.apply("a", 2.0)
+  bench.waves["b"].size = 2.0
+  expect bench.next_advice() == :restore("a", 4.0, :no_better)
+  bench.apply("a", 4.0)
+  bench.waves["b"].size = 1.0
+  expect bench.next_advice() == :lower("b", 4.0, 2.0)
+  bench.apply("b", 2.0)
+  expect bench.next_advice() == :restore("b", 4.0, :no_better)
+}
