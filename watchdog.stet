@@ -81,9 +81,24 @@ pub fn Watchdog.new(options: Options = Options {}) -> Watchdog {
 
 pub fn Watchdog.watch(edit self, name: Str, settings: Settings) fails Refusal {
   if @monitors.has(name) { fail :already_watched }
+  @monitors[name] = new_monitor(name, settings)
+}
+
+// Starts a loop afresh, after its gain, floor or noise band was changed by hand. This drops any
+// trial without restoring anything, since the new gain is the one that's wanted.
+pub fn Watchdog.retune(edit self, name: Str, settings: Settings) fails Refusal {
+  edit monitor = @monitors.get(name) else fail :unknown_loop
+  previous = replace(edit monitor, new_monitor(name, settings))
+  if previous.group is some(id) {
+    @turns.release(id, name)
+    @grouping.leave(id)
+  }
+}
+
+fn new_monitor(name: Str, settings: Settings) -> Monitor fails Refusal {
   if not (settings.noise_band.is_finite() and settings.noise_band >= 0.0) { fail :bad_noise_band }
   gain = Gain.of(settings.gain, settings.floor) else fail :bad_gain
-  @monitors[name] = Monitor.new(name, gain, settings.noise_band)
+  Monitor.new(name, gain, settings.noise_band)
 }
 
 pub fn Watchdog.unwatch(edit self, name: Str) fails Refusal {
@@ -118,6 +133,27 @@ pub fn Watchdog.confirm(edit self, name: Str, gain: F64) fails Refusal {
   edit monitor = @monitors.get(name) else fail :unknown_loop
   if not monitor.confirm(gain) { fail :not_recommended }
   release_turn(name, monitor, edit @turns)
+}
+
+// Declines or stops a loop's trial, and returns the `restore` event. It returns no event if
+// there's nothing to stop.
+pub fn Watchdog.cancel(edit self, name: Str) -> List<Event> fails Refusal {
+  edit monitor = @monitors.get(name) else fail :unknown_loop
+  var news = List<Event>()
+  monitor.abandon(:canceled, edit news)
+  news
+}
+
+// Ends the swings and trials of loops that have gone silent. Call it now and then, with a time up
+// to which you've passed on every sample that you have.
+pub fn Watchdog.expire(edit self, now: Moment) -> List<Event> {
+  var news = List<Event>()
+  for _, edit monitor in @monitors {
+    monitor.expire(now, edit news)
+    if monitor.detector.swing is none { regroup(edit monitor, edit @grouping, @turns, @options) }
+  }
+
+  news
 }
 
 fn release_turn(name: Str, monitor: Monitor, edit turns: Turns) {

@@ -83,7 +83,7 @@ pub fn Diagnosis.learn(edit self, verdict: Verdict, floor_ratio: F64, options: O
     // A gain that's far too high still drives the output from limit to limit after one cut.
     :saturated if floor_ratio < ratio => :cut_deeper(ratio * options.gain_ratio)
     :saturated | :worse => :closed(:unclear)
-    :target_moved | :output_idle | :missing_samples | :withdrawn => return
+    :target_moved | :output_idle | :missing_samples | :withdrawn | :canceled => return
   }
 }
 

@@ -46,6 +46,7 @@ table because(reason: Reason) -> Str {
   :output_idle     => "the output stood still during the trial"
   :missing_samples => "samples went missing"
   :withdrawn       => "the swing changed before the trial began"
+  :canceled        => "the trial was canceled"
 }
 
 // Drops the digits that an estimate can't support.

@@ -6,7 +6,7 @@ import ./options { Options }
 pub type GroupId = Int
 
 // A loop's case for being its group's next trial. A higher rank goes first.
-pub data Bid { name: Text, rank: F64 }
+pub data Bid { name: Text, rank: (Int, F64) }
 
 // Loops that share a cause are recognized at slightly different times. So the best bid is held
 // for this many half cycles, and if its loop then doesn't come forward, any other may go.

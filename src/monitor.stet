@@ -24,6 +24,7 @@ pub type Monitor {
   pub group: GroupId? = none,
   // How many half cycles the loop has waited for a trial. It's negative while the loop rests.
   pub readonly waited: Int = 0,
+  void_trials: Int = 0,  // How many in a row have ended without showing anything.
 }
 
 pub fn Monitor.new(name: Str, take gain: Gain, noise_band: F64) -> Monitor {
@@ -92,10 +93,14 @@ fn Monitor.has_room(self, options: Options) -> Bool {
 }
 
 // A swing is usually largest where it starts, so the loop that's furthest outside its noise band
-// goes first.
+// goes first. But one whose trials keep being called off mustn't hold up the others.
 pub fn Monitor.bid(self) -> Bid? {
   swing = try @detector.swing
-  if @waited > 0 { Bid { name: @name, rank: swing.size / @detector.noise_band } } else { none }
+  if @waited > 0 {
+    Bid { name: @name, rank: (-@void_trials, swing.size / @detector.noise_band) }
+  } else {
+    none
+  }
 }
 
 pub fn Monitor.start_resting(edit self) { @waited = -rest }
@@ -122,12 +127,25 @@ pub fn Monitor.confirm(edit self, value: F64) -> Bool {
   true
 }
 
-fn Monitor.abandon(edit self, reason: Reason, edit events: List<Event>) {
+// Lets go of a loop whose samples stopped so long before `now` that it could be doing anything.
+pub fn Monitor.expire(edit self, now: Moment, edit events: List<Event>) {
+  latest = @latest else return
+  swing = if @gain.stage is :trying(_, trial) { trial.before } else { @detector.swing else return }
+  if not swing.could_hide_in(now - latest.time) { return }
+
+  was_swinging = @detector.swing is not none
+  @detector = Detector.new(@detector.noise_band)
+  @announce_swing(was_swinging, edit events)
+  @abandon(:missing_samples, edit events)
+}
+
+pub fn Monitor.abandon(edit self, reason: Reason, edit events: List<Event>) {
   if @gain.abandon() { @conclude(:restore(reason), edit events) }
 }
 
 fn Monitor.conclude(edit self, verdict: Verdict, edit events: List<Event>) {
   @start_resting()
+  @void_trials = if verdict is :restore(reason) and reason.is_void() { @void_trials + 1 } else { 0 }
   events.push(match verdict {
     :keep => :keep(@name, @gain.kept)
     :restore(reason) => :restore(@name, @gain.kept, reason)

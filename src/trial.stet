@@ -30,6 +30,14 @@ pub type Reason =
   | missing_samples
   // The swing faded or changed before the lower gain was confirmed.
   | withdrawn
+  | canceled
+
+pub fn Reason.is_void(self) -> Bool {
+  match self {
+    :no_better | :period_shifted | :saturated | :worse => false
+    :target_moved | :output_idle | :missing_samples | :withdrawn | :canceled => true
+  }
+}
 
 pub type Trial {
   pub readonly before: Swing,
