@@ -1,0 +1,51 @@
+// The watchdog on a simulated process, which goes unstable at a gain of about 6.
+
+import watchdog { Cause, Sample, Settings, Watchdog }
+import ../demo/plant { Plant, wave }
+
+// Follows all advice for four hours, and returns the final gain and the causes that were reported.
+fn run(gain: F64, step: fn(edit Plant, Int) -> Sample) -> (F64, List<Cause>) {
+  var plant = Plant.new(gain, lag: 40.0, dead_time: 10, seed: 1)
+  var dog = Watchdog.new(), causes = List<Cause>()
+  dog.watch("heat", Settings { gain, floor: 0.2, noise_band: 0.3 })
+  for second in 0..4 * 3600 {
+    for event in dog.observe("heat", step(edit plant, second)) {
+      if event is :diagnosed(_, cause) { causes.push(cause) }
+      if event is :lower(_, _, to) | :restore(_, to, _) {
+        plant.gain = to
+        dog.confirm("heat", to)
+      }
+    }
+  }
+
+  (plant.gain, causes)
+}
+
+test "a well-tuned loop is left alone" {
+  gain = each(1.0, 2.0, 4.0)
+  expect run(gain, (edit plant, second) => plant.step(second)) == (gain, [])
+}
+
+test "an unstable loop is calmed, however far it was over the edge" {
+  (from, to) = each((6.0, 3.0), (7.0, 3.5), (10.0, 5.0), (13.0, 3.25), (60.0, 3.75))
+  expect run(from, (edit plant, second) => plant.step(second)) == (to, [:tuning])
+}
+
+test "a disturbed loop ends with the gain that it had" {
+  (gain, period) = (each(1.1, 2.3), each(20.0, 42.0, 100.0, 500.0))
+  expect run(gain, (edit plant, second) => plant.step(second, load: 15.0 * wave(second, period)))
+    == (gain, [:disturbance])
+}
+
+test "a loop that chases its target keeps its gain" {
+  (gain, period) = (each(1.1, 2.3), each(20.0, 42.0, 100.0, 500.0))
+  expect run(gain, (edit plant, second) => plant.step(second, 50.0 + 6.0 * wave(second, period)))
+    == (gain, [:moving_target])
+}
+
+test "a target that jumps back and forth is a moving target too" {
+  expect run(
+    1.5,
+    (edit plant, second) => plant.step(second, if second % 600 < 300 { 40.0 } else { 60.0 }),
+  ) == (1.5, [:moving_target])
+}
