@@ -17,6 +17,9 @@ pub type Cause =
 // A well-tuned loop's error is at most about twice the swing of its target.
 const most_amplification = 2.0
 
+// Once a trial has ruled out tuning, a target is blamed even if the error is this much larger.
+const resonant_amplification = 5.0
+
 // What the trials showed is forgotten after this many periods without a swing.
 const remembered_cycles = 100
 
@@ -28,6 +31,14 @@ fn evident_cause(swing: Swing) -> Cause? {
     :disturbance  // A controller whose output never moves can't be driving anything.
   } else {
     none
+  }
+}
+
+fn outside_cause(swing: Swing) -> Cause {
+  if swing.size <= resonant_amplification * swing.periodic_target {
+    :moving_target
+  } else {
+    :disturbance
   }
 }
 
@@ -77,7 +88,8 @@ pub fn Diagnosis.learn(edit self, verdict: Verdict, floor_ratio: F64, options: O
   ratio = @next_gain_ratio(options)
   @finding = match reason {
     // If the floor stopped the cut less than halfway, too little was tried to rule tuning out.
-    :no_better => :closed(if floor_ratio > (1.0 + ratio) / 2.0 { :unclear } else { :disturbance })
+    :no_better if floor_ratio > (1.0 + ratio) / 2.0 => :closed(:unclear)
+    :no_better => :closed(outside_cause(@tried else panic("a trial is noted as it begins")))
     // An outside disturbance keeps its own period, whatever the gain.
     :period_shifted => :closed(:tuning)
     // A gain that's far too high still drives the output from limit to limit after one cut.

@@ -49,3 +49,8 @@ test "a target that jumps back and forth is a moving target too" {
     (edit plant, second) => plant.step(second, if second % 600 < 300 { 40.0 } else { 60.0 }),
   ) == (1.5, [:moving_target])
 }
+
+test "a target that a lively loop amplifies isn't mistaken for a disturbance" {
+  expect run(4.0, (edit plant, second) => plant.step(second, 50.0 + 6.0 * wave(second, 60.0)))
+    == (4.0, [:moving_target])
+}
