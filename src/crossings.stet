@@ -7,10 +7,20 @@ pub data HalfCycle { tally: Tally, final_target: F64 }
 
 type Side = above | below
 
+// A visit to the far side is a blip until it has this share of the time or the area of the half
+// cycle before it.
+const blip_share = 0.1
+
+// After a long spell on one side, the start of a fast swing looks like blips. So only this many
+// in a row are ignored.
+const most_blips = 4
+
 // Noise makes a measurement cross its target many times in a row. So a crossing only counts once
-// the measurement has gone on to leave the noise band on the far side.
+// the measurement has gone on to leave the noise band on the far side, for more than a blip.
 pub type Crossings {
-  side: Side? = none,  // Where the measurement last left the band.
+  side: Side? = none,  // The side that the current half cycle is on.
+  last_exit: Side? = none,  // Where the measurement last left the band.
+  visits: Int = 0,  // To the far side, during the current half cycle.
   open: HalfCycle? = none,  // From the last crossing that counted to the latest one of any kind.
   tail: Tally = Tally.empty(),  // Since the latest crossing.
   has_counted: Bool = false,  // Until one has counted, `open` began partway through a half cycle.
@@ -25,11 +35,23 @@ pub fn Crossings.follow(edit self, interval: Interval, noise_band: F64) -> HalfC
   if error.abs() <= noise_band { return none }
 
   side: Side = if error > 0.0 { :below } else { :above }
-  previous_side = replace(edit @side, side)
-  if previous_side is none or previous_side == side { return none }
+  is_new_visit = replace(edit @last_exit, side) != side
+  if @side is none { @side = side }
+  if @side == side { return none }
+  if is_new_visit { @visits += 1 }
+  if @visits <= most_blips and @is_blip(noise_band) { return none }
 
+  @side = side
+  @visits = 0
   finished = @open.take()
   if replace(edit @has_counted, true) { finished } else { none }
+}
+
+fn Crossings.is_blip(self, noise_band: F64) -> Bool {
+  before = @open?.tally else return false
+  before.mean_error() > noise_band  // Nothing is a blip after a calm.
+    and @tail.seconds < blip_share * before.seconds
+    and @tail.area < blip_share * before.area
 }
 
 fn Crossings.accumulate(edit self, interval: Interval) {

@@ -37,3 +37,16 @@ test "samples that lie exactly on the target make one crossing" {
   found = half_cycles(stream(9, t => errors[t.to_int() else panic("whole seconds")]), 0.0)
   expect found.map(half => (half.seconds, half.area)) == [(2.0, 1.0), (2.0, 1.0), (2.0, 1.0)]
 }
+
+test "a wild sample doesn't split a half cycle, and nor does a wobble at a crossing" {
+  spiked = stream(1050, t => if t.floor_mod(200.0) == 50.0 { -1.0 } else { sine(t, 200.0) })
+  wobbly = stream(1050, t => sine(t, 200.0) + 0.25 * sine(t, 8.0))
+  found = half_cycles(each(spiked, wobbly), 0.1)
+  expect found.size == 9 and found.all(half => half.seconds.is_near(100.0, 10.0))
+}
+
+test "a fast swing is followed at once after a calm, and soon after a long offset" {
+  (offset, expected) = each((0.05, 38), (5.0, 30))
+  found = half_cycles(stream(5400, t => if t < 5000.0 { offset } else { sine(t, 20.0) }), 0.1)
+  expect found.size == expected and found.all(half => half.seconds.is_near(10.0, 0.01))
+}
