@@ -74,6 +74,10 @@ pub data Status {
 pub data Group { id: GroupId, period: Duration, members: List<Text> }
 
 pub type Watchdog { options: Options, monitors: Map<Text, Monitor>, grouping: Groups, turns: Turns }
+  // A loop under trial holds its group's turn, and a turn has only one holder.
+  claim every name, monitor in @monitors {
+    if monitor.gain.is_under_trial() { monitor.group is some(id) and @turns.holder(id) == name }
+  }
 
 pub fn Watchdog.new(options: Options = Options {}) -> Watchdog {
   Watchdog { options, monitors: Map(), grouping: Groups.new(), turns: Turns.new() }

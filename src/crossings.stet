@@ -30,6 +30,8 @@ pub fn Crossings.new() -> Crossings { Crossings {} }
 
 // Returns the half cycle that this interval shows to be over, if there is one.
 pub fn Crossings.follow(edit self, interval: Interval, noise_band: F64) -> HalfCycle? {
+  claim if interval.to.error().abs() <= noise_band { result is none }
+
   @accumulate(interval)
   error = interval.to.error()
   if error.abs() <= noise_band { return none }

@@ -16,6 +16,9 @@ pub fn Detector.new(noise_band: F64) -> Detector { Detector { noise_band } }
 
 // Returns the half cycle that this interval shows to be over, if there is one.
 pub fn Detector.follow(edit self, interval: Interval) -> HalfCycle? {
+  claim if interval.to.error().abs() <= @noise_band { result is none }
+  claim identical(@noise_band, old @noise_band)
+
   @since_half_cycle += interval.length()
   if @swing is some(swing) and @since_half_cycle > swing.period * 3 / 2 { @swing = none }
 

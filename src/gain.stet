@@ -69,6 +69,14 @@ pub fn Gain.begin_trial(edit self, before: Swing, noise_band: F64) {
 
 // Passes an interval to the running trial, if there is one, and acts on its verdict.
 pub fn Gain.follow(edit self, interval: Interval, half: HalfCycle?, options: Options) -> Verdict? {
+  claim identical(@floor, old @floor)
+  claim if result is not none { (old self).stage is :trying(_, _) }
+  claim if result == :keep {
+    identical(some(@kept), (old self).on_trial()) and not @is_under_trial()
+  } else {
+    identical(@kept, old @kept) and identical(@on_trial(), (old self).on_trial())
+  }
+
   :trying(gain, trial) = edit @stage else return none
   lower = gain
   verdict = try trial.follow(interval, half, options)

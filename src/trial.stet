@@ -55,6 +55,13 @@ pub fn Trial.new(before: Swing, gain_ratio: F64, noise_band: F64) -> Trial {
 
 // Takes the next interval, and any half cycle that it completed. Returns none until it can judge.
 pub fn Trial.follow(edit self, interval: Interval, half: HalfCycle?, options: Options) -> Verdict? {
+  claim if result == :keep {
+    @after.error_swing() < @before.size * (1.0 - options.easing)
+      and @after.mean_error() <= @before.mean_error
+  }
+
+  claim identical(@before, old @before)
+
   if @before.could_hide_in(interval.length()) { return :restore(:missing_samples) }
 
   period = @before.period.float_seconds()
@@ -78,8 +85,10 @@ pub fn Trial.follow(edit self, interval: Interval, half: HalfCycle?, options: Op
 // stops swinging only to sit far from its target is no better off.
 fn has_eased(before: Swing, after: Tally, options: Options) -> Bool {
   // From the middle of the cycles before the trial to the middle of the measured ones.
-  fading = min(before.growth, 1.0).powi(settling_cycles + measured_cycles)
-  after.error_swing() < before.size * fading * (1.0 - options.easing)
+  trend = before.growth.powi(settling_cycles + measured_cycles)
+  goal = before.size * (1.0 - options.easing)
+  after.error_swing() < goal
+    and after.error_swing() < goal * trend
     and after.mean_error() <= before.mean_error
 }
 
