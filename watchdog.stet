@@ -10,7 +10,7 @@ import ./src/diagnosis
 import ./src/events
 import ./src/gain { Gain }
 import ./src/groups { GroupId, Groups }
-import ./src/monitor { Monitor }
+import ./src/monitor { Monitor, is_faithful }
 import ./src/options
 import ./src/tally
 import ./src/trial
@@ -64,6 +64,7 @@ pub data Status {
   gain: F64,       // What the controller should have now.
   kept_gain: F64,  // What it goes back to if a trial doesn't help.
   floor: F64,
+  noise_band: F64,
   is_under_trial: Bool,  // From a `lower` event until a `keep`, or until a `restore` is confirmed.
   period: Duration?,     // This is none unless the loop is swinging.
   group: GroupId?,
@@ -78,12 +79,16 @@ pub type Watchdog { options: Options, monitors: Map<Text, Monitor>, grouping: Gr
   claim every name, monitor in @monitors {
     if monitor.gain.is_under_trial() { monitor.group is some(id) and @turns.holder(id) == name }
   }
+  claim every name, monitor in @monitors { monitor.name == name }
 
 pub fn Watchdog.new(options: Options = Options {}) -> Watchdog {
   Watchdog { options, monitors: Map(), grouping: Groups.new(), turns: Turns.new() }
 }
 
 pub fn Watchdog.watch(edit self, name: Str, settings: Settings) fails Refusal {
+  claim if succeeds { starts_from(@status(name), settings) } else { identical(self, old self) }
+  claim others_are_untouched(old self, self, name)
+
   if @monitors.has(name) { fail :already_watched }
   @monitors[name] = new_monitor(name, settings)
 }
@@ -91,6 +96,9 @@ pub fn Watchdog.watch(edit self, name: Str, settings: Settings) fails Refusal {
 // Starts a loop afresh, after its gain, floor or noise band was changed by hand. This drops any
 // trial without restoring anything, since the new gain is the one that's wanted.
 pub fn Watchdog.retune(edit self, name: Str, settings: Settings) fails Refusal {
+  claim if succeeds { starts_from(@status(name), settings) } else { identical(self, old self) }
+  claim others_are_untouched(old self, self, name)
+
   edit monitor = @monitors.get(name) else fail :unknown_loop
   previous = replace(edit monitor, new_monitor(name, settings))
   if previous.group is some(id) {
@@ -106,6 +114,10 @@ fn new_monitor(name: Str, settings: Settings) -> Monitor fails Refusal {
 }
 
 pub fn Watchdog.unwatch(edit self, name: Str) fails Refusal {
+  claim succeeds == ((old self).status(name)?.is_under_trial == false)
+  claim if succeeds { @status(name) is none } else { identical(self, old self) }
+  claim others_are_untouched(old self, self, name)
+
   monitor = @monitors.get(name) else fail :unknown_loop
   if monitor.gain.is_under_trial() { fail :under_trial }
   if monitor.group is some(id) { @grouping.leave(id) }
@@ -114,6 +126,25 @@ pub fn Watchdog.unwatch(edit self, name: Str) fails Refusal {
 
 // Takes a loop's next sample, and returns what has changed for that loop. That's usually nothing.
 pub fn Watchdog.observe(edit self, name: Str, sample: Sample) -> List<Event> fails Refusal {
+  spec was = (old self).status(name)
+
+  claim succeeds == (is_in_range(sample) and (old self).comes_next(name, sample.time))
+  claim if fails { identical(self, old self) }
+  claim others_are_untouched(old self, self, name)
+  claim if succeeds {
+    was is some(before)
+      and @status(name) is some(after)
+      and is_fair_step(name, before, after, result)
+  }
+
+  // A sample inside the noise band never starts a trial, whatever came before it.
+  claim if succeeds
+      and was is some(before)
+      and (sample.target - sample.measurement).abs() <= before.noise_band {
+    (every event in result { event is not :lower(_, _, _) })
+      and (before.is_under_trial or @status(name)?.is_under_trial == false)
+  }
+
   edit monitor = @monitors.get(name) else fail :unknown_loop
   if not is_in_range(sample) { fail :bad_sample }
   if monitor.latest is some(latest) and sample.time <= latest.time { fail :out_of_order }
@@ -134,6 +165,17 @@ pub fn Watchdog.observe(edit self, name: Str, sample: Sample) -> List<Event> fai
 
 // Says that the controller now has the gain that a `lower` or `restore` event asked for.
 pub fn Watchdog.confirm(edit self, name: Str, gain: F64) fails Refusal {
+  claim if fails { identical(self, old self) }
+  claim others_are_untouched(old self, self, name)
+  claim keeps_gain((old self).status(name), @status(name))
+
+  // A trial that wasn't kept only ends when the controller has its previous gain again.
+  claim if (old self).status(name) is some(before)
+      and before.is_under_trial
+      and gain != before.kept_gain {
+    @status(name)?.is_under_trial == true
+  }
+
   edit monitor = @monitors.get(name) else fail :unknown_loop
   if not monitor.confirm(gain) { fail :not_recommended }
   release_turn(name, monitor, edit @turns)
@@ -142,6 +184,15 @@ pub fn Watchdog.confirm(edit self, name: Str, gain: F64) fails Refusal {
 // Declines or stops a loop's trial, and returns the `restore` event. It returns no event if
 // there's nothing to stop.
 pub fn Watchdog.cancel(edit self, name: Str) -> List<Event> fails Refusal {
+  claim if fails { identical(self, old self) }
+  claim others_are_untouched(old self, self, name)
+  claim keeps_gain((old self).status(name), @status(name))
+  claim if succeeds {
+    every event in result { restores_exactly(event, old self) }
+  }
+
+  claim if @status(name) is some(after) { identical(after.gain, after.kept_gain) }
+
   edit monitor = @monitors.get(name) else fail :unknown_loop
   var news = List<Event>()
   monitor.abandon(:canceled, edit news)
@@ -151,6 +202,9 @@ pub fn Watchdog.cancel(edit self, name: Str) -> List<Event> fails Refusal {
 // Ends the swings and trials of loops that have gone silent. Call it now and then, with a time up
 // to which you've passed on every sample that you have.
 pub fn Watchdog.expire(edit self, now: Moment) -> List<Event> {
+  claim every name: Text { keeps_gain((old self).status(name), @status(name)) }
+  claim every event in result { event is :stopped(_) or restores_exactly(event, old self) }
+
   var news = List<Event>()
   for _, edit monitor in @monitors {
     monitor.expire(now, edit news)
@@ -194,11 +248,17 @@ fn is_in_range(sample: Sample) -> Bool {
 
 // Returns none if the loop isn't being watched.
 pub fn Watchdog.status(self, name: Str) -> Status? {
+  claim if result is some(status) {
+    status.floor <= status.gain <= status.kept_gain
+      and (status.is_under_trial or identical(status.gain, status.kept_gain))
+  }
+
   monitor = try @monitors.get(name)
   Status {
     gain: monitor.gain.recommended(),
     kept_gain: monitor.gain.kept,
     floor: monitor.gain.floor,
+    noise_band: monitor.detector.noise_band,
     is_under_trial: monitor.gain.is_under_trial(),
     period: monitor.detector.swing?.period,
     group: monitor.group,
@@ -217,4 +277,56 @@ pub fn Watchdog.groups(self) -> List<Group> {
     members.map((id, names) => Group { id, period: @grouping.period(id), members: names.sorted() })
   all.sort_by(group => group.period)
   all
+}
+
+// The claims above are written in these terms.
+
+spec fn Watchdog.comes_next(self, name: Str, time: Moment) -> Bool {
+  monitor = @monitors.get(name) else return false
+  if monitor.latest is some(latest) { time > latest.time } else { true }
+}
+
+spec fn others_are_untouched(before: Watchdog, after: Watchdog, name: Str) -> Bool {
+  every other: Text {
+    other == name or identical(after.monitors.get(other), before.monitors.get(other))
+  }
+}
+
+spec fn starts_from(status: Status?, settings: Settings) -> Bool {
+  status is some(now)
+    and identical(now.kept_gain, settings.gain)
+    and identical((now.floor, now.noise_band), (settings.floor, settings.noise_band))
+    and not now.is_under_trial
+}
+
+// The loop has the same gain to go back to and the same limits, and hasn't begun a trial.
+spec fn keeps_gain(before: Status?, after: Status?) -> Bool {
+  was = before else return after is none
+  after is some(now)
+    and identical(now.kept_gain, was.kept_gain)
+    and identical((now.floor, now.noise_band), (was.floor, was.noise_band))
+    and (was.is_under_trial or not now.is_under_trial)
+}
+
+spec fn restores_exactly(event: Event, before: Watchdog) -> Bool {
+  event is :restore(name, to, _) and identical(some(to), before.status(name)?.kept_gain)
+}
+
+// What one sample may do to its loop's gain, and say about it.
+spec fn is_fair_step(name: Str, before: Status, after: Status, news: [Event]) -> Bool {
+  is_kept = any event in news { event is :keep(_, _) }
+  identical((after.floor, after.noise_band), (before.floor, before.noise_band))
+    and (is_kept or identical(after.kept_gain, before.kept_gain))
+    and (is_kept or after.is_under_trial or not before.is_under_trial)
+    and every event in news {
+      match event {
+        :lower(who, from, to) => who == name
+          and after.is_under_trial
+          and identical(from, after.kept_gain)
+          and after.floor <= to < from
+        :keep(who, gain) => who == name and identical(gain, after.kept_gain)
+        :restore(who, to, _) => who == name and identical(to, before.kept_gain)
+        :swinging(_, _) | :stopped(_) | :diagnosed(_, _) => true
+      }
+    }
 }

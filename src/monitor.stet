@@ -15,7 +15,7 @@ import ./trial { Reason, Verdict, settling_cycles }
 const rest = 2 * (settling_cycles + cycles_needed)
 
 pub type Monitor {
-  name: Text,
+  pub readonly name: Text,
   pub readonly gain: Gain,
   pub readonly detector: Detector,
   diagnosis: Diagnosis = Diagnosis.new(),
@@ -31,6 +31,22 @@ pub fn Monitor.new(name: Str, take gain: Gain, noise_band: F64) -> Monitor {
   Monitor { name, gain, detector: Detector.new(noise_band) }
 }
 
+// What any event but `lower` may say about a gain, given the monitor before and after.
+pub spec fn is_faithful(event: Event, before: Monitor, after: Monitor) -> Bool {
+  match event {
+    :lower(_, _, _) => false
+    :keep(name, gain) => name == before.name and identical(gain, after.gain.kept)
+    :restore(name, to, _) => name == before.name and identical(to, before.gain.kept)
+    :swinging(_, _) | :stopped(_) | :diagnosed(_, _) => true
+  }
+}
+
+pub spec fn has_same_settings(a: Monitor, b: Monitor) -> Bool {
+  a.name == b.name
+    and identical(a.gain.floor, b.gain.floor)
+    and identical(a.detector.noise_band, b.detector.noise_band)
+}
+
 // Returns true if the sample shows that a half cycle is over.
 pub fn Monitor.observe(
   edit self,
@@ -38,6 +54,17 @@ pub fn Monitor.observe(
   options: Options,
   edit events: List<Event>,
 ) -> Bool {
+  proved require events.is_empty()
+
+  claim has_same_settings(self, old self) and identical(@group, old @group)
+  claim if sample.error().abs() <= @detector.noise_band { not result }
+  claim if @gain.is_under_trial() { (old self).gain.is_under_trial() }
+  claim every event in events { is_faithful(event, old self, self) }
+  claim identical(@gain.kept, old @gain.kept) or any event in events { event is :keep(_, _) }
+  claim if (old self).gain.is_under_trial() and not @gain.is_under_trial() {
+    any event in events { event is :keep(_, _) }
+  }
+
   previous = replace(edit @latest, sample) else return false
   interval = Interval { from: previous, to: sample }
   was_swinging = @detector.swing is not none
