@@ -46,7 +46,7 @@ pub type Trial {
   whole: Tally = Tally.empty(),
   pub readonly after: Tally = Tally.empty(),  // This and the next leave out the settling time.
   halves: List<HalfCycle> = [],
-  has_acted: Bool = false,  // Whether the output has moved since the trial's first period.
+  has_acted: Bool = false,  // Whether the output has moved since the trial's first sample.
 }
 
 pub fn Trial.new(before: Swing, gain_ratio: F64, noise_band: F64) -> Trial {
@@ -71,7 +71,7 @@ pub fn Trial.follow(edit self, interval: Interval, half: HalfCycle?, options: Op
     if half is some(finished) { @halves.push(finished) }
   }
 
-  if interval.to.output != interval.from.output and @whole.seconds >= period { @has_acted = true }
+  if interval.to.output != interval.from.output and @whole.seconds > 0.0 { @has_acted = true }
   @whole.add(tally)
   is_alarming = @whole.area > alarming_growth * @before.worst_error * max(@whole.seconds, period)
   if not is_alarming and @after.seconds < F64(measured_cycles) * period { return none }
@@ -104,9 +104,9 @@ fn Trial.unfairness(self) -> Reason? {
 }
 
 // A controller in manual, or a feed that repeats its last values, also looks calm. But a working
-// controller only goes still after the swing has wound down, and then only near its target.
+// controller only goes still near its target, and it moves first unless no error at all is left.
 fn Trial.was_idle(self) -> Bool {
-  @after.seconds > 0.0
+  @after.area > 0.0
     and @after.output_swing() == 0.0
     and (not @has_acted or @after.mean_error() > @noise_band)
 }

@@ -36,6 +36,11 @@ test "a swing that winds down to perfect stillness has eased" {
   expect judge(steady, t => scaled(t, max(0.0, F64(750 - t) / 150.0))).0 == :keep
 }
 
+test "a swing that ends at once, or within a period, has eased" {
+  expect judge(steady, t => scaled(t, 0.0)).0 == :keep
+  expect judge(steady, t => if t < 610 { scaled(t, 1.0) } else { with_error(t, 0.005) }).0 == :keep
+}
+
 test "a swing that shrinks too little, or grows, is no better" {
   size = each(0.76, 1.0, 2.0)
   expect judge(steady, t => scaled(t, size)) == (:restore(:no_better), 480)

@@ -54,3 +54,22 @@ test "a target that a lively loop amplifies isn't mistaken for a disturbance" {
   expect run(4.0, (edit plant, second) => plant.step(second, 50.0 + 6.0 * wave(second, 60.0)))
     == (4.0, [:moving_target])
 }
+
+test "README's tank, which settles in one step at half the gain, keeps that gain" {
+  var gain = 2.0, level = 1.0, dog = Watchdog.new()
+  dog.watch("tank", Settings { gain, floor: 0.25, noise_band: 0.05 })
+  for second in 0..60 {
+    output = gain * (0.0 - level)
+    time = Moment.epoch() + 1s * second
+    for event in dog.observe("tank", Sample { time, target: 0.0, measurement: level, output }) {
+      if event is :lower(_, _, to) | :restore(_, to, _) {
+        gain = to
+        dog.confirm("tank", to)
+      }
+    }
+
+    level += output
+  }
+
+  expect dog.status("tank") is some(status) and status.kept_gain == 1.0 and status.cause == :tuning
+}
