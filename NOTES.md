@@ -1,9 +1,10 @@
 # Notes
 
 ## Open questions
-- **Who changes a gain?** SPEC.md says both "tries" and "recommends". The watchdog only recommends, and a trial starts when the caller confirms that the controller has the lower gain.
+- **Who changes a gain?** SPEC.md says both "tries" and "recommends". The watchdog only recommends, and starts measuring when the caller confirms that the controller has the lower gain.
 - **Which gain?** Each loop declares one, which is meant to be the controller's overall gain.
-- **What is "really eases"?** The swing has to shrink by a quarter more than it was already fading, and the mean error mustn't grow.
+- **What is "really eases"?** The swing has to shrink by a quarter more than it was already fading, and the mean error mustn't grow. The old gain isn't tried again to rule out a coincidence, since that would set a calm loop swinging.
+- **What if none of the three causes can be shown?** The watchdog reports a fourth, `unclear`, and doesn't guess.
 
 ## What must always hold
 1. Swings inside my noise band never trigger an intervention.
@@ -12,3 +13,18 @@
 4. No gain ever drops below its floor.
 5. A lower gain is kept only if the swinging really eased.
 6. A call that's refused changes nothing.
+
+## Other rules
+- The noise band is a distance to either side of the target, and its edge is inside it.
+- A swing that never crosses its target isn't seen.
+- Each half cycle has to accumulate more error than a sine that just fills the noise band.
+- A swing has stopped when its cycles become uneven, or after one and a half periods without a crossing.
+- A sample's values have to be within 1e100 of 0, so that their squares can be summed. Each loop's times have to rise. After a clock is set back, `retune` starts the loop afresh.
+- Advice comes at least two periods after a swing is recognized, so that the rest of its group can be recognized too.
+- Nobody leaves a group while it has a trial. A loop in another group also waits, if its period is close to the trial's.
+- After a trial, those loops rest for eight cycles.
+- Advice that isn't confirmed stands for as long as the swing does. Then it's withdrawn by a `restore`, which has to be confirmed like any other.
+- A trial is void, and restored, if the target moves unusually, the output stands still, or samples are over three quarters of a period apart. A loop whose trial was void, withdrawn or canceled is tried again later, and others that are waiting go first.
+- If the output was still at its limits in a failed trial, the next trial cuts deeper, starting from the restored gain.
+- After any other failed trial, the loop isn't tried again until its period changes, its swing doubles, it's calm for 100 periods, or it's retuned.
+- A loop under trial can't be unwatched, since its previous gain would be lost.
