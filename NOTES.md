@@ -4,6 +4,7 @@
 - **Who changes a gain?** SPEC.md says both "tries" and "recommends". The watchdog only recommends, and starts measuring when the caller confirms that the controller has the lower gain.
 - **Which gain?** Each loop declares one, which is meant to be the controller's overall gain.
 - **What is "really eases"?** The swing has to shrink by a quarter more than it was already fading, and the mean error mustn't grow. The old gain isn't tried again to rule out a coincidence, since that would set a calm loop swinging.
+- **When is a noisy swing inside the band?** Noise can take a swing's peaks out of the band, so the watchdog asks for more than peaks (see below), and leans toward leaving a loop alone. A clean sine is seen from about 1.1 times the band, and a very noisy one from about 1.7 times.
 - **What if none of the three causes can be shown?** The watchdog reports a fourth, `unclear`, and doesn't guess.
 
 ## What must always hold
@@ -17,7 +18,7 @@
 ## Other rules
 - The noise band is a distance to either side of the target, and its edge is inside it.
 - A swing that never crosses its target isn't seen.
-- Each half cycle has to accumulate more error than a sine that just fills the noise band.
+- A swing is outside the noise band if each of its last ten half cycles either averages outside it, or stays outside for over a quarter of its length without a break. Each also has to accumulate more error than a sine that just fills the band.
 - A swing has stopped when its cycles become uneven, or after one and a half periods without a crossing.
 - A sample's values have to be within 1e100 of 0, so that their squares can be summed. Each loop's times have to rise. After a clock is set back, `retune` starts the loop afresh.
 - Advice comes at least two periods after a swing is recognized, so that the rest of its group can be recognized too.

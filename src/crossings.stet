@@ -3,7 +3,27 @@
 import ./tally { Interval, Tally }
 
 // The time from one crossing to the next.
-pub data HalfCycle { tally: Tally, final_target: F64 }
+pub data HalfCycle {
+  tally: Tally,
+  final_target: F64,
+  longest_stay: F64,  // The most seconds that it spent outside the noise band without a break.
+}
+
+// Unbroken stays outside the noise band, in seconds.
+type Stays { latest: F64 = 0.0, longest: F64 = 0.0 }
+
+// Follows the error along a straight line, which doesn't cross the target.
+fn Stays.follow(edit self, from: F64, to: F64, seconds: F64, noise_band: F64) {
+  (first, last) = (from.abs() - noise_band, to.abs() - noise_band)
+  match (first > 0.0, last > 0.0) {
+    (false, false) => return
+    (false, true) => @latest = seconds * last / (last - first)
+    (true, true) => @latest += seconds
+    (true, false) => @latest += seconds * first / (first - last)
+  }
+
+  if @latest > @longest { @longest = @latest }
+}
 
 type Side = above | below
 
@@ -23,6 +43,7 @@ pub type Crossings {
   visits: Int = 0,  // To the far side, during the current half cycle.
   open: HalfCycle? = none,  // From the last crossing that counted to the latest one of any kind.
   tail: Tally = Tally.empty(),  // Since the latest crossing.
+  stays: Stays = Stays {},  // Also since the latest crossing.
   has_counted: Bool = false,  // Until one has counted, `open` began partway through a half cycle.
 }
 
@@ -32,7 +53,7 @@ pub fn Crossings.new() -> Crossings { Crossings {} }
 pub fn Crossings.follow(edit self, interval: Interval, noise_band: F64) -> HalfCycle? {
   claim if interval.to.error().abs() <= noise_band { result is none }
 
-  @accumulate(interval)
+  @accumulate(interval, noise_band)
   error = interval.to.error()
   if error.abs() <= noise_band { return none }
 
@@ -56,13 +77,23 @@ fn Crossings.is_blip(self, noise_band: F64) -> Bool {
     and @tail.area < blip_share * before.area
 }
 
-fn Crossings.accumulate(edit self, interval: Interval) {
-  crossing = interval.crossing() else return @tail.add(interval.tally())
+fn Crossings.accumulate(edit self, interval: Interval, noise_band: F64) {
+  (from, to) = (interval.from.error(), interval.to.error())
+  crossing = interval.crossing() else {
+    whole = interval.tally()
+    @stays.follow(from, to, whole.seconds, noise_band)
+    return @tail.add(whole)
+  }
+
   (before, after) = interval.split(crossing)
+  @stays.follow(from, 0.0, before.seconds, noise_band)
   @open = HalfCycle {
     tally: Tally.total([@open?.tally else Tally.empty(), @tail, before]),
     final_target: interval.target_at(crossing),
+    longest_stay: max(@open?.longest_stay else 0.0, @stays.longest),
   }
 
   @tail = after
+  @stays = Stays {}
+  @stays.follow(0.0, to, after.seconds, noise_band)
 }

@@ -50,3 +50,14 @@ test "a fast swing is followed at once after a calm, and soon after a long offse
   found = half_cycles(stream(5400, t => if t < 5000.0 { offset } else { sine(t, 20.0) }), 0.1)
   expect found.size == expected and found.all(half => half.seconds.is_near(10.0, 0.01))
 }
+
+test "a half cycle's longest stay outside the band ends where the error dips back in" {
+  // The band's edge is halfway from 0.5 to 1.5, and a quarter of the way from 2 to -2.
+  errors = [-2.0, -2.0, 2.0, 1.5, 0.5, 1.5, 0.5, -0.5, -1.5, -0.5, -1.5, -2.0, -2.0, 2.0, 2.0]
+  var crossings = Crossings.new(), stays = List<F64>()
+  for interval in intervals(stream(14, t => errors[t.to_int() else panic("whole seconds")])) {
+    if crossings.follow(interval, 1.0) is some(half) { stays.push(half.longest_stay) }
+  }
+
+  expect stays == [1.75, 2.75]
+}

@@ -13,6 +13,9 @@ const length_tolerance = 0.2
 // A swing is dying out if its latest cycle is less than this share of its largest.
 const sustained_share = 0.75
 
+// A stay outside the noise band is more than a noisy peak if it lasts this share of a half cycle.
+const stay_share = 0.25
+
 // The sizes are those of the median cycle, so that one upset doesn't distort them.
 pub data Swing {
   period: Duration,
@@ -52,9 +55,12 @@ pub fn recognize(halves: [HalfCycle], noise_band: F64) -> Swing? {
 }
 
 // Noise can push the peaks of a small swing out of the band. So a half cycle also has to
-// accumulate more error than a sine that just fills the band (Hägglund's test).
+// accumulate more error than a sine that just fills the band (Hägglund's test). A flatter wave can
+// do that from inside the band, but it can't average outside, and noise only takes it out briefly.
 fn outweighs_noise(half: HalfCycle, noise_band: F64) -> Bool {
-  half.tally.mean_error() > noise_band * 2.0 / pi
+  error = half.tally.mean_error()
+  error > noise_band * 2.0 / pi
+    and (error > noise_band or half.longest_stay > stay_share * half.tally.seconds)
 }
 
 // Returns the mean length of the cycles, if there are several and they're all about that long.
