@@ -51,7 +51,7 @@ Bad input fails with a `Refusal`. Keep sending samples while a loop is calm, sev
 ## How it decides
 1. It adds up the error between target crossings. A loop is **swinging** after five cycles that are about equally long, leave the noise band on both sides, and aren't dying out.
 2. Loops whose periods are within 15% form a **group**. The one that's furthest outside its noise band is tried first.
-3. A **trial** halves the gain, or takes it to its floor. It waits three periods and measures five. The gain is kept if the swing shrank by over a quarter, beyond any fading that had already begun, and the mean error didn't grow. It's restored early if the error triples.
+3. A **trial** halves the gain, or takes it to its floor. It waits three periods and measures five. The gain is kept if the swing shrank by over a quarter, beyond any fading that had already begun, and the mean error didn't grow. It's restored early if the error triples, or if the output stands still for a period when it has reason to move.
 
 | Cause | What showed it |
 |-|-|

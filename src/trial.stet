@@ -2,6 +2,7 @@
 
 import ./crossings { HalfCycle }
 import ./options { Options }
+import ./stillness { Stillness }
 import ./swing { Swing, regular_period }
 import ./tally { Interval, Tally }
 
@@ -42,15 +43,14 @@ pub fn Reason.is_void(self) -> Bool {
 pub type Trial {
   pub readonly before: Swing,
   gain_ratio: F64,  // The trial's gain, as a share of the previous one.
-  noise_band: F64,
+  stillness: Stillness,
   whole: Tally = Tally.empty(),
   pub readonly after: Tally = Tally.empty(),  // This and the next leave out the settling time.
   halves: List<HalfCycle> = [],
-  has_acted: Bool = false,  // Whether the output has moved since the trial's first sample.
 }
 
 pub fn Trial.new(before: Swing, gain_ratio: F64, noise_band: F64) -> Trial {
-  Trial { before, gain_ratio, noise_band }
+  Trial { before, gain_ratio, stillness: Stillness.new(before.size, noise_band) }
 }
 
 // Takes the next interval, and any half cycle that it completed. Returns none until it can judge.
@@ -71,12 +71,17 @@ pub fn Trial.follow(edit self, interval: Interval, half: HalfCycle?, options: Op
     if half is some(finished) { @halves.push(finished) }
   }
 
-  if interval.to.output != interval.from.output and @whole.seconds > 0.0 { @has_acted = true }
   @whole.add(tally)
+  @stillness.follow(interval)
+  is_idle = @stillness.is_idle(@before.period)
   is_alarming = @whole.area > alarming_growth * @before.worst_error * max(@whole.seconds, period)
-  if not is_alarming and @after.seconds < F64(measured_cycles) * period { return none }
 
-  if @unfairness() is some(reason) { return :restore(reason) }
+  // The loop may have just gone to manual, so the verdict waits for a still output to move.
+  is_due = @after.seconds >= F64(measured_cycles) * period and not @stillness.is_suspicious
+  if not (is_due or is_idle or is_alarming) { return none }
+
+  if @has_target_moved() { return :restore(:target_moved) }
+  if is_idle { return :restore(:output_idle) }
   if is_alarming { return :restore(:worse) }
   if has_eased(@before, @after, options) { :keep } else { :restore(@explain_failure(options)) }
 }
@@ -92,23 +97,9 @@ fn has_eased(before: Swing, after: Tally, options: Options) -> Bool {
     and after.mean_error() <= before.mean_error
 }
 
-fn Trial.unfairness(self) -> Reason? {
-  // A trial is longer than the cycles before it, so a steady ramp covers up to twice as much.
-  if @whole.target_swing() > 2.0 * @before.target_swing + @before.size / 2.0 {
-    :target_moved
-  } else if @was_idle() {
-    :output_idle
-  } else {
-    none
-  }
-}
-
-// A controller in manual, or a feed that repeats its last values, also looks calm. But a working
-// controller only goes still near its target, and it moves first unless no error at all is left.
-fn Trial.was_idle(self) -> Bool {
-  @after.area > 0.0
-    and @after.output_swing() == 0.0
-    and (not @has_acted or @after.mean_error() > @noise_band)
+// A trial is longer than the cycles before it, so a steady ramp covers up to twice as much.
+fn Trial.has_target_moved(self) -> Bool {
+  @whole.target_swing() > 2.0 * @before.target_swing + @before.size / 2.0
 }
 
 fn Trial.explain_failure(self, options: Options) -> Reason {

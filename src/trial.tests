@@ -79,6 +79,39 @@ test "calm doesn't count if the controller was switched to manual" {
   expect judge(steady, t => Sample { ..scaled(t, 0.1), output: 40.0 }).0 == :restore(:output_idle)
 }
 
+// The swing has all but gone, and the output is held from `from` to `to` seconds into the trial.
+fn held(second: Int, from: Int, to: Int) -> Sample {
+  sample = scaled(second, 0.005)
+  if from <= second - start <= to { Sample { ..sample, output: 40.0 } } else { sample }
+}
+
+test "a trial is void a period after its output stops, even in its last second" {
+  from = each(1, 30, 179, 181, 400, 479)
+  expect judge(steady, t => held(t, from, 1000)) == (:restore(:output_idle), from + 60)
+}
+
+test "an output may pause for less than a period" {
+  expect judge(steady, t => held(t, 30, 89)) == (:keep, 480)
+  expect judge(steady, t => held(t, 30, 90)) == (:restore(:output_idle), 90)
+  expect judge(steady, t => held(t, 470, 500)) == (:keep, 501)
+}
+
+test "a still output is idle if the error moved, even if that has since halted" {
+  expect judge(steady, t => Sample { ..held(min(t, 640), 30, 1000), time: at(t) })
+    == (:restore(:output_idle), 90)
+}
+
+test "a still output is idle if only the change of gain ever moved it" {
+  expect judge(steady, t => with_error(t, 0.005)).0 == :restore(:output_idle)
+}
+
+test "an output isn't idle because the error's last moves are lost to rounding" {
+  expect judge(steady, t => {
+    error = 0.9.powi(t - start)
+    Sample { ..with_error(t, error), output: 40.0 + 0.5 * error }
+  }) == (:keep, 480)
+}
+
 test "calm doesn't count if the feed froze" {
   expect judge(steady, t => Sample { ..scaled(min(t, 722), 1.0), time: at(t) }).0
     == :restore(:output_idle)

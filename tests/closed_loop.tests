@@ -1,6 +1,6 @@
 // The watchdog on a simulated process, which goes unstable at a gain of about 6.
 
-import watchdog { Cause, Sample, Settings, Watchdog }
+import watchdog { Cause, Event, Sample, Settings, Watchdog }
 import ../demo/plant { Plant, wave }
 
 // Follows all advice for four hours, and returns the final gain and the causes that were reported.
@@ -53,6 +53,29 @@ test "a target that jumps back and forth is a moving target too" {
 test "a target that a lively loop amplifies isn't mistaken for a disturbance" {
   expect run(4.0, (edit plant, second) => plant.step(second, 50.0 + 6.0 * wave(second, 60.0)))
     == (4.0, [:moving_target])
+}
+
+test "a loop that's put in manual at any point of its trial gets its gain back" {
+  delay = each(1, 30, 100, 150, 250, 325)
+  var plant = Plant.new(7.0, lag: 40.0, dead_time: 10, seed: 1)
+  var dog = Watchdog.new(), manual_at: Int? = none, outcome = List<Event>()
+  dog.watch("heat", Settings { gain: 7.0, floor: 0.2, noise_band: 0.3 })
+  for second in 0..1200 {
+    if manual_at == second { plant = Plant { ..plant, gain: 0.0, integral: 50.0 } }
+    for event in dog.observe("heat", plant.step(second)) {
+      match event {
+        :lower(_, _, to) => {
+          plant.gain = to
+          dog.confirm("heat", to)
+          manual_at = second + delay
+        }
+        :keep(_, _) | :restore(_, _, _) | :diagnosed(_, _) => outcome.push(event)
+        :swinging(_, _) | :stopped(_) => {}
+      }
+    }
+  }
+
+  expect outcome == [:restore("heat", 7.0, :output_idle)]
 }
 
 test "README's tank, which settles in one step at half the gain, keeps that gain" {

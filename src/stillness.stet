@@ -1,0 +1,44 @@
+// Notices an output that stands still when a working controller would move it. A loop in manual, or
+// a feed that repeats its last values, looks calm whatever the gain.
+
+import ./tally { Interval }
+
+// A change of the error that's less than this share of the swing may be lost to rounding.
+const rounding_share = 1e-9
+
+pub type Stillness {
+  noise_band: F64,
+  rounding: F64,
+  has_begun: Bool = false,
+  has_acted: Bool = false,  // The first move doesn't count, since the change of gain may cause it.
+  length: Duration = 0s,  // Since the output last moved.
+  pub readonly is_suspicious: Bool = false,  // Whether it has had a reason to move in that time.
+}
+
+pub fn Stillness.new(swing_size: F64, noise_band: F64) -> Stillness {
+  Stillness { noise_band, rounding: rounding_share * swing_size }
+}
+
+pub fn Stillness.follow(edit self, interval: Interval) {
+  if interval.to.output == interval.from.output {
+    @length += interval.length()
+    if @calls_for_action(interval) { @is_suspicious = true }
+  } else {
+    @has_acted = @has_begun
+    @length = 0s
+    @is_suspicious = false
+  }
+
+  @has_begun = true
+}
+
+// A working controller only rests on its target, or once it has brought the error to a halt in the
+// noise band.
+fn Stillness.calls_for_action(self, interval: Interval) -> Bool {
+  error = interval.to.error()
+  has_halted = (error - interval.from.error()).abs() <= @rounding
+  error != 0.0 and not (@has_acted and has_halted and error.abs() <= @noise_band)
+}
+
+// An output at its limits stands still too, but only for a part of each cycle.
+pub fn Stillness.is_idle(self, period: Duration) -> Bool { @is_suspicious and @length >= period }
