@@ -68,7 +68,8 @@ These hold for every input and every order of calls, for the calls that return.
 - Two loops in the same group are never under trial together. A trial lasts from the advice until the gain is kept, its restoring is confirmed, or you retune the loop.
 - Every `restore` names exactly the gain from before the trial. That gain only changes with a `keep` event or a `retune`.
 - No gain that's recommended is below the loop's floor, and only `retune` changes a floor.
-- The function that judges a trial only passes it if the measured swing shrank by more than `easing`, and the measured mean error didn't grow. The measuring, and acting on that verdict, are only tested.
+- A `keep` only names a gain that was advised and that you confirmed. Its trial has counted each sample since then once, left out three periods and measured at least five. The measured swing is smaller by more than `easing` than the one at your confirmation, and than its trend would have left it. The measured mean error is no larger. The arithmetic that gives a swing's size, trend and mean error is only tested.
+- A `keep` never comes with a sample in which the error moved and the output didn't, unless the error reached 0 or moved by at most a billionth of the swing.
 - A refused call changes nothing, and `observe` refuses only an unknown loop, a value out of range, or a sample out of order.
 
 ## What's only tested

@@ -12,6 +12,7 @@ import ./src/gain { Gain }
 import ./src/groups { GroupId, Groups }
 import ./src/monitor { Monitor, is_faithful }
 import ./src/options
+import ./src/rules { counts_sample, may_keep, measures_nothing, starts_if_advised }
 import ./src/tally
 import ./src/trial
 import ./src/turns { Turns }
@@ -80,6 +81,7 @@ pub type Watchdog { options: Options, monitors: Map<Text, Monitor>, grouping: Gr
     if monitor.gain.is_under_trial() { monitor.group is some(id) and @turns.holder(id) == name }
   }
   claim every name, monitor in @monitors { monitor.name == name }
+  claim every pub method { identical(@options, old @options) }
 
 pub fn Watchdog.new(options: Options = Options {}) -> Watchdog {
   Watchdog { options, monitors: Map(), grouping: Groups.new(), turns: Turns.new() }
@@ -145,6 +147,17 @@ pub fn Watchdog.observe(edit self, name: Str, sample: Sample) -> List<Event> fai
       and (before.is_under_trial or @status(name)?.is_under_trial == false)
   }
 
+  // A gain is only kept if it was confirmed, and the samples since then show that the swing eased.
+  claim if succeeds {
+    counts_sample((old @monitors)[name], @monitors[name], sample)
+  }
+
+  claim if succeeds {
+    every event in result {
+      if event is :keep(_, gain) { may_keep((old @monitors)[name], gain, sample, @options) }
+    }
+  }
+
   edit monitor = @monitors.get(name) else fail :unknown_loop
   if not is_in_range(sample) { fail :bad_sample }
   if monitor.latest is some(latest) and sample.time <= latest.time { fail :out_of_order }
@@ -168,6 +181,9 @@ pub fn Watchdog.confirm(edit self, name: Str, gain: F64) fails Refusal {
   claim if fails { identical(self, old self) }
   claim others_are_untouched(old self, self, name)
   claim keeps_gain((old self).status(name), @status(name))
+  claim if succeeds {
+    starts_if_advised((old @monitors)[name], @monitors[name], gain)
+  }
 
   // A trial that wasn't kept only ends when the controller has its previous gain again.
   claim if (old self).status(name) is some(before)
@@ -192,6 +208,7 @@ pub fn Watchdog.cancel(edit self, name: Str) -> List<Event> fails Refusal {
   }
 
   claim if @status(name) is some(after) { identical(after.gain, after.kept_gain) }
+  claim if succeeds { measures_nothing((old @monitors)[name], @monitors[name]) }
 
   edit monitor = @monitors.get(name) else fail :unknown_loop
   var news = List<Event>()
@@ -204,6 +221,9 @@ pub fn Watchdog.cancel(edit self, name: Str) -> List<Event> fails Refusal {
 pub fn Watchdog.expire(edit self, now: Moment) -> List<Event> {
   claim every name: Text { keeps_gain((old self).status(name), @status(name)) }
   claim every event in result { event is :stopped(_) or restores_exactly(event, old self) }
+  claim every name, before in old @monitors {
+    @monitors.get(name) is some(after) and measures_nothing(before, after)
+  }
 
   var news = List<Event>()
   for _, edit monitor in @monitors {

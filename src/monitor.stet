@@ -6,6 +6,7 @@ import ./events { Event }
 import ./gain { Gain }
 import ./groups { Bid, GroupId }
 import ./options { Options }
+import ./rules { counts_sample, may_keep }
 import ./swing { cycles_needed }
 import ./tally { Interval, Sample }
 import ./trial { Reason, Verdict, settling_cycles }
@@ -63,6 +64,11 @@ pub fn Monitor.observe(
   claim identical(@gain.kept, old @gain.kept) or any event in events { event is :keep(_, _) }
   claim if (old self).gain.is_under_trial() and not @gain.is_under_trial() {
     any event in events { event is :keep(_, _) }
+  }
+
+  claim counts_sample(old self, self, sample)
+  claim every event in events {
+    if event is :keep(_, gain) { may_keep(old self, gain, sample, options) }
   }
 
   previous = replace(edit @latest, sample) else return false

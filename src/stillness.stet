@@ -8,21 +8,18 @@ const rounding_share = 1e-9
 
 pub type Stillness {
   noise_band: F64,
-  rounding: F64,
   has_begun: Bool = false,
   has_acted: Bool = false,  // The first move doesn't count, since the change of gain may cause it.
   length: Duration = 0s,  // Since the output last moved.
   pub readonly is_suspicious: Bool = false,  // Whether it has had a reason to move in that time.
 }
 
-pub fn Stillness.new(swing_size: F64, noise_band: F64) -> Stillness {
-  Stillness { noise_band, rounding: rounding_share * swing_size }
-}
+pub fn Stillness.new(noise_band: F64) -> Stillness { Stillness { noise_band } }
 
-pub fn Stillness.follow(edit self, interval: Interval) {
+pub fn Stillness.follow(edit self, interval: Interval, swing_size: F64) {
   if interval.to.output == interval.from.output {
     @length += interval.length()
-    if @calls_for_action(interval) { @is_suspicious = true }
+    if @calls_for_action(interval, swing_size) { @is_suspicious = true }
   } else {
     @has_acted = @has_begun
     @length = 0s
@@ -34,9 +31,9 @@ pub fn Stillness.follow(edit self, interval: Interval) {
 
 // A working controller only rests on its target, or once it has brought the error to a halt in the
 // noise band.
-fn Stillness.calls_for_action(self, interval: Interval) -> Bool {
+fn Stillness.calls_for_action(self, interval: Interval, swing_size: F64) -> Bool {
   error = interval.to.error()
-  has_halted = (error - interval.from.error()).abs() <= @rounding
+  has_halted = (error - interval.from.error()).abs() <= rounding_share * swing_size
   error != 0.0 and not (@has_acted and has_halted and error.abs() <= @noise_band)
 }
 

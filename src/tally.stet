@@ -43,6 +43,13 @@ pub fn Tally.add(edit self, other: Tally) {
   @area += other.area
 }
 
+// For claims, which can't call `add`.
+pub fn Tally.plus(self, interval: Interval) -> Tally {
+  var sum = self
+  sum.add(interval.tally())
+  sum
+}
+
 pub fn Tally.total(parts: [Tally]) -> Tally {
   var total = Tally {}
   for part in parts { total.add(part) }

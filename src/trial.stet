@@ -2,6 +2,7 @@
 
 import ./crossings { HalfCycle }
 import ./options { Options }
+import ./rules { earns_keep, measured }
 import ./stillness { Stillness }
 import ./swing { Swing, regular_period }
 import ./tally { Interval, Tally }
@@ -44,13 +45,13 @@ pub type Trial {
   pub readonly before: Swing,
   gain_ratio: F64,  // The trial's gain, as a share of the previous one.
   stillness: Stillness,
-  whole: Tally = Tally.empty(),
+  pub readonly whole: Tally = Tally.empty(),
   pub readonly after: Tally = Tally.empty(),  // This and the next leave out the settling time.
   halves: List<HalfCycle> = [],
 }
 
 pub fn Trial.new(before: Swing, gain_ratio: F64, noise_band: F64) -> Trial {
-  Trial { before, gain_ratio, stillness: Stillness.new(before.size, noise_band) }
+  Trial { before, gain_ratio, stillness: Stillness.new(noise_band) }
 }
 
 // Takes the next interval, and any half cycle that it completed. Returns none until it can judge.
@@ -61,6 +62,11 @@ pub fn Trial.follow(edit self, interval: Interval, half: HalfCycle?, options: Op
   }
 
   claim identical(@before, old @before)
+  claim if result == :keep { earns_keep(old self, interval, options) }
+  claim if result is none {
+    identical(@whole, (old @whole).plus(interval))
+      and identical(@after, measured(old self, interval))
+  }
 
   if @before.could_hide_in(interval.length()) { return :restore(:missing_samples) }
 
@@ -72,7 +78,7 @@ pub fn Trial.follow(edit self, interval: Interval, half: HalfCycle?, options: Op
   }
 
   @whole.add(tally)
-  @stillness.follow(interval)
+  @stillness.follow(interval, @before.size)
   is_idle = @stillness.is_idle(@before.period)
   is_alarming = @whole.area > alarming_growth * @before.worst_error * max(@whole.seconds, period)
 
