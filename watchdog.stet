@@ -10,9 +10,12 @@ import ./src/diagnosis
 import ./src/events
 import ./src/gain { Gain }
 import ./src/groups { GroupId, Groups }
-import ./src/monitor { Monitor, is_faithful }
+import ./src/monitor { Monitor, is_grounded }
 import ./src/options
-import ./src/rules { counts_sample, may_keep, measures_nothing, starts_if_advised }
+import ./src/rules {
+  announces, counts_sample, is_due, is_lost, is_lowered, may_keep, measures_nothing, restores,
+  starts_if_advised,
+}
 import ./src/tally
 import ./src/trial
 import ./src/turns { Turns }
@@ -80,7 +83,7 @@ pub type Watchdog { options: Options, monitors: Map<Text, Monitor>, grouping: Gr
   claim every name, monitor in @monitors {
     if monitor.gain.is_under_trial() { monitor.group is some(id) and @turns.holder(id) == name }
   }
-  claim every name, monitor in @monitors { monitor.name == name }
+  claim every name, monitor in @monitors { monitor.name == name and is_grounded(monitor) }
   claim every pub method { identical(@options, old @options) }
 
 pub fn Watchdog.new(options: Options = Options {}) -> Watchdog {
@@ -158,6 +161,10 @@ pub fn Watchdog.observe(edit self, name: Str, sample: Sample) -> List<Event> fai
     }
   }
 
+  // A trial ends when it's due, and if its gain isn't kept, the caller gets a `restore`.
+  claim if succeeds { announces(result, (old @monitors)[name], @monitors[name]) }
+  claim if succeeds and is_due((old @monitors)[name], sample) { not is_lowered(@monitors[name]) }
+
   edit monitor = @monitors.get(name) else fail :unknown_loop
   if not is_in_range(sample) { fail :bad_sample }
   if monitor.latest is some(latest) and sample.time <= latest.time { fail :out_of_order }
@@ -210,6 +217,11 @@ pub fn Watchdog.cancel(edit self, name: Str) -> List<Event> fails Refusal {
   claim if @status(name) is some(after) { identical(after.gain, after.kept_gain) }
   claim if succeeds { measures_nothing((old @monitors)[name], @monitors[name]) }
 
+  // Any loop can be canceled, and if its gain was lowered, the caller gets a `restore`.
+  claim succeeds == (old @monitors).has(name)
+  claim if succeeds { announces(result, (old @monitors)[name], @monitors[name]) }
+  claim if succeeds and is_lowered((old @monitors)[name]) { result is [:restore(_, _, :canceled)] }
+
   edit monitor = @monitors.get(name) else fail :unknown_loop
   var news = List<Event>()
   monitor.abandon(:canceled, edit news)
@@ -223,6 +235,22 @@ pub fn Watchdog.expire(edit self, now: Moment) -> List<Event> {
   claim every event in result { event is :stopped(_) or restores_exactly(event, old self) }
   claim every name, before in old @monitors {
     @monitors.get(name) is some(after) and measures_nothing(before, after)
+  }
+
+  // The caller gets a `restore` for each lowered loop that has gone silent, and for no other.
+  claim every name, before in old @monitors {
+    if is_lost(before, now) {
+      @monitors.get(name)?.gain.stage is some(:restoring(_))
+        and any event in result { restores(event, before) }
+    } else {
+      identical(@monitors.get(name)?.gain, some(before.gain))
+    }
+  }
+
+  claim every event in result {
+    if event is :restore(name, _, _) {
+      (old @monitors).get(name) is some(before) and is_lost(before, now)
+    }
   }
 
   var news = List<Event>()

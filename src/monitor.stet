@@ -6,7 +6,7 @@ import ./events { Event }
 import ./gain { Gain }
 import ./groups { Bid, GroupId }
 import ./options { Options }
-import ./rules { counts_sample, may_keep }
+import ./rules { announces, counts_sample, is_due, is_lowered, may_keep }
 import ./swing { cycles_needed }
 import ./tally { Interval, Sample }
 import ./trial { Reason, Verdict, settling_cycles }
@@ -48,6 +48,13 @@ pub spec fn has_same_settings(a: Monitor, b: Monitor) -> Bool {
     and identical(a.detector.noise_band, b.detector.noise_band)
 }
 
+// Advice only stands while there's a swing, and a swing or a trial comes from samples.
+pub spec fn is_grounded(monitor: Monitor) -> Bool {
+  is_swinging = monitor.detector.swing is not none
+  (is_swinging or monitor.gain.stage is not :proposed(_))
+    and if is_swinging or is_lowered(monitor) { monitor.latest is not none }
+}
+
 // Returns true if the sample shows that a half cycle is over.
 pub fn Monitor.observe(
   edit self,
@@ -55,7 +62,7 @@ pub fn Monitor.observe(
   options: Options,
   edit events: List<Event>,
 ) -> Bool {
-  proved require events.is_empty()
+  proved require events.is_empty(), is_grounded(self)
 
   claim has_same_settings(self, old self) and identical(@group, old @group)
   claim if sample.error().abs() <= @detector.noise_band { not result }
@@ -70,6 +77,13 @@ pub fn Monitor.observe(
   claim every event in events {
     if event is :keep(_, gain) { may_keep(old self, gain, sample, options) }
   }
+
+  claim announces(events, old self, self)
+  claim is_grounded(self)
+  claim if is_due(old self, sample) { not is_lowered(self) }
+
+  // A loop rests after a `keep`, so the sample that ends one trial can't start the next.
+  claim if (old self).gain.is_under_trial() and not @gain.is_under_trial() { @waited < 0 }
 
   previous = replace(edit @latest, sample) else return false
   interval = Interval { from: previous, to: sample }

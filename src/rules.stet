@@ -1,6 +1,7 @@
 // The terms of the claims about trials. They spell out README's numbers, and don't use the code's
 // constants or tests, so that a slip there doesn't change both.
 
+import ./events { Event }
 import ./monitor { Monitor }
 import ./options { Options }
 import ./swing { Swing }
@@ -11,6 +12,10 @@ import ./trial { Trial }
 pub spec fn measured(trial: Trial, interval: Interval) -> Tally {
   is_settled = trial.whole.seconds >= 3.0 * trial.before.period.float_seconds()
   if is_settled { trial.after.plus(interval) } else { trial.after }
+}
+
+spec fn is_long_enough(after: Tally, swing: Swing) -> Bool {
+  after.seconds >= 5.0 * swing.period.float_seconds()
 }
 
 // The swing is smaller by `easing` than it was, and than eight more cycles of its old trend would
@@ -31,7 +36,7 @@ spec fn goes_unanswered(interval: Interval, swing: Swing) -> Bool {
 // Whether a trial that ends with this interval may keep its gain.
 pub spec fn earns_keep(trial: Trial, last: Interval, options: Options) -> Bool {
   after = measured(trial, last)
-  after.seconds >= 5.0 * trial.before.period.float_seconds()
+  is_long_enough(after, trial.before)
     and really_eased(trial.before, after, options)
     and not goes_unanswered(last, trial.before)
 }
@@ -72,4 +77,53 @@ pub spec fn starts_if_advised(before: Monitor, after: Monitor, confirmed: F64) -
   } else {
     measures_nothing(before, after)
   }
+}
+
+// The caller has been told to lower the gain, and not yet how that ended.
+pub spec fn is_lowered(monitor: Monitor) -> Bool {
+  monitor.gain.stage is :proposed(_) | :trying(_, _)
+}
+
+pub spec fn restores(event: Event, monitor: Monitor) -> Bool {
+  event is :restore(name, to, _) and name == monitor.name and identical(to, monitor.gain.kept)
+}
+
+pub spec fn advice_in(events: [Event]) -> [Event] {
+  events.filter(event => event is :lower(_, _, _) | :keep(_, _) | :restore(_, _, _))
+}
+
+// Each step that the caller has to know of comes with exactly one event, and no other step does.
+pub spec fn announces(events: [Event], before: Monitor, after: Monitor) -> Bool {
+  advice = advice_in(events)
+  match (before.gain.stage, after.gain.stage) {
+    (:steady, :proposed(gain)) => advice is [:lower(_, _, to)] and identical(to, gain)
+    (:trying(_, _), :steady) => advice is [:keep(_, _)]
+    (:proposed(_) | :trying(_, _), :restoring(_)) => advice is [event] and restores(event, before)
+    (:trying(_, _), :trying(_, _)) => advice.is_empty()
+    else => advice.is_empty() and identical(after.gain, before.gain)
+  }
+}
+
+// The loop's gain is lowered, and it hasn't been heard from in three quarters of a period.
+pub spec fn is_lost(monitor: Monitor, now: Moment) -> Bool {
+  swing = if monitor.gain.stage is :trying(_, trial) {
+    some(trial.before)
+  } else {
+    monitor.detector.swing
+  }
+
+  is_heard = monitor.latest is some(latest)
+    and swing is some(known)
+    and now - latest.time <= known.period * 3 / 4
+  is_lowered(monitor) and not is_heard
+}
+
+// A running trial has to end with this sample, since it follows a gap, or it completes the
+// measuring and there's no still output to wait for.
+pub spec fn is_due(monitor: Monitor, sample: Sample) -> Bool {
+  :trying(_, trial) = monitor.gain.stage else return false
+  if is_lost(monitor, sample.time) { return true }
+  monitor.latest is some(from)
+    and sample.output != from.output
+    and is_long_enough(measured(trial, Interval { from, to: sample }), trial.before)
 }
