@@ -66,13 +66,14 @@ If a disturbance happens to end during a trial, the lower gain gets the credit.
 These hold for every input and every order of calls, for the calls that return.
 - A sample inside the noise band never starts a trial or brings advice to lower a gain.
 - Two loops in the same group are never under trial together. A trial lasts from the advice until the gain is kept, its restoring is confirmed, or you retune the loop.
+- The gain that's being asked for can always be confirmed. Confirming a `restore` ends the trial, and a loop that isn't under trial never holds its group's turn.
 - Every `restore` names exactly the gain from before the trial. That gain only changes with a `keep` event or a `retune`.
 - A `restore` is always sent. `observe` and `cancel` return exactly one when a trial fails or is called off, and `cancel` calls off any that's advised or running. `expire` returns one for each such loop that has been silent for over three quarters of a period, and for no other.
 - A running trial ends with the first sample after such a gap, or once it has measured five periods and its output moves.
 - No gain that's recommended is below the loop's floor, and only `retune` changes a floor.
 - A `keep` only names a gain that was advised and that you confirmed. Its trial has counted each sample since then once, left out three periods and measured at least five. The measured swing is smaller by more than `easing` than the one at your confirmation, and than its trend would have left it. The measured mean error is no larger. The arithmetic that gives a swing's size, trend and mean error is only tested.
 - A `keep` never comes with a sample in which the error moved and the output didn't, unless the error reached 0 or moved by at most a billionth of the swing.
-- A refused call changes nothing, and `observe` refuses only an unknown loop, a value out of range, or a sample out of order.
+- A refused call changes nothing, and `observe` refuses only an unknown loop, a value out of range, or a sample out of order. `watch` and `retune` refuse only a wrong name or invalid settings.
 
 ## What's only tested
 Recognizing swings, ignoring one whose noisy peaks leave the band, grouping by period, the order of trials, that a trial is ever proposed, voiding one whose output stands still or whose target moves, and naming the cause. The tests use made-up signals, a simulated PI loop, long random runs and 20,000 loops at once, but no recordings from a real plant. That no call panics is tested too, and indexes and counts are checked at run time.

@@ -83,6 +83,12 @@ pub type Watchdog { options: Options, monitors: Map<Text, Monitor>, grouping: Gr
   claim every name, monitor in @monitors {
     if monitor.gain.is_under_trial() { monitor.group is some(id) and @turns.holder(id) == name }
   }
+  // A group only ever waits for one of its own loops that's still under trial.
+  claim every id: GroupId {
+    if @turns.holder(id) is some(name) {
+      @monitors.get(name) is some(monitor) and monitor.group == id and monitor.gain.is_under_trial()
+    }
+  }
   claim every name, monitor in @monitors { monitor.name == name and is_grounded(monitor) }
   claim every pub method { identical(@options, old @options) }
 
@@ -91,6 +97,7 @@ pub fn Watchdog.new(options: Options = Options {}) -> Watchdog {
 }
 
 pub fn Watchdog.watch(edit self, name: Str, settings: Settings) fails Refusal {
+  claim succeeds == (is_valid(settings) and (old self).status(name) is none)
   claim if succeeds { starts_from(@status(name), settings) } else { identical(self, old self) }
   claim others_are_untouched(old self, self, name)
 
@@ -101,6 +108,7 @@ pub fn Watchdog.watch(edit self, name: Str, settings: Settings) fails Refusal {
 // Starts a loop afresh, after its gain, floor or noise band was changed by hand. This drops any
 // trial without restoring anything, since the new gain is the one that's wanted.
 pub fn Watchdog.retune(edit self, name: Str, settings: Settings) fails Refusal {
+  claim succeeds == (is_valid(settings) and (old self).status(name) is not none)
   claim if succeeds { starts_from(@status(name), settings) } else { identical(self, old self) }
   claim others_are_untouched(old self, self, name)
 
@@ -197,6 +205,11 @@ pub fn Watchdog.confirm(edit self, name: Str, gain: F64) fails Refusal {
       and before.is_under_trial
       and gain != before.kept_gain {
     @status(name)?.is_under_trial == true
+  }
+
+  // The gain that's asked for can always be confirmed, and confirming a `restore` ends the trial.
+  claim if (old self).status(name) is some(before) and gain == before.gain {
+    succeeds and @status(name)?.is_under_trial == (gain != before.kept_gain)
   }
 
   edit monitor = @monitors.get(name) else fail :unknown_loop
@@ -338,6 +351,11 @@ spec fn others_are_untouched(before: Watchdog, after: Watchdog, name: Str) -> Bo
   every other: Text {
     other == name or identical(after.monitors.get(other), before.monitors.get(other))
   }
+}
+
+spec fn is_valid(settings: Settings) -> Bool {
+  0.0 <= settings.floor <= settings.gain < F64.infinity()
+    and 0.0 <= settings.noise_band < F64.infinity()
 }
 
 spec fn starts_from(status: Status?, settings: Settings) -> Bool {
