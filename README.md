@@ -65,6 +65,7 @@ If a disturbance happens to end during a trial, the lower gain gets the credit.
 ## What's proved
 These hold for every input and every order of calls, for the calls that return.
 - A sample inside the noise band never starts a trial or brings advice to lower a gain.
+- Advice is only given, and only stands, while each of the loop's last ten half cycles was measured outside the band, on average or for over a quarter of its length without a break. Cutting the stream into half cycles and measuring them are only tested.
 - Two loops in the same group are never under trial together. A trial lasts from the advice until the gain is kept, its restoring is confirmed, or you retune the loop.
 - The gain that's being asked for can always be confirmed. Confirming a `restore` ends the trial, and a loop that isn't under trial never holds its group's turn.
 - Every `restore` names exactly the gain from before the trial. That gain only changes with a `keep` event or a `retune`.

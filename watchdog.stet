@@ -14,7 +14,7 @@ import ./src/monitor { Monitor, is_grounded }
 import ./src/options
 import ./src/rules {
   announces, counts_sample, is_due, is_lost, is_lowered, may_keep, measures_nothing, restores,
-  starts_if_advised,
+  starts_if_advised, swings_outside,
 }
 import ./src/tally
 import ./src/trial
@@ -156,6 +156,11 @@ pub fn Watchdog.observe(edit self, name: Str, sample: Sample) -> List<Event> fai
       and (sample.target - sample.measurement).abs() <= before.noise_band {
     (every event in result { event is not :lower(_, _, _) })
       and (before.is_under_trial or @status(name)?.is_under_trial == false)
+  }
+
+  // Nor does a swing inside it. Advice is only given, and only stands, while the swing is outside.
+  claim if @monitors.get(name) is some(after) and after.gain.stage is :proposed(_) {
+    swings_outside(after.detector.recent, after.detector.noise_band)
   }
 
   // A gain is only kept if it was confirmed, and the samples since then show that the swing eased.

@@ -1,6 +1,7 @@
 // Follows one loop's samples, and knows whether it's swinging now.
 
 import ./crossings { Crossings, HalfCycle }
+import ./rules { swings_outside }
 import ./swing { Swing, cycles_needed, recognize }
 import ./tally { Interval }
 
@@ -8,9 +9,10 @@ pub type Detector {
   pub readonly noise_band: F64,
   pub readonly swing: Swing? = none,
   crossings: Crossings = Crossings.new(),
-  recent: List<HalfCycle> = [],
+  pub readonly recent: List<HalfCycle> = [],
   since_half_cycle: Duration = 0s,
 }
+  claim if @swing is not none { swings_outside(@recent, @noise_band) }
 
 pub fn Detector.new(noise_band: F64) -> Detector { Detector { noise_band } }
 
@@ -18,6 +20,13 @@ pub fn Detector.new(noise_band: F64) -> Detector { Detector { noise_band } }
 pub fn Detector.follow(edit self, interval: Interval) -> HalfCycle? {
   claim if interval.to.error().abs() <= @noise_band { result is none }
   claim identical(@noise_band, old @noise_band)
+
+  // The half cycles that it goes by are the latest ones.
+  claim if result is some(half) {
+    identical(@recent, (old @recent)[if old @recent.size == 10 { 1 } else { 0 }..] + [half])
+  } else {
+    identical(@recent, old @recent)
+  }
 
   @since_half_cycle += interval.length()
   if @swing is some(swing) and @since_half_cycle > swing.period * 3 / 2 { @swing = none }

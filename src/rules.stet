@@ -1,12 +1,24 @@
 // The terms of the claims about trials. They spell out README's numbers, and don't use the code's
 // constants or tests, so that a slip there doesn't change both.
 
+import math { pi }
+import ./crossings { HalfCycle }
 import ./events { Event }
 import ./monitor { Monitor }
 import ./options { Options }
 import ./swing { Swing }
 import ./tally { Interval, Sample, Tally }
 import ./trial { Trial }
+
+// Ten half cycles were each outside the band on average, or else both for an unbroken quarter of
+// their time and by more area than a sine that fills it.
+pub spec fn swings_outside(halves: [HalfCycle], noise_band: F64) -> Bool {
+  halves.size == 10 and every half in halves {
+    half.tally.mean_error() > noise_band
+      or (half.longest_stay > 0.25 * half.tally.seconds
+        and half.tally.mean_error() > noise_band * 2.0 / pi)
+  }
+}
 
 // What a trial has measured, once it has taken this interval too. It leaves out three periods.
 pub spec fn measured(trial: Trial, interval: Interval) -> Tally {

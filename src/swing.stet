@@ -2,6 +2,7 @@
 
 import math { pi }
 import ./crossings { HalfCycle }
+import ./rules { swings_outside }
 import ./tally { Tally }
 
 // A swing is recognized from this many cycles in a row.
@@ -33,6 +34,8 @@ pub data Swing {
 pub fn Swing.could_hide_in(self, gap: Duration) -> Bool { gap > @period * 3 / 4 }
 
 pub fn recognize(halves: [HalfCycle], noise_band: F64) -> Swing? {
+  claim if result is not none { swings_outside(halves, noise_band) }
+
   if halves.size != 2 * cycles_needed { return none }
   if not halves.all(half => outweighs_noise(half, noise_band)) { return none }
 
