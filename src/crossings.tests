@@ -1,6 +1,6 @@
 import math { pi }
 import random
-import ./signals { intervals, sine, stream }
+import ./signals { intervals, sine, stream, with_error }
 import ./tally { Sample }
 
 fn half_cycles(samples: [Sample], noise_band: F64) -> List<Tally> {
@@ -51,13 +51,27 @@ test "a fast swing is followed at once after a calm, and soon after a long offse
   expect found.size == expected and found.all(half => half.seconds.is_near(10.0, 0.01))
 }
 
-test "a half cycle's longest stay outside the band ends where the error dips back in" {
-  // The band's edge is halfway from 0.5 to 1.5, and a quarter of the way from 2 to -2.
-  errors = [-2.0, -2.0, 2.0, 1.5, 0.5, 1.5, 0.5, -0.5, -1.5, -0.5, -1.5, -2.0, -2.0, 2.0, 2.0]
+// With a noise band of 1, and an error for each second.
+fn longest_stays(errors: [F64]) -> List<F64> {
   var crossings = Crossings.new(), stays = List<F64>()
-  for interval in intervals(stream(14, t => errors[t.to_int() else panic("whole seconds")])) {
+  for interval in intervals(List.filled_by(errors.size, i => with_error(i, errors[i]))) {
     if crossings.follow(interval, 1.0) is some(half) { stays.push(half.longest_stay) }
   }
 
-  expect stays == [1.75, 2.75]
+  stays
+}
+
+test "a half cycle's longest stay outside the band ends where the error dips back in" {
+  // The band's edge is halfway from 0.5 to 1.5, and a quarter of the way from 2 to -2.
+  errors = [-2.0, -2.0, 2.0, 1.5, 0.5, 1.5, 0.5, -0.5, -1.5, -0.5, -1.5, -2.0, -2.0, 2.0, 2.0]
+  expect longest_stays(errors) == [1.75, 2.75]
+}
+
+test "a stay isn't forgotten when noise crosses the target after it" {
+  expect longest_stays([-2.0, -2.0, 2.0, 2.0, 0.0, 0.5, -0.5, 0.5, -2.0, -2.0]) == [1.75]
+}
+
+test "a brief visit to the far side is no blip if it's large" {
+  pulses = stream(1050, t => if t.floor_mod(100.0) < 95.0 { 1.0 } else { -20.0 })
+  expect half_cycles(pulses, 0.1).size == 19
 }

@@ -1,5 +1,5 @@
 import ./detector { Detector }
-import ./signals { at, intervals, sine, stream, with_error }
+import ./signals { at, intervals, sine, stream, tally_of, with_error }
 import ./tally { Sample }
 
 const start = 600
@@ -51,6 +51,20 @@ test "a swing that was dying out anyway earns no credit" {
     == :restore(:no_better)
 }
 
+test "a fading swing has to shrink by a quarter more than its trend" {
+  (size, verdict) = each((0.72, Verdict.keep), (0.79, Verdict.restore(:no_better)))
+  expect judge(
+    t => (-t / 1000.0).exp() * steady(t),
+    t => scaled(t, size * (-F64(t) / 1000.0).exp()),
+  ).0 == verdict
+}
+
+test "the mean error may not grow at all" {
+  // It was 2 / pi, or 0.637.
+  (offset, verdict) = each((0.63, Verdict.keep), (0.64, Verdict.restore(:no_better)))
+  expect judge(steady, t => with_error(t, offset + 0.1 * steady(F64(t)), 0.5)).0 == verdict
+}
+
 test "one upset before the trial doesn't make the usual swing look eased" {
   expect judge(t => steady(t) * (if t > 500.0 { 9.0 } else { 1.0 }), t => scaled(t, 1.0)).0
     == :restore(:no_better)
@@ -68,6 +82,12 @@ test "losing an offset while the swing goes on is no better" {
 test "a trial that makes things much worse ends within a period" {
   (verdict, seconds) = judge(steady, t => scaled(t, 10.0))
   expect verdict == :restore(:worse) and seconds < 60
+}
+
+test "a trial is cut short if the error triples, but not for one wild sample" {
+  expect judge(steady, t => scaled(t, 3.1)).0 == :restore(:worse)
+  expect judge(steady, t => scaled(t, 2.8)) == (:restore(:no_better), 480)
+  expect judge(steady, t => if t == 602 { with_error(t, 20.0) } else { scaled(t, 0.5) }).0 == :keep
 }
 
 test "a failure says whether the period moved, or the output was at its limits" {
@@ -122,6 +142,23 @@ test "calm doesn't count if the target was moved" {
     level = if t < 800 { 0.0 } else { 5.0 }
     Sample { ..scaled(t, 0.1), target: level, measurement: level }
   }).0 == :restore(:target_moved)
+}
+
+test "a target may move a little, or go on moving as it did before" {
+  (usual, during, has_moved) =
+    each((0.0, 0.4, false), (0.0, 0.6, true), (1.0, 2.4, false), (1.0, 2.6, true))
+  var detector = Detector.new(0.01)
+  for interval in intervals(stream(start, steady)) { _ = detector.follow(interval) }
+  swing = detector.swing else panic("it should be swinging")
+  var trial = Trial.new(Swing { ..swing, target_swing: usual * swing.size }, 0.5, 0.01)
+  samples = List.filled_by(481, t => {
+    target = during * steady(F64(t))
+    Sample { time: at(t), target, measurement: target, output: target }
+  })
+
+  var verdict: Verdict? = none
+  for interval in intervals(samples) { verdict = trial.follow(interval, none, Options {}) }
+  expect verdict == if has_moved { Verdict.restore(:target_moved) } else { Verdict.keep }
 }
 
 test "calm doesn't count if the samples could have missed the swing" {
