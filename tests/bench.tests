@@ -1,14 +1,20 @@
 // Loops whose errors are sines, with a size and a period that each test sets as it likes.
 
-import watchdog { Event, Settings, Status, Watchdog }
-import ../src/signals { sine, with_error }
+import watchdog { Event, Options, Sample, Settings, Status, Watchdog }
+import ../src/signals { at, sine }
 
-pub data Wave { period: F64 = 60.0, size: F64 = 1.0, gain: F64 = 4.0, phase: F64 = 0.0 }
+pub data Wave {
+  period: F64 = 60.0,
+  size: F64 = 1.0,
+  gain: F64 = 4.0,
+  phase: F64 = 0.0,
+  target: F64 = 0.0,
+}
 
 pub data Bench { dog: Watchdog, waves: Map<Text, Wave> = Map(), second: Int = 0 }
 
-pub fn Bench.of(waves: [(Str, Wave)]) -> Bench {
-  var bench = Bench { dog: Watchdog.new() }
+pub fn Bench.of(waves: [(Str, Wave)], options: Options = Options {}) -> Bench {
+  var bench = Bench { dog: Watchdog.new(options) }
   for (name, wave) in waves {
     bench.dog.watch(name, Settings { gain: wave.gain, floor: 0.75, noise_band: 0.1 })
     bench.waves[name] = wave
@@ -24,7 +30,14 @@ pub fn Bench.step(edit self) -> List<Event> {
   for name, edit wave in @waves {
     wave.phase += 1.0 / wave.period
     error = wave.size * sine(wave.phase, 1.0)
-    events.append(@dog.observe(name, with_error(@second, error, wave.gain)))
+    sample = Sample {
+      time: at(@second),
+      target: wave.target,
+      measurement: wave.target - error,
+      output: wave.gain * error,
+    }
+
+    events.append(@dog.observe(name, sample))
   }
 
   events

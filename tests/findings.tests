@@ -1,6 +1,6 @@
 // What the watchdog concludes from a trial, and for how long.
 
-import watchdog { Cause, Reason }
+import watchdog { Cause, Event, Reason }
 import ./bench { Bench, Wave }
 
 // Runs a trial at this gain, in which the swing turns into `during`, and expects it to be undone.
@@ -66,4 +66,19 @@ test "the same swing gets a new trial only after a long calm" {
   for _ in 0..calm_cycles * 60 { _ = bench.step() }
   bench.waves["flow"].size = 1.0
   expect (bench.next_advice() is not none) == (calm_cycles == 110)
+}
+
+test "a swing that comes back has its cause reported again" {
+  var bench = disturbed(), events = List<Event>()
+  bench.waves["flow"].size = 0.0
+  for _ in 0..600 { _ = bench.step() }
+  bench.waves["flow"].size = 1.0
+  for _ in 0..600 { events.append(bench.step()) }
+  expect events is [:swinging(_, _), :diagnosed(_, :disturbance)]
+}
+
+test "a swing that has grown, but not doubled, isn't tried again" {
+  var bench = disturbed()
+  bench.waves["flow"].size = 1.9
+  expect_closed(edit bench, :disturbance)
 }

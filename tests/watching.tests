@@ -1,5 +1,6 @@
 import watchdog { Sample, Settings, Watchdog }
 import ../src/signals { sine, stream, with_error }
+import ./bench { Bench, Wave }
 
 const settings = Settings { gain: 1.0, floor: 1.0, noise_band: 0.1 }
 
@@ -66,4 +67,27 @@ test "loops are grouped by period, for as long as they swing" {
   expect dog.groups().map(group => group.members) == [["flow"], ["heat", "level"]]
   dog.unwatch("flow")
   expect dog.groups() is [only] and 90s <= only.period <= 93s
+}
+
+test "groups are listed by period, and not by age" {
+  var bench = Bench.of([("slow", Wave {}), ("fast", Wave { period: 20.0, size: 0.0 })])
+  for _ in 0..400 { _ = bench.step() }
+  bench.waves["fast"].size = 1.0
+  for _ in 0..400 { _ = bench.step() }
+  expect bench.dog.groups().map(group => group.members) == [["fast"], ["slow"]]
+}
+
+test "a group is gone once its last loop is retuned or unwatched" {
+  var bench = Bench.of([("flow", Wave { gain: 0.75 })])
+  for _ in 0..400 { _ = bench.step() }
+  expect bench.status("flow").group == 1
+  if each(true, false) {
+    bench.dog.retune("flow", settings)
+  } else {
+    bench.dog.unwatch("flow")
+    bench.dog.watch("flow", settings)
+  }
+
+  for _ in 0..400 { _ = bench.step() }
+  expect bench.status("flow").group == 2
 }

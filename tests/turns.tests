@@ -1,0 +1,79 @@
+// When a loop is tried, and when it's tried again.
+
+import watchdog { Reason, Settings }
+import ./bench { Bench, Wave }
+
+test "advice comes two periods after a swing is recognized" {
+  var bench = Bench.of([("flow", Wave { phase: 0.01 })])
+  while bench.status("flow").period is none { _ = bench.step() }
+  recognized = bench.second
+  expect bench.next_advice() == :lower("flow", 4.0, 2.0)
+  expect bench.second - recognized == 120
+}
+
+test "the largest swing is the one that's furthest outside its own noise band" {
+  var bench = Bench.of([("a", Wave { size: 3.0 }), ("b", Wave {})])
+  bench.dog.retune("a", Settings { gain: 4.0, floor: 0.75, noise_band: 1.0 })
+  expect bench.next_advice() == :lower("b", 4.0, 2.0)
+}
+
+test "advice is withdrawn once the swing is dying out, and before it has stopped" {
+  var bench = Bench.of([("flow", Wave {})])
+  expect bench.next_advice() == :lower("flow", 4.0, 2.0)
+  bench.waves["flow"].size = 0.5
+  expect bench.next_advice() == :restore("flow", 4.0, :withdrawn)
+  expect bench.status("flow").period is not none
+}
+
+test "a group rests for eight cycles after a trial, and then waits the usual two" {
+  var bench = Bench.of([("a", Wave { size: 3.0 }), ("b", Wave { phase: 0.25 })])
+  expect bench.next_advice() == :lower("a", 4.0, 2.0)
+  bench.apply("a", 2.0)
+  expect bench.next_advice() == :restore("a", 4.0, :no_better)
+  bench.apply("a", 4.0)
+  ended = bench.second
+  expect bench.next_advice() == :lower("b", 4.0, 2.0)
+  expect 600 <= bench.second - ended <= 630
+}
+
+test "a void trial blames nothing, and is repeated after the others have had their turns" {
+  var bench = Bench.of([("a", Wave { size: 3.0 }), ("b", Wave {})])
+  expect bench.next_advice() == :lower("a", 4.0, 2.0)
+  bench.apply("a", 2.0)
+  for _ in 0..100 { _ = bench.step() }
+
+  reason = each(Reason.target_moved, Reason.output_idle, Reason.missing_samples)
+  match reason {
+    :target_moved => bench.waves["a"].target = 10.0
+    :output_idle => bench.waves["a"].gain = 0.0
+    else => bench.second += 60
+  }
+
+  expect bench.next_advice() == :restore("a", 4.0, reason)
+  expect bench.status("a").cause is none
+  bench.apply("a", 4.0)
+  for name in ["b", "a"] {
+    expect bench.next_advice() == :lower(name, 4.0, 2.0)
+    bench.apply(name, 2.0)
+    expect bench.next_advice() == :restore(name, 4.0, :no_better)
+    bench.apply(name, 4.0)
+  }
+}
+
+test "a loop in another group waits for a trial that had its period, or has it now" {
+  // "anchor" keeps the group's period short. It's at its floor, so it's never tried.
+  var bench = Bench.of([
+    ("anchor", Wave { gain: 0.75 }),
+    ("a", Wave { period: 68.0 }),
+    ("b", Wave { size: 0.0 }),
+  ])
+  expect bench.next_advice() == :lower("a", 4.0, 2.0)
+  for _ in 0..4000 {
+    bench.waves["a"].period += 0.01
+    _ = bench.step()
+  }
+
+  bench.waves["b"] = Wave { period: each(76.0, 108.0) }
+  expect bench.next_advice() is none
+  expect bench.dog.groups().map(group => group.members) == [["a", "anchor"], ["b"]]
+}
