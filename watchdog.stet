@@ -93,6 +93,8 @@ pub type Watchdog { options: Options, monitors: Map<Text, Monitor>, grouping: Gr
   claim every pub method { identical(@options, old @options) }
 
 pub fn Watchdog.new(options: Options = Options {}) -> Watchdog {
+  claim identical(result.options, options) and result.monitors.is_empty()
+
   Watchdog { options, monitors: Map(), grouping: Groups.new(), turns: Turns.new() }
 }
 
@@ -201,6 +203,7 @@ pub fn Watchdog.confirm(edit self, name: Str, gain: F64) fails Refusal {
   claim if fails { identical(self, old self) }
   claim others_are_untouched(old self, self, name)
   claim keeps_gain((old self).status(name), @status(name))
+  claim identical(@status(name)?.gain, (old self).status(name)?.gain)
   claim if succeeds {
     starts_if_advised((old @monitors)[name], @monitors[name], gain)
   }
