@@ -4,7 +4,7 @@
 - **Who changes a gain?** SPEC.md says both "tries" and "recommends". The watchdog only recommends, and starts measuring when the caller confirms that the controller has the lower gain.
 - **Which gain?** Each loop declares one, which is meant to be the controller's overall gain.
 - **What is "really eases"?** The swing has to shrink by a quarter more than it was already fading, and the mean error mustn't grow. The old gain isn't tried again to rule out a coincidence, since that would set a calm loop swinging.
-- **When is a noisy swing inside the band?** Noise can take a swing's peaks out of the band, so the watchdog asks for more than peaks (see below), and leans toward leaving a loop alone. A clean sine is seen from about 1.1 times the band, and a very noisy one from about 1.7 times.
+- **When is a noisy swing inside the band?** Noise can take a swing's peaks out of the band, so the watchdog asks for more than peaks (see below), and leans toward leaving a loop alone. A clean sine with eight or more samples to a cycle is seen from about 1.1 times the band, and a very noisy one from about 1.7 times.
 - **Is a still output in manual?** A sample doesn't give the controller's mode. One that ignores small errors by a deadband looks the same as one in manual, so its trials are void too. A feed that freezes inside the noise band looks the same as a loop at rest, so it can earn a `keep`. A mode and a quality flag in each sample would settle both.
 - **What if none of the three causes can be shown?** The watchdog reports a fourth, `unclear`, and doesn't guess.
 

@@ -60,21 +60,35 @@ Bad input fails with a `Refusal`. Keep sending samples while a loop is calm, sev
 | `disturbance` | A lower gain didn't help, or the output isn't moving at all. The source may be another loop. |
 | `unclear` | The floor leaves too little room to find out, or a lower gain made things much worse. |
 
-If a disturbance happens to end during a trial, the lower gain gets the credit.
+If a disturbance happens to end during a trial, the lower gain gets the credit. So it does if the feed freezes inside the noise band, so don't pass on samples that you know are stale.
 
 ## What's proved
 These hold for every input and every order of calls, for the calls that return.
-- A sample inside the noise band never starts a trial or brings advice to lower a gain.
-- Advice is only given, and only stands, while each of the loop's last ten half cycles was measured outside the band, on average or for over a quarter of its length without a break. Cutting the stream into half cycles and measuring them are only tested.
-- Two loops in the same group are never under trial together. A trial lasts from the advice until the gain is kept, its restoring is confirmed, or you retune the loop.
-- The gain that's being asked for can always be confirmed. Confirming a `restore` ends the trial, and a loop that isn't under trial never holds its group's turn.
+
+**The noise band**
+- A sample inside it never starts a trial or brings advice to lower a gain.
+- Advice is only given, and only waits for your confirmation, while each of the loop's last ten half cycles measured outside the band, on average or for over a quarter of its length without a break. Cutting the stream into half cycles, and measuring those, are only tested.
+
+**Keeping a gain**
+- A `keep` only names a gain that was advised and that you confirmed. Its trial has counted each sample since then once, left out three periods and measured at least five.
+- The measured swing is smaller, by more than `easing`, than it was at your confirmation, and than its trend would have left it. The measured mean error is no larger. The arithmetic that gives a size, a trend, a mean error or a length of time is only tested.
+- A `keep` never comes with a sample in which the error moved and the output didn't, unless the error reached 0 or moved by at most a billionth of the swing. Noticing an earlier pause of the output is only tested.
+
+**Restoring a gain**
 - Every `restore` names exactly the gain from before the trial. That gain only changes with a `keep` event or a `retune`.
-- A `restore` is always sent. `observe` and `cancel` return exactly one when a trial fails or is called off, and `cancel` calls off any that's advised or running. `expire` returns one for each such loop that has been silent for over three quarters of a period, and for no other.
-- A running trial ends with the first sample after such a gap, or once it has measured five periods and its output moves.
+- No trial ends without a `keep` or a `restore`, unless you retune the loop.
+- A running trial gets one or the other as soon as it has measured five periods and its output moves, or a sample comes after a gap of over three quarters of a period.
+- `cancel` returns a `restore` for any trial that's advised or running. `expire` does for each such loop that has been silent for over three quarters of a period, and for no other.
+
+**Groups, floors and refusals**
+- Two loops in the same group are never under trial together. A trial lasts from the advice until the gain is kept, its restoring is confirmed, or you retune the loop. After that, the loop no longer holds its group's turn.
 - No gain that's recommended is below the loop's floor, and only `retune` changes a floor.
-- A `keep` only names a gain that was advised and that you confirmed. Its trial has counted each sample since then once, left out three periods and measured at least five. The measured swing is smaller by more than `easing` than the one at your confirmation, and than its trend would have left it. The measured mean error is no larger. The arithmetic that gives a swing's size, trend and mean error is only tested.
-- A `keep` never comes with a sample in which the error moved and the output didn't, unless the error reached 0 or moved by at most a billionth of the swing.
-- A refused call changes nothing, and `observe` refuses only an unknown loop, a value out of range, or a sample out of order. `watch` and `retune` refuse only a wrong name or invalid settings.
+- A refused call changes nothing. `observe` refuses only an unknown loop, a value out of range, or a sample out of order. `watch` and `retune` refuse only a wrong name or invalid settings, and `confirm` never refuses the gain that's being asked for.
 
 ## What's only tested
-Recognizing swings, ignoring one whose noisy peaks leave the band, grouping by period, the order of trials, that a trial is ever proposed, voiding one whose output stands still or whose target moves, and naming the cause. The tests use made-up signals, a simulated PI loop, long random runs and 20,000 loops at once, but no recordings from a real plant. That no call panics is tested too, and indexes and counts are checked at run time.
+- Recognizing swings, grouping by period, the order and timing of trials, and naming the cause.
+- That a trial is ever proposed or kept, and that it's void if its target moves or its output stands still for a period.
+- That noise doesn't carry a swing out of the band. This is a matter of odds: a square wave within about 5% of the band's edge, with heavy noise or only a few samples to a cycle, can still measure outside it.
+- That no call panics. Indexes and counts are checked at run time.
+
+The tests use made-up signals, a simulated PI loop, long random runs and 20,000 loops at once, but no recordings from a real plant.
