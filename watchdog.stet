@@ -13,8 +13,8 @@ import ./src/groups { GroupId, Groups }
 import ./src/monitor { Monitor, is_grounded }
 import ./src/options
 import ./src/rules {
-  announces, counts_sample, is_due, is_lost, is_lowered, may_keep, measures_nothing, restores,
-  starts_if_advised, swings_outside,
+  announces, counts_sample, is_due, is_lost, is_lowered, may_be_idle, may_keep, measures_nothing,
+  restores, starts_if_advised, swings_outside,
 }
 import ./src/tally
 import ./src/trial
@@ -173,6 +173,13 @@ pub fn Watchdog.observe(edit self, name: Str, sample: Sample) -> List<Event> fai
   claim if succeeds {
     every event in result {
       if event is :keep(_, gain) { may_keep((old @monitors)[name], gain, sample, @options) }
+    }
+  }
+
+  // An output that's at rest never voids a trial.
+  claim if succeeds {
+    every event in result {
+      if event is :restore(_, _, :output_idle) { may_be_idle((old @monitors)[name], sample) }
     }
   }
 

@@ -6,7 +6,7 @@ import ./events { Event }
 import ./gain { Gain }
 import ./groups { Bid, GroupId }
 import ./options { Options }
-import ./rules { announces, counts_sample, is_due, is_lowered, may_keep }
+import ./rules { announces, counts_sample, is_due, is_lowered, may_be_idle, may_keep }
 import ./swing { cycles_needed }
 import ./tally { Interval, Sample }
 import ./trial { Reason, Verdict, settling_cycles }
@@ -76,6 +76,10 @@ pub fn Monitor.observe(
   claim counts_sample(old self, self, sample)
   claim every event in events {
     if event is :keep(_, gain) { may_keep(old self, gain, sample, options) }
+  }
+
+  claim every event in events {
+    if event is :restore(_, _, :output_idle) { may_be_idle(old self, sample) }
   }
 
   claim announces(events, old self, self)

@@ -45,12 +45,43 @@ spec fn goes_unanswered(interval: Interval, swing: Swing) -> Bool {
     and (interval.to.error() - interval.from.error()).abs() > 1e-9 * swing.size
 }
 
+spec fn is_still(interval: Interval) -> Bool { interval.to.output == interval.from.output }
+
+// The output moved in a trial's first `count` samples. A move in the very first doesn't count.
+pub spec fn has_moved(history: [Interval], count: Int) -> Bool {
+  any at in 1..min(count, history.size) { not is_still(history[at]) }
+}
+
+// A still output is at rest exactly on target, and anywhere in the band once it has moved.
+spec fn may_rest(error: F64, has_moved_before: Bool, noise_band: F64) -> Bool {
+  error == 0.0 or (has_moved_before and error.abs() <= noise_band)
+}
+
+// One of a trial's samples found the output still and not at rest, and it hasn't moved since.
+pub spec fn ends_in_suspect_standstill(history: [Interval], noise_band: F64) -> Bool {
+  any at in 0..history.size {
+    not may_rest(history[at].to.error(), has_moved(history, at), noise_band)
+      and every since in at..history.size { is_still(history[since]) }
+  }
+}
+
+pub spec fn is_suspect_after(trial: Trial, last: Interval) -> Bool {
+  ends_in_suspect_standstill(trial.stillness.history + [last], trial.stillness.noise_band)
+}
+
+// The trial's history has gained just this interval, and is judged by the same band.
+pub spec fn records(before: Trial, after: Trial, interval: Interval) -> Bool {
+  identical(after.stillness.history, before.stillness.history + [interval])
+    and identical(after.stillness.noise_band, before.stillness.noise_band)
+}
+
 // Whether a trial that ends with this interval may keep its gain.
 pub spec fn earns_keep(trial: Trial, last: Interval, options: Options) -> Bool {
   after = measured(trial, last)
   is_long_enough(after, trial.before)
     and really_eased(trial.before, after, options)
     and not goes_unanswered(last, trial.before)
+    and not is_suspect_after(trial, last)
 }
 
 // This very gain was confirmed, and with this sample its trial has earned a `keep`.
@@ -59,6 +90,13 @@ pub spec fn may_keep(monitor: Monitor, gain: F64, sample: Sample, options: Optio
     and identical(gain, confirmed)
     and monitor.latest is some(from)
     and earns_keep(trial, Interval { from, to: sample }, options)
+}
+
+// A trial is running, and with this sample its output is in a suspect standstill.
+pub spec fn may_be_idle(monitor: Monitor, sample: Sample) -> Bool {
+  monitor.gain.stage is :trying(_, trial)
+    and monitor.latest is some(from)
+    and is_suspect_after(trial, Interval { from, to: sample })
 }
 
 // A sample never sets a trial running, and one that goes on has counted it exactly once.
@@ -71,6 +109,7 @@ pub spec fn counts_sample(before: Monitor, after: Monitor, sample: Sample) -> Bo
   identical((gain, trial.before), (confirmed, so_far.before))
     and identical(trial.whole, so_far.whole.plus(interval))
     and identical(trial.after, measured(so_far, interval))
+    and records(so_far, trial, interval)
 }
 
 // No trial has been set running, and one that goes on is as it was.
@@ -86,6 +125,8 @@ pub spec fn starts_if_advised(before: Monitor, after: Monitor, confirmed: F64) -
       and identical(gain, advised)
       and identical(some(trial.before), before.detector.swing)
       and identical((trial.whole, trial.after), (Tally.empty(), Tally.empty()))
+      and trial.stillness.history.size == 0
+      and identical(trial.stillness.noise_band, before.detector.noise_band)
   } else {
     measures_nothing(before, after)
   }
@@ -131,11 +172,11 @@ pub spec fn is_lost(monitor: Monitor, now: Moment) -> Bool {
 }
 
 // A running trial has to end with this sample, since it follows a gap, or it completes the
-// measuring and there's no still output to wait for.
+// measuring and there's no suspect standstill to wait for.
 pub spec fn is_due(monitor: Monitor, sample: Sample) -> Bool {
   :trying(_, trial) = monitor.gain.stage else return false
   if is_lost(monitor, sample.time) { return true }
   monitor.latest is some(from)
-    and sample.output != from.output
+    and not may_be_idle(monitor, sample)
     and is_long_enough(measured(trial, Interval { from, to: sample }), trial.before)
 }

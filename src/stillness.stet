@@ -1,18 +1,22 @@
 // Notices an output that stands still when a working controller would move it. A loop in manual, or
 // a feed that repeats its last values, looks calm whatever the gain.
 
+import ./rules { ends_in_suspect_standstill, has_moved }
 import ./tally { Interval }
 
 // A change of the error that's less than this share of the swing may be lost to rounding.
 const rounding_share = 1e-9
 
 pub type Stillness {
-  noise_band: F64,
+  pub readonly noise_band: F64,
   has_begun: Bool = false,
   has_acted: Bool = false,  // The first move doesn't count, since the change of gain may cause it.
   length: Duration = 0s,  // Since the output last moved.
   pub readonly is_suspicious: Bool = false,  // Whether it has had a reason to move in that time.
+  pub readonly history: ProofOnly<List<Interval>> = proof_only([]),
 }
+  claim @has_begun == (@history.size > 0) and @has_acted == has_moved(@history, @history.size)
+  claim @is_suspicious == ends_in_suspect_standstill(@history, @noise_band)
 
 pub fn Stillness.new(noise_band: F64) -> Stillness { Stillness { noise_band } }
 
@@ -27,6 +31,7 @@ pub fn Stillness.follow(edit self, interval: Interval, swing_size: F64) {
   }
 
   @has_begun = true
+  @history = proof_only(@history + [interval])
 }
 
 // A working controller only rests on its target, or once it has brought the error to a halt in the

@@ -2,7 +2,7 @@
 
 import ./crossings { HalfCycle }
 import ./options { Options }
-import ./rules { earns_keep, measured }
+import ./rules { earns_keep, is_suspect_after, measured, records }
 import ./stillness { Stillness }
 import ./swing { Swing, regular_period }
 import ./tally { Interval, Tally }
@@ -44,7 +44,7 @@ pub fn Reason.is_void(self) -> Bool {
 pub type Trial {
   pub readonly before: Swing,
   gain_ratio: F64,  // The trial's gain, as a share of the previous one.
-  stillness: Stillness,
+  pub readonly stillness: Stillness,
   pub readonly whole: Tally = Tally.empty(),
   pub readonly after: Tally = Tally.empty(),  // This and the next leave out the settling time.
   halves: List<HalfCycle> = [],
@@ -63,9 +63,11 @@ pub fn Trial.follow(edit self, interval: Interval, half: HalfCycle?, options: Op
 
   claim identical(@before, old @before)
   claim if result == :keep { earns_keep(old self, interval, options) }
+  claim if result == :restore(:output_idle) { is_suspect_after(old self, interval) }
   claim if result is none {
     identical(@whole, (old @whole).plus(interval))
       and identical(@after, measured(old self, interval))
+      and records(old self, self, interval)
   }
 
   if @before.could_hide_in(interval.length()) { return :restore(:missing_samples) }
