@@ -5,7 +5,7 @@
 - **Which gain?** Each loop declares one, which is meant to be the controller's overall gain.
 - **What is "really eases"?** The swing has to shrink by a quarter more than it was already fading, and the mean error mustn't grow. The old gain isn't tried again to rule out a coincidence, since that would set a calm loop swinging.
 - **When is a noisy swing inside the band?** Noise can take a swing's peaks out of the band, so the watchdog asks for more than peaks (see below), and leans toward leaving a loop alone. A clean sine with eight or more samples to a cycle is seen from about 1.1 times the band, and a very noisy one from about 1.7 times.
-- **Is a still output in manual?** A sample doesn't give the controller's mode. One that ignores small errors by a deadband looks the same as one in manual, so its trials are void too. A feed that freezes inside the noise band looks the same as a loop at rest, so it can earn a `keep`. A mode and a quality flag in each sample would settle both.
+- **Is a still output in manual?** A sample can't tell, and the owner wants no mode or quality flag. So a loop in manual, or a feed that freezes, can earn a `keep` while it's inside the noise band.
 - **What if none of the three causes can be shown?** The watchdog reports a fourth, `unclear`, and doesn't guess.
 
 ## What must always hold
@@ -15,6 +15,8 @@
 4. No gain ever drops below its floor.
 5. A lower gain is kept only if the swinging really eased.
 6. A call that's refused changes nothing.
+7. A trial is never void for a still output, if the output moved after the trial's first sample and the error has been inside the band throughout the standstill.
+8. A gain is never kept during a suspect standstill.
 
 ## Other rules
 - The noise band is a distance to either side of the target, and its edge is inside it.
@@ -26,9 +28,8 @@
 - Nobody leaves a group while it has a trial. A loop in another group also waits, if its period is close to the trial's.
 - After a trial, those loops rest for eight cycles.
 - Advice that isn't confirmed stands for as long as the swing does. Then it's withdrawn by a `restore`, which has to be confirmed like any other.
-- A trial is void, and restored, if the target moves unusually, the output stands still for a whole period, or samples are over three quarters of a period apart. A loop whose trial was void, withdrawn or canceled is tried again later, and others that are waiting go first.
-- A still output only passes if the loop is at rest. That means exactly on its target, or with an unchanging error inside the noise band after the output has moved in this trial.
-- If the output is standing still when a verdict is due, and the loop isn't at rest, the verdict waits until it moves or the trial is void.
+- A trial is void, and restored, if the target moves unusually, a suspect standstill has lasted a whole period, or samples are over three quarters of a period apart. A loop whose trial was void, withdrawn or canceled is tried again later, and others that are waiting go first.
+- A standstill is timed from the output's last move, and not from when it became suspect. So after a period at rest, one sample outside the band voids the trial at once.
 - If the output was still at its limits in a failed trial, the next trial cuts deeper, starting from the restored gain.
 - After any other failed trial, the loop isn't tried again until its period changes, its swing doubles, it's calm for 100 periods, or it's retuned.
 - A loop under trial can't be unwatched, since its previous gain would be lost.

@@ -41,7 +41,7 @@ For four simulated loops with three different causes, build the demo with `stet 
 | `watch(name, settings)`, `unwatch(name)` | Adds or removes a loop. |
 | `observe(name, sample)` | Takes a loop's next sample, and returns events: `swinging`, `stopped`, `diagnosed`, `lower`, `keep` and `restore`. |
 | `confirm(name, gain)` | Says that the controller has the gain that a `lower` or a `restore` asked for. The loop's group waits for this. |
-| `cancel(name)` | Declines or stops a trial. Call it if the loop is put in manual. |
+| `cancel(name)` | Declines or stops a trial. You must call it if the loop is put in manual. |
 | `retune(name, settings)` | Starts a loop afresh, after you've changed it by hand. |
 | `expire(now)` | Ends the trials of loops that have gone silent. Call it now and then. |
 | `status(name)`, `groups()` | Say how things stand. |
@@ -51,7 +51,8 @@ Bad input fails with a `Refusal`. Keep sending samples while a loop is calm, sev
 ## How it decides
 1. It adds up the error between target crossings. A loop is **swinging** after five cycles that are about equally long, leave the noise band on both sides, and aren't dying out.
 2. Loops whose periods are within 15% form a **group**. The one that's furthest outside its noise band is tried first.
-3. A **trial** halves the gain, or takes it to its floor. It waits three periods and measures five. The gain is kept if the swing shrank by over a quarter, beyond any fading that had already begun, and the mean error didn't grow. It's restored early if the error triples, or if the output stands still for a period when it has reason to move.
+3. A **trial** halves the gain, or takes it to its floor. It waits three periods and measures five. The gain is kept if the swing shrank by over a quarter, beyond any fading that had already begun, and the mean error didn't grow. It's restored early if the error triples.
+4. A still output is **at rest** while the error is exactly 0. Once the output has moved in the trial, not counting the first sample, it's also at rest anywhere in the noise band, edge included. Any other sample with an unchanged output makes that standstill **suspect** until the output next moves. The verdict then waits, and once the standstill has lasted a period, the trial is void and the gain is restored.
 
 | Cause | What showed it |
 |-|-|
@@ -61,6 +62,8 @@ Bad input fails with a `Refusal`. Keep sending samples while a loop is calm, sev
 | `unclear` | The floor leaves too little room to find out, or a lower gain made things much worse. |
 
 If a disturbance happens to end during a trial, the lower gain gets the credit. So it does if the feed freezes inside the noise band, so don't pass on samples that you know are stale.
+
+Samples can't tell a rest from manual, so a loop that goes to manual and stays inside its noise band may earn a `keep`. **You must `cancel` the trial when a loop goes to manual.** And a deadband that's wider than the noise band can void trials, since the output then stands still outside the band.
 
 ## What's proved
 These hold for every input and every order of calls, for the calls that return.
@@ -72,12 +75,13 @@ These hold for every input and every order of calls, for the calls that return.
 **Keeping a gain**
 - A `keep` only names a gain that was advised and that you confirmed. Its trial has counted each sample since then once, left out three periods and measured at least five.
 - The measured swing is smaller, by more than `easing`, than it was at your confirmation, and than its trend would have left it. The measured mean error is no larger. The arithmetic that gives a size, a trend, a mean error or a length of time is only tested.
-- A `keep` never comes with a sample in which the error moved and the output didn't, unless the error reached 0 or moved by at most a billionth of the swing. Noticing an earlier pause of the output is only tested.
+- A gain is never kept during a suspect standstill, whichever of its samples made it suspect.
 
 **Restoring a gain**
 - Every `restore` names exactly the gain from before the trial. That gain only changes with a `keep` event or a `retune`.
 - No trial ends without a `keep` or a `restore`, unless you retune the loop.
-- A running trial gets one or the other as soon as it has measured five periods and its output moves, or a sample comes after a gap of over three quarters of a period.
+- A running trial gets one or the other as soon as it has measured five periods and isn't in a suspect standstill, or a sample comes after a gap of over three quarters of a period.
+- `observe` only voids a trial for a still output during a suspect standstill. So it never does if the output moved after the trial's first sample, and the error has been inside the band throughout the standstill. Timing a standstill is only tested.
 - `cancel` returns a `restore` for any trial that's advised or running. `expire` does for each such loop that has been silent for over three quarters of a period, and for no other.
 
 **Groups, floors and refusals**
@@ -87,7 +91,7 @@ These hold for every input and every order of calls, for the calls that return.
 
 ## What's only tested
 - Recognizing swings, grouping by period, the order and timing of trials, and naming the cause.
-- That a trial is ever proposed or kept, and that it's void if its target moves or its output stands still for a period.
+- That a trial is ever proposed or kept, and that it's void if its target moves or a suspect standstill lasts a period.
 - That noise doesn't carry a swing out of the band. This is a matter of odds: a square wave within about 5% of the band's edge, with heavy noise or only a few samples to a cycle, can still measure outside it.
 - That no call panics. Indexes and counts are checked at run time.
 

@@ -38,13 +38,6 @@ spec fn really_eased(before: Swing, after: Tally, options: Options) -> Bool {
     and after.mean_error() <= before.mean_error
 }
 
-// The error moved, by more than rounding and not onto the target, and the output didn't.
-spec fn goes_unanswered(interval: Interval, swing: Swing) -> Bool {
-  interval.to.output == interval.from.output
-    and interval.to.error() != 0.0
-    and (interval.to.error() - interval.from.error()).abs() > 1e-9 * swing.size
-}
-
 spec fn is_still(interval: Interval) -> Bool { interval.to.output == interval.from.output }
 
 // The output moved in a trial's first `count` samples. A move in the very first doesn't count.
@@ -80,7 +73,6 @@ pub spec fn earns_keep(trial: Trial, last: Interval, options: Options) -> Bool {
   after = measured(trial, last)
   is_long_enough(after, trial.before)
     and really_eased(trial.before, after, options)
-    and not goes_unanswered(last, trial.before)
     and not is_suspect_after(trial, last)
 }
 

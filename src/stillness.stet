@@ -4,9 +4,6 @@
 import ./rules { ends_in_suspect_standstill, has_moved }
 import ./tally { Interval }
 
-// A change of the error that's less than this share of the swing may be lost to rounding.
-const rounding_share = 1e-9
-
 pub type Stillness {
   pub readonly noise_band: F64,
   has_begun: Bool = false,
@@ -20,10 +17,10 @@ pub type Stillness {
 
 pub fn Stillness.new(noise_band: F64) -> Stillness { Stillness { noise_band } }
 
-pub fn Stillness.follow(edit self, interval: Interval, swing_size: F64) {
+pub fn Stillness.follow(edit self, interval: Interval) {
   if interval.to.output == interval.from.output {
     @length += interval.length()
-    if @calls_for_action(interval, swing_size) { @is_suspicious = true }
+    if @calls_for_action(interval.to.error()) { @is_suspicious = true }
   } else {
     @has_acted = @has_begun
     @length = 0s
@@ -34,12 +31,10 @@ pub fn Stillness.follow(edit self, interval: Interval, swing_size: F64) {
   @history = proof_only(@history + [interval])
 }
 
-// A working controller only rests on its target, or once it has brought the error to a halt in the
-// noise band.
-fn Stillness.calls_for_action(self, interval: Interval, swing_size: F64) -> Bool {
-  error = interval.to.error()
-  has_halted = (error - interval.from.error()).abs() <= rounding_share * swing_size
-  error != 0.0 and not (@has_acted and has_halted and error.abs() <= @noise_band)
+// A controller may ignore small errors, or move in steps. So once it has shown that it's working,
+// it may rest anywhere in the noise band.
+fn Stillness.calls_for_action(self, error: F64) -> Bool {
+  error != 0.0 and not (@has_acted and error.abs() <= @noise_band)
 }
 
 // An output at its limits stands still too, but only for a part of each cycle.

@@ -80,7 +80,7 @@ pub fn Trial.follow(edit self, interval: Interval, half: HalfCycle?, options: Op
   }
 
   @whole.add(tally)
-  @stillness.follow(interval, @before.size)
+  @stillness.follow(interval)
   is_idle = @stillness.is_idle(@before.period)
   is_alarming = @whole.area > alarming_growth * @before.worst_error * max(@whole.seconds, period)
 

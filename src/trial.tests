@@ -100,8 +100,9 @@ test "calm doesn't count if the controller was switched to manual" {
 }
 
 // The swing has all but gone, and the output is held from `from` to `to` seconds into the trial.
-fn held(second: Int, from: Int, to: Int) -> Sample {
-  sample = scaled(second, 0.005)
+// The usual offset puts the error just outside the band.
+fn held(second: Int, from: Int, to: Int, offset: F64 = 0.02) -> Sample {
+  sample = with_error(second, offset + 0.005 * steady(F64(second)), 0.5)
   if from <= second - start <= to { Sample { ..sample, output: 40.0 } } else { sample }
 }
 
@@ -110,15 +111,22 @@ test "a trial is void a period after its output stops, even in its last second" 
   expect judge(steady, t => held(t, from, 1000)) == (:restore(:output_idle), from + 60)
 }
 
+test "an output may stop for good inside the band, unless that's in the trial's first sample" {
+  from = each(30, 179, 181, 400, 479)
+  expect judge(steady, t => held(t, from, 1000, offset: 0.0)) == (:keep, 480)
+  expect judge(steady, t => held(t, 1, 1000, offset: 0.0)) == (:restore(:output_idle), 61)
+}
+
 test "an output may pause for less than a period" {
   expect judge(steady, t => held(t, 30, 89)) == (:keep, 480)
   expect judge(steady, t => held(t, 30, 90)) == (:restore(:output_idle), 90)
   expect judge(steady, t => held(t, 470, 500)) == (:keep, 501)
 }
 
-test "a still output is idle if the error moved, even if that has since halted" {
-  expect judge(steady, t => Sample { ..held(min(t, 640), 30, 1000), time: at(t) })
-    == (:restore(:output_idle), 90)
+test "a still output is idle if the error moved and then halted, but only outside the band" {
+  (offset, outcome) = each((0.02, (Verdict.restore(:output_idle), 90)), (0.0, (Verdict.keep, 480)))
+  expect judge(steady, t => Sample { ..held(min(t, 640), 30, 1000, offset), time: at(t) })
+    == outcome
 }
 
 test "a still output is idle if only the change of gain ever moved it" {

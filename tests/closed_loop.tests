@@ -55,13 +55,13 @@ test "a target that a lively loop amplifies isn't mistaken for a disturbance" {
     == (4.0, [:moving_target])
 }
 
-test "a loop that's put in manual at any point of its trial gets its gain back" {
-  delay = each(1, 30, 100, 150, 250, 325)
+// Puts a loop in manual, with this output, `delay` seconds into its trial. Returns what came of it.
+fn go_to_manual(delay: Int, output: F64) -> List<Event> {
   var plant = Plant.new(7.0, lag: 40.0, dead_time: 10, seed: 1)
   var dog = Watchdog.new(), manual_at: Int? = none, outcome = List<Event>()
   dog.watch("heat", Settings { gain: 7.0, floor: 0.2, noise_band: 0.3 })
   for second in 0..1200 {
-    if manual_at == second { plant = Plant { ..plant, gain: 0.0, integral: 50.0 } }
+    if manual_at == second { plant = Plant { ..plant, gain: 0.0, integral: output } }
     for event in dog.observe("heat", plant.step(second)) {
       match event {
         :lower(_, _, to) => {
@@ -75,7 +75,17 @@ test "a loop that's put in manual at any point of its trial gets its gain back" 
     }
   }
 
-  expect outcome == [:restore("heat", 7.0, :output_idle)]
+  outcome
+}
+
+test "a loop that's put in manual during its trial gets its gain back if it leaves the band" {
+  (delay, output) = each((1, 50.0), (30, 50.0), (100, 50.0), (150, 55.0), (250, 55.0))
+  expect go_to_manual(delay, output) == [:restore("heat", 7.0, :output_idle)]
+}
+
+test "a loop in manual that stays inside the band can't be told from one at rest" {
+  expect go_to_manual(each(150, 250, 325), 50.0)
+    == [:keep("heat", 3.5), :diagnosed("heat", :tuning)]
 }
 
 test "README's tank, which settles in one step at half the gain, keeps that gain" {

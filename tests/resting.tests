@@ -45,6 +45,10 @@ test "a cured loop keeps its gain when its output moves in steps" {
     == [(305, :lower("x", 7.0, 3.5)), (640, :keep("x", 3.5)), (640, :diagnosed("x", :tuning))]
 }
 
+test "a deadband that's wider than the noise band can void a trial" {
+  expect run_coarse_loop(deadband: 0.5).get(1)?.1 == :restore("x", 7.0, :output_idle)
+}
+
 // A loop swings until its gain is lowered from 4 to 2. From then on it has the given error, which
 // its output follows for `moves_for` seconds before it stays at 0. Returns how the trial ended, and
 // when. Those times count from the confirmation.
@@ -83,4 +87,15 @@ test "an output isn't at rest once the error has left the band, even if that com
   until = each(1000, 40)
   expect run_trial(30, t => if 31 <= t <= until { 0.4 } else { ripple(t) })
     == (91, :restore("x", 4.0, :output_idle))
+}
+
+test "one sample just outside the band voids a trial whose output has rested for a period" {
+  (second, error) = (each(91, 200, 480), each(0.301, -0.301))
+  expect run_trial(30, t => if t == second { error } else { ripple(t) })
+    == (second, :restore("x", 4.0, :output_idle))
+}
+
+test "a verdict waits for a suspect standstill, even if the error is back in the band" {
+  expect run_trial(449, t => if t == 460 { 0.4 } else { ripple(t) })
+    == (510, :restore("x", 4.0, :output_idle))
 }
