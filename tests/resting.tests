@@ -45,6 +45,12 @@ test "a cured loop keeps its gain when its output moves in steps" {
     == [(305, :lower("x", 7.0, 3.5)), (640, :keep("x", 3.5)), (640, :diagnosed("x", :tuning))]
 }
 
+test "a cure is kept at the first trial, with any mix of a narrow deadband and small steps" {
+  (deadband, step) = (each(0.0, 0.02, 0.1, 0.2, 0.25), each(0.01, 0.1, 0.25, 0.5))
+  expect run_coarse_loop(deadband, step).map(((_, event)) => event)
+    == [:lower("x", 7.0, 3.5), :keep("x", 3.5), :diagnosed("x", :tuning)]
+}
+
 test "a deadband that's wider than the noise band can void a trial" {
   expect run_coarse_loop(deadband: 0.5).get(1)?.1 == :restore("x", 7.0, :output_idle)
 }
