@@ -31,6 +31,13 @@ test "an unstable loop is calmed, however far it was over the edge" {
   expect run(from, (edit plant, second) => plant.step(second)) == (to, [:tuning])
 }
 
+test "a loop that a lower gain calms, but leaves further off target, swings from its tuning" {
+  expect run(8.0, (edit plant, second) => {
+    plant.integral = 15.0  // With no integral action, half the gain leaves twice the offset.
+    plant.step(second)
+  }) == (8.0, [:tuning, :tuning])  // The cause is reported again when the swing comes back.
+}
+
 test "a disturbed loop ends with the gain that it had" {
   (gain, period) = (each(1.1, 2.3), each(20.0, 42.0, 100.0, 500.0))
   expect run(gain, (edit plant, second) => plant.step(second, load: 15.0 * wave(second, period)))
