@@ -31,11 +31,14 @@ spec fn is_long_enough(after: Tally, swing: Swing) -> Bool {
 }
 
 // The swing is smaller by `easing` than it was, and than eight more cycles of its old trend would
-// have left it. The mean error is no larger.
-spec fn really_eased(before: Swing, after: Tally, options: Options) -> Bool {
+// have left it.
+pub spec fn shrank(before: Swing, after: Tally, options: Options) -> Bool {
   after.error_swing() < before.size * (1.0 - options.easing)
     and after.error_swing() < before.size * (1.0 - options.easing) * before.growth.powi(8)
-    and after.mean_error() <= before.mean_error
+}
+
+spec fn really_eased(before: Swing, after: Tally, options: Options) -> Bool {
+  shrank(before, after, options) and after.mean_error() <= before.mean_error
 }
 
 spec fn is_still(interval: Interval) -> Bool { interval.to.output == interval.from.output }

@@ -2,7 +2,7 @@
 
 import ./crossings { HalfCycle }
 import ./options { Options }
-import ./rules { earns_keep, is_suspect_after, measured, records }
+import ./rules { earns_keep, is_suspect_after, measured, records, shrank }
 import ./stillness { Stillness }
 import ./swing { Swing, regular_period }
 import ./tally { Interval, Tally }
@@ -64,6 +64,10 @@ pub fn Trial.follow(edit self, interval: Interval, half: HalfCycle?, options: Op
   claim identical(@before, old @before)
   claim if result == :keep { earns_keep(old self, interval, options) }
   claim if result == :restore(:output_idle) { is_suspect_after(old self, interval) }
+  claim if result is some(:restore(:no_better | :period_shifted | :saturated)) {
+    not shrank(@before, measured(old self, interval), options)
+  }
+
   claim if result is none {
     identical(@whole, (old @whole).plus(interval))
       and identical(@after, measured(old self, interval))
