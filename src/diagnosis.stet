@@ -92,6 +92,7 @@ pub fn Diagnosis.learn(edit self, verdict: Verdict, floor_ratio: F64, options: O
     :no_better => :closed(outside_cause(@tried else panic("a trial is noted as it begins")))
     // An outside disturbance keeps its own period, whatever the gain.
     :period_shifted => :closed(:tuning)
+    :off_target => :closed(:tuning)  // The swing did ease, though not at a price worth paying.
     // A gain that's far too high still drives the output from limit to limit after one cut.
     :saturated if floor_ratio < ratio => :cut_deeper(ratio * options.gain_ratio)
     :saturated | :worse => :closed(:unclear)

@@ -24,6 +24,8 @@ pub type Reason =
   | period_shifted
   // It didn't ease enough, and the output worked as hard as before, as it does at its limits.
   | saturated
+  // The swing eased, but the loop ended up further from its target.
+  | off_target
   // The error grew so much that the trial was cut short.
   | worse
   // The rest say nothing about the gain, since the comparison wasn't fair.
@@ -36,7 +38,7 @@ pub type Reason =
 
 pub fn Reason.is_void(self) -> Bool {
   match self {
-    :no_better | :period_shifted | :saturated | :worse => false
+    :no_better | :period_shifted | :saturated | :off_target | :worse => false
     :target_moved | :output_idle | :missing_samples | :withdrawn | :canceled => true
   }
 }
@@ -95,18 +97,16 @@ pub fn Trial.follow(edit self, interval: Interval, half: HalfCycle?, options: Op
   if @has_target_moved() { return :restore(:target_moved) }
   if is_idle { return :restore(:output_idle) }
   if is_alarming { return :restore(:worse) }
-  if has_eased(@before, @after, options) { :keep } else { :restore(@explain_failure(options)) }
+  if not has_eased(@before, @after, options) { return :restore(@explain_failure(options)) }
+  if @after.mean_error() <= @before.mean_error { :keep } else { :restore(:off_target) }
 }
 
-// A swing that was already fading earns the trial no credit for fading further. And a loop that
-// stops swinging only to sit far from its target is no better off.
+// A swing that was already fading earns the trial no credit for fading further.
 fn has_eased(before: Swing, after: Tally, options: Options) -> Bool {
   // From the middle of the cycles before the trial to the middle of the measured ones.
   trend = before.growth.powi(settling_cycles + measured_cycles)
   goal = before.size * (1.0 - options.easing)
-  after.error_swing() < goal
-    and after.error_swing() < goal * trend
-    and after.mean_error() <= before.mean_error
+  after.error_swing() < goal and after.error_swing() < goal * trend
 }
 
 // A trial is longer than the cycles before it, so a steady ramp covers up to twice as much.

@@ -61,7 +61,7 @@ test "a fading swing has to shrink by a quarter more than its trend" {
 
 test "the mean error may not grow at all" {
   // It was 2 / pi, or 0.637.
-  (offset, verdict) = each((0.63, Verdict.keep), (0.64, Verdict.restore(:no_better)))
+  (offset, verdict) = each((0.63, Verdict.keep), (0.64, Verdict.restore(:off_target)))
   expect judge(steady, t => with_error(t, offset + 0.1 * steady(F64(t)), 0.5)).0 == verdict
 }
 
@@ -72,7 +72,7 @@ test "one upset before the trial doesn't make the usual swing look eased" {
 
 test "trading the swing for a large offset is no better" {
   expect judge(steady, t => with_error(t, 0.9 + 0.1 * steady(F64(t)), 0.5)).0
-    == :restore(:no_better)
+    == :restore(:off_target)
 }
 
 test "losing an offset while the swing goes on is no better" {
