@@ -38,6 +38,12 @@ test "a loop that a lower gain calms, but leaves further off target, swings from
   }) == (8.0, [:tuning, :tuning])  // The cause is reported again when the swing comes back.
 }
 
+test "a minute of extra load during its trial doesn't leave a loop swinging for good" {
+  expect run(6.0, (edit plant, second) => {
+    plant.step(second, load: if 510 <= second < 570 { 30.0 } else { 0.0 })
+  }) == (3.0, [:tuning])
+}
+
 test "a disturbed loop ends with the gain that it had" {
   (gain, period) = (each(1.1, 2.3), each(20.0, 42.0, 100.0, 500.0))
   expect run(gain, (edit plant, second) => plant.step(second, load: 15.0 * wave(second, period)))
