@@ -44,6 +44,16 @@ test "a minute of extra load during its trial doesn't leave a loop swinging for 
   }) == (3.0, [:tuning])
 }
 
+test "an unstable loop is calmed, whenever in its trial the load changes, and for however long" {
+  // The trial runs from 309 s to 643 s.
+  (from, length, load) = (310 + 30 * each(0..12), each(20, 60, 100_000), each(-15.0, 30.0))
+  (gain, causes) = run(6.0, (edit plant, second) => {
+    plant.step(second, load: if from <= second < from + length { load } else { 0.0 })
+  })
+
+  expect gain <= 3.0 and causes == [:tuning]
+}
+
 test "a disturbed loop ends with the gain that it had" {
   (gain, period) = (each(1.1, 2.3), each(20.0, 42.0, 100.0, 500.0))
   expect run(gain, (edit plant, second) => plant.step(second, load: 15.0 * wave(second, period)))
