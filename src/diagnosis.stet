@@ -50,7 +50,8 @@ type Finding =
 
 pub type Diagnosis {
   finding: Finding = :nothing,
-  tried: Swing? = none,  // The swing that the latest trial began with.
+  tried: Swing? = none,        // The swing that the latest trial began with.
+  has_repeated: Bool = false,  // Whether a trial that an upset may have spoiled got a second try.
   calm_for: Duration = 0s,
 }
 
@@ -82,14 +83,22 @@ pub fn Diagnosis.note_trial(edit self, before: Swing) { @tried = before }
 pub fn Diagnosis.learn(edit self, verdict: Verdict, floor_ratio: F64, options: Options) {
   :restore(reason) = verdict else {
     @finding = :helped
+    @has_repeated = false
+    return
+  }
+
+  // One upset can make a cure look like either of these.
+  if reason is :uneven | :off_target and not @has_repeated {
+    @has_repeated = true
     return
   }
 
   ratio = @next_gain_ratio(options)
   @finding = match reason {
     // If the floor stopped the cut less than halfway, too little was tried to rule tuning out.
-    :no_better if floor_ratio > (1.0 + ratio) / 2.0 => :closed(:unclear)
-    :no_better => :closed(outside_cause(@tried else panic("a trial is noted as it begins")))
+    :no_better | :uneven if floor_ratio > (1.0 + ratio) / 2.0 => :closed(:unclear)
+    :no_better | :uneven =>
+      :closed(outside_cause(@tried else panic("a trial is noted as it begins")))
     // An outside disturbance keeps its own period, whatever the gain.
     :period_shifted => :closed(:tuning)
     :off_target => :closed(:tuning)  // The swing did ease, though not at a price worth paying.
@@ -104,7 +113,7 @@ pub fn Diagnosis.learn(edit self, verdict: Verdict, floor_ratio: F64, options: O
 pub fn Diagnosis.reconsider(edit self, swing: Swing, options: Options) {
   tried = @tried else return
   is_same = options.is_same_period(swing.period, tried.period) and swing.size <= 2.0 * tried.size
-  if @finding is :closed(_) and not is_same { @finding = :nothing }
+  if @finding is :closed(_) and not is_same { self = Diagnosis {} }
 }
 
 pub fn Diagnosis.pass_time(edit self, length: Duration, is_calm: Bool) {

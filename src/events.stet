@@ -41,6 +41,7 @@ table because(reason: Reason) -> Str {
   :no_better       => "the swing didn't ease"
   :period_shifted  => "the swing only changed its period"
   :saturated       => "the output is still swinging as hard as it can"
+  :uneven          => "the swing came and went"
   :off_target      => "the loop ended up further from its target"
   :worse           => "the error grew much worse"
   :target_moved    => "the target moved during the trial"

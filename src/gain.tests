@@ -1,3 +1,4 @@
+import ./detector { Detector }
 import ./signals { intervals, sine, stream }
 
 const before = Swing {
@@ -17,9 +18,11 @@ fn gain_of(value: F64, floor: F64) -> Gain { Gain.of(value, floor) else panic("a
 // Runs a trial in which the error has this amplitude.
 fn run_trial(edit gain: Gain, amplitude: F64) -> List<Verdict> {
   gain.begin_trial(before, 0.01)
-  var verdicts = List<Verdict>()
+  var detector = Detector.new(0.01), verdicts = List<Verdict>()
   for interval in intervals(stream(600, t => amplitude * sine(t, 60.0))) {
-    if gain.follow(interval, none, Options {}) is some(verdict) { verdicts.push(verdict) }
+    if gain.follow(interval, detector.follow(interval), Options {}) is some(verdict) {
+      verdicts.push(verdict)
+    }
   }
 
   verdicts

@@ -24,6 +24,8 @@ pub type Reason =
   | period_shifted
   // It didn't ease enough, and the output worked as hard as before, as it does at its limits.
   | saturated
+  // It didn't ease enough, but nor did it go on regularly.
+  | uneven
   // The swing eased, but the loop ended up further from its target.
   | off_target
   // The error grew so much that the trial was cut short.
@@ -38,7 +40,7 @@ pub type Reason =
 
 pub fn Reason.is_void(self) -> Bool {
   match self {
-    :no_better | :period_shifted | :saturated | :off_target | :worse => false
+    :no_better | :period_shifted | :saturated | :uneven | :off_target | :worse => false
     :target_moved | :output_idle | :missing_samples | :withdrawn | :canceled => true
   }
 }
@@ -117,6 +119,6 @@ fn Trial.has_target_moved(self) -> Bool {
 fn Trial.explain_failure(self, options: Options) -> Reason {
   // A controller that's within its limits eases off in proportion to its gain.
   if @after.effort() > @before.effort * (1.0 + @gain_ratio) / 2.0 { return :saturated }
-  period = regular_period(@halves) else return :no_better
+  period = regular_period(@halves) else return :uneven
   if options.is_same_period(period, @before.period) { :no_better } else { :period_shifted }
 }

@@ -53,6 +53,21 @@ test "a cut that made things much worse isn't repeated" {
   expect_closed(edit bench, :unclear)
 }
 
+test "a trial that an upset may have spoiled is repeated, but only once" {
+  var bench = Bench.of([("flow", Wave {})])
+  for _ in 0..2 {
+    expect bench.next_advice() == :lower("flow", 4.0, 2.0) and bench.status("flow").cause is none
+    bench.apply("flow", 2.0)
+    for _ in 0..300 { _ = bench.step() }
+    bench.waves["flow"].period = 20.0
+    expect bench.next_advice() == :restore("flow", 4.0, :uneven)
+    bench.waves["flow"].period = 60.0
+    bench.apply("flow", 4.0)
+  }
+
+  expect_closed(edit bench, :disturbance)
+}
+
 test "a different swing gets a new trial" {
   var bench = disturbed()
   bench.waves["flow"] = each(Wave { size: 2.5 }, Wave { period: 90.0 })
