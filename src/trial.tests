@@ -46,6 +46,11 @@ test "a swing that shrinks too little, or grows, is no better" {
   expect judge(steady, t => scaled(t, size)) == (:restore(:no_better), 480)
 }
 
+test "a swing that dips, and then grows past its old size, hasn't eased" {
+  expect judge(steady, t => scaled(t, 1.8 * 2.0.pow(F64(t - start - 480) / 60.0)))
+    == (:restore(:uneven), 480)
+}
+
 test "a swing that was dying out anyway earns no credit" {
   expect judge(t => (-t / 1000.0).exp() * steady(t), t => scaled(t, (-F64(t) / 1000.0).exp())).0
     == :restore(:no_better)

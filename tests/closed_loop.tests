@@ -60,6 +60,15 @@ test "a disturbed loop ends with the gain that it had" {
     == (gain, [:disturbance])
 }
 
+test "a disturbance that pauses in a trial, and is back before the verdict, earns no keep" {
+  // The trial runs from about 750 s to 1550 s.
+  (gain, causes) = run(2.3, (edit plant, second) => {
+    plant.step(second, load: if 950 <= second < 1400 { 0.0 } else { 15.0 * wave(second, 100.0) })
+  })
+
+  expect (gain, causes) == (2.3, [:disturbance])
+}
+
 test "a loop that chases its target keeps its gain" {
   (gain, period) = (each(1.1, 2.3), each(20.0, 42.0, 100.0, 500.0))
   expect run(gain, (edit plant, second) => plant.step(second, 50.0 + 6.0 * wave(second, period)))
