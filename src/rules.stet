@@ -26,6 +26,12 @@ pub spec fn measured(trial: Trial, interval: Interval) -> Tally {
   if is_settled { trial.after.plus(interval) } else { trial.after }
 }
 
+// The part of that which comes after four measured periods.
+pub spec fn measured_last(trial: Trial, interval: Interval) -> Tally {
+  is_late = measured(trial, interval).seconds > 4.0 * trial.before.period.float_seconds()
+  if is_late { trial.ending.plus(interval) } else { trial.ending }
+}
+
 spec fn is_long_enough(after: Tally, swing: Swing) -> Bool {
   after.seconds >= 5.0 * swing.period.float_seconds()
 }
@@ -76,6 +82,7 @@ pub spec fn earns_keep(trial: Trial, last: Interval, options: Options) -> Bool {
   after = measured(trial, last)
   is_long_enough(after, trial.before)
     and really_eased(trial.before, after, options)
+    and measured_last(trial, last).error_swing() < trial.before.size * (1.0 - options.easing)
     and not is_suspect_after(trial, last)
 }
 
@@ -104,6 +111,7 @@ pub spec fn counts_sample(before: Monitor, after: Monitor, sample: Sample) -> Bo
   identical((gain, trial.before), (confirmed, so_far.before))
     and identical(trial.whole, so_far.whole.plus(interval))
     and identical(trial.after, measured(so_far, interval))
+    and identical(trial.ending, measured_last(so_far, interval))
     and records(so_far, trial, interval)
 }
 
@@ -120,6 +128,7 @@ pub spec fn starts_if_advised(before: Monitor, after: Monitor, confirmed: F64) -
       and identical(gain, advised)
       and identical(some(trial.before), before.detector.swing)
       and identical((trial.whole, trial.after), (Tally.empty(), Tally.empty()))
+      and identical(trial.ending, Tally.empty())
       and trial.stillness.history.size == 0
       and identical(trial.stillness.noise_band, before.detector.noise_band)
   } else {

@@ -2,7 +2,7 @@
 
 import ./crossings { HalfCycle }
 import ./options { Options }
-import ./rules { earns_keep, is_suspect_after, measured, records, shrank }
+import ./rules { earns_keep, is_suspect_after, measured, measured_last, records, shrank }
 import ./stillness { Stillness }
 import ./swing { Swing, regular_period }
 import ./tally { Interval, Tally }
@@ -52,6 +52,7 @@ pub type Trial {
   pub readonly whole: Tally = Tally.empty(),
   pub readonly after: Tally = Tally.empty(),  // This and the next leave out the settling time.
   halves: List<HalfCycle> = [],
+  pub readonly ending: Tally = Tally.empty(),  // From the start of the last measured period.
 }
 
 pub fn Trial.new(before: Swing, gain_ratio: F64, noise_band: F64) -> Trial {
@@ -75,6 +76,7 @@ pub fn Trial.follow(edit self, interval: Interval, half: HalfCycle?, options: Op
   claim if result is none {
     identical(@whole, (old @whole).plus(interval))
       and identical(@after, measured(old self, interval))
+      and identical(@ending, measured_last(old self, interval))
       and records(old self, self, interval)
   }
 
@@ -87,6 +89,7 @@ pub fn Trial.follow(edit self, interval: Interval, half: HalfCycle?, options: Op
     if half is some(finished) { @halves.push(finished) }
   }
 
+  if @after.seconds > F64(measured_cycles - 1) * period { @ending.add(tally) }
   @whole.add(tally)
   @stillness.follow(interval)
   is_idle = @stillness.is_idle(@before.period)
