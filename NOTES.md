@@ -31,6 +31,6 @@
 - A trial is void, and restored, if the target moves unusually, a suspect standstill has lasted a whole period, or samples are over three quarters of a period apart. A loop whose trial was void, withdrawn or canceled is tried again later, and others that are waiting go first.
 - A standstill is timed from the output's last move, and not from when it became suspect. So after a period at rest, one sample outside the band voids the trial at once.
 - If the output was still at its limits in a failed trial, the next trial cuts deeper, starting from the restored gain.
-- A trial that fails without a regular swing (`uneven`), or only for its mean error (`off_target`), may have met an upset. It's repeated once before a cause is named.
+- A trial that fails with a swing that was irregular or came back (`uneven`), or only for its mean error (`off_target`), may have met an upset. It's repeated once before a cause is named.
 - After any other failed trial, the loop isn't tried again until its period changes, its swing doubles, it's calm for 100 periods, or it's retuned.
 - A loop under trial can't be unwatched, since its previous gain would be lost.

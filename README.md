@@ -51,7 +51,7 @@ Bad input fails with a `Refusal`. Keep sending samples while a loop is calm, sev
 ## How it decides
 1. It adds up the error between target crossings. A loop is **swinging** after five cycles that are about equally long, leave the noise band on both sides, and aren't dying out.
 2. Loops whose periods are within 15% form a **group**. The one that's furthest outside its noise band is tried first.
-3. A **trial** halves the gain, or takes it to its floor. It waits three periods and measures five. The gain is kept if the swing shrank by over a quarter, beyond any fading that had already begun, and the mean error didn't grow. It's restored early if the error triples.
+3. A **trial** halves the gain, or takes it to its floor. It waits three periods and measures five. The gain is kept if the swing shrank by over a quarter, beyond any fading that had already begun, is still a quarter smaller in the last period, and the mean error didn't grow. It's restored early if the error triples.
 4. A still output is **at rest** while the error is exactly 0. Once the output has moved in the trial, not counting the first sample, it's also at rest anywhere in the noise band, edge included. Any other sample with an unchanged output makes that standstill **suspect** until the output next moves. The verdict then waits, and once the standstill has lasted a period, the trial is void and the gain is restored.
 
 | Cause | What showed it |
@@ -74,7 +74,7 @@ These hold for every input and every order of calls, for the calls that return.
 
 **Keeping a gain**
 - A `keep` only names a gain that was advised and that you confirmed. Its trial has counted each sample since then once, left out three periods and measured at least five.
-- The measured swing is smaller, by more than `easing`, than it was at your confirmation, and than its trend would have left it. The measured mean error is no larger. The arithmetic that gives a size, a trend, a mean error or a length of time is only tested.
+- The measured swing is smaller, by more than `easing`, than it was at your confirmation, and than its trend would have left it. The last period's swing is smaller than it was by that much too. The measured mean error is no larger. The arithmetic that gives a size, a trend, a mean error or a length of time is only tested.
 - A gain is never kept during a suspect standstill, whichever of its samples made it suspect.
 
 **Restoring a gain**

@@ -24,7 +24,7 @@ pub type Reason =
   | period_shifted
   // It didn't ease enough, and the output worked as hard as before, as it does at its limits.
   | saturated
-  // It didn't ease enough, but nor did it go on regularly.
+  // It eased and came back, or it neither eased enough nor went on regularly.
   | uneven
   // The swing eased, but the loop ended up further from its target.
   | off_target
@@ -103,14 +103,18 @@ pub fn Trial.follow(edit self, interval: Interval, half: HalfCycle?, options: Op
   if is_idle { return :restore(:output_idle) }
   if is_alarming { return :restore(:worse) }
   if not has_eased(@before, @after, options) { return :restore(@explain_failure(options)) }
+  has_lasted = @ending.error_swing() < easing_goal(@before, options)
+  if not has_lasted { return :restore(:uneven) }
   if @after.mean_error() <= @before.mean_error { :keep } else { :restore(:off_target) }
 }
+
+fn easing_goal(before: Swing, options: Options) -> F64 { before.size * (1.0 - options.easing) }
 
 // A swing that was already fading earns the trial no credit for fading further.
 fn has_eased(before: Swing, after: Tally, options: Options) -> Bool {
   // From the middle of the cycles before the trial to the middle of the measured ones.
   trend = before.growth.powi(settling_cycles + measured_cycles)
-  goal = before.size * (1.0 - options.easing)
+  goal = easing_goal(before, options)
   after.error_swing() < goal and after.error_swing() < goal * trend
 }
 
