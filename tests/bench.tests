@@ -9,6 +9,7 @@ pub data Wave {
   gain: F64 = 4.0,
   phase: F64 = 0.0,
   target: F64 = 0.0,
+  target_share: F64 = 0.0,  // The target swings too, by this share of the error.
 }
 
 pub data Bench { dog: Watchdog, waves: Map<Text, Wave> = Map(), second: Int = 0 }
@@ -30,10 +31,11 @@ pub fn Bench.step(edit self) -> List<Event> {
   for name, edit wave in @waves {
     wave.phase += 1.0 / wave.period
     error = wave.size * sine(wave.phase, 1.0)
+    target = wave.target + wave.target_share * error
     sample = Sample {
       time: at(@second),
-      target: wave.target,
-      measurement: wave.target - error,
+      target,
+      measurement: target - error,
       output: wave.gain * error,
     }
 

@@ -97,3 +97,22 @@ test "a swing that has grown, but not doubled, isn't tried again" {
   bench.waves["flow"].size = 1.9
   expect_closed(edit bench, :disturbance)
 }
+
+test "a cure doesn't explain a later swing with another period" {
+  var bench = Bench.of([("flow", Wave { gain: 1.5 })])
+  expect bench.next_advice() == :lower("flow", 1.5, 0.75)
+  bench.apply("flow", 0.75)
+  bench.waves["flow"].size = 0.0
+  expect bench.next_advice() == :keep("flow", 0.75)
+  bench.waves["flow"] = Wave { gain: 0.75, period: 200.0 }
+  expect_closed(edit bench, :unclear)
+}
+
+test "a target that has stopped moving is no longer blamed" {
+  var bench = Bench.of([("flow", Wave { target_share: 0.3 })])
+  fail_trial(edit bench, 2.0, :no_better, Wave { gain: 2.0, target_share: 0.3 })
+  expect_closed(edit bench, :moving_target)
+  bench.waves["flow"].target_share = 0.0
+  fail_trial(edit bench, 2.0, :no_better, Wave { gain: 2.0 })
+  expect_closed(edit bench, :disturbance)
+}
