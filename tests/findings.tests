@@ -116,3 +116,33 @@ test "a target that has stopped moving is no longer blamed" {
   fail_trial(edit bench, 2.0, :no_better, Wave { gain: 2.0 })
   expect_closed(edit bench, :disturbance)
 }
+
+// What's said about a loop, up to the next advice to lower its gain.
+fn story(edit bench: Bench) -> List<Text> {
+  var said = List<Text>()
+  for _ in 0..3600 {
+    said.append(bench.step().map(event => "{event}"))
+    if bench.status("flow").is_under_trial { return said }
+  }
+
+  panic("no advice came")
+}
+
+test "whatever a trial showed, a different swing is treated as a new watchdog would treat it" {
+  var bench = Bench.of([("flow", Wave {})])
+  expect bench.next_advice() == :lower("flow", 4.0, 2.0)
+  bench.apply("flow", 2.0)
+  (size, period, effort) = (each(0.0, 0.5, 1.0, 9.0), each(60.0, 85.0), each(2.0, 4.0))
+  bench.waves["flow"] = Wave { ..bench.waves["flow"], size, period, gain: effort }
+  expect bench.next_advice() is some(:keep(_, _) | :restore(_, _, _))
+  gain = bench.status("flow").gain
+  bench.apply("flow", gain)
+
+  bench.waves["flow"].size = 0.0
+  for _ in 0..600 { _ = bench.step() }
+  different =
+    each(Wave { gain, period: 20.0 }, Wave { gain, period: 150.0 }, Wave { gain, size: 2.5 })
+  bench.waves["flow"] = different
+  var fresh = Bench.of([("flow", different)])
+  expect story(edit bench) == story(edit fresh)
+}
