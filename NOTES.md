@@ -32,5 +32,6 @@
 - A standstill is timed from the output's last move, and not from when it became suspect. So after a period at rest, one sample outside the band voids the trial at once.
 - If the output was still at its limits in a failed trial, the next trial cuts deeper, starting from the restored gain.
 - A trial that fails with a swing that was irregular or came back (`uneven`), or only for its mean error (`off_target`), may have met an upset. It's repeated once before a cause is named.
-- After any other failed trial, the loop isn't tried again until its period changes, its swing doubles, it's calm for 100 periods, or it's retuned.
+- After any other failed trial, the same swing isn't tried again.
+- What a loop's trials showed, including a cure or the need for a deeper cut, is forgotten when its period changes, its swing doubles, a target that was blamed swings less than a tenth as much as the error, it's calm for 100 periods, or it's retuned.
 - A loop under trial can't be unwatched, since its previous gain would be lost.

@@ -57,6 +57,11 @@ pub type Diagnosis {
 
 pub fn Diagnosis.new() -> Diagnosis { Diagnosis {} }
 
+// It can't if all that it has to go on is a trial of some other swing.
+pub fn Diagnosis.can_judge(self, swing: Swing, options: Options) -> Bool {
+  evident_cause(swing) is not none or @is_about(swing, options)
+}
+
 pub fn Diagnosis.cause(self, swing: Swing, has_room: Bool) -> Cause? {
   evident_cause(swing) else @proven_cause() else (if has_room { none } else { Cause.unclear })
 }
@@ -109,11 +114,24 @@ pub fn Diagnosis.learn(edit self, verdict: Verdict, floor_ratio: F64, options: O
   }
 }
 
-// A swing with another period, or twice the size, may have another cause.
+// What's left of a swing under a kept gain is still that swing, though its period may have moved.
+pub fn Diagnosis.note_remnant(edit self, remnant: Swing) {
+  if edit @tried is some(tried) { tried.period = remnant.period }
+}
+
+// A swing with another period, or twice the size, may have another cause. So may one that has
+// outlasted the target's swing that it was blamed on.
+fn Diagnosis.is_about(self, swing: Swing, options: Options) -> Bool {
+  tried = @tried else return true
+  has_outlasted_target = @proven_cause() == :moving_target
+    and swing.size > 2.0 * resonant_amplification * swing.periodic_target
+  options.is_same_period(swing.period, tried.period)
+    and swing.size <= 2.0 * tried.size
+    and not has_outlasted_target
+}
+
 pub fn Diagnosis.reconsider(edit self, swing: Swing, options: Options) {
-  tried = @tried else return
-  is_same = options.is_same_period(swing.period, tried.period) and swing.size <= 2.0 * tried.size
-  if @finding is :closed(_) and not is_same { self = Diagnosis {} }
+  if not @is_about(swing, options) { self = Diagnosis {} }
 }
 
 pub fn Diagnosis.pass_time(edit self, length: Duration, is_calm: Bool) {

@@ -100,6 +100,7 @@ pub fn Monitor.observe(
   if @gain.follow(interval, half, options) is some(verdict) {
     @conclude(verdict, edit events)
     @diagnosis.learn(verdict, @gain.floor / @gain.kept, options)
+    if verdict is :keep and @detector.swing is some(remnant) { @diagnosis.note_remnant(remnant) }
     @report(@diagnosis.proven_cause(), edit events)
   }
 
@@ -122,8 +123,11 @@ fn Monitor.announce_swing(edit self, was_swinging: Bool, edit events: List<Event
 fn Monitor.review(edit self, options: Options, edit events: List<Event>) {
   if @gain.is_under_trial() { return }
   if @detector.swing is some(swing) {
+    // Until the loop has rested, a swing may only look different because of the last trial.
     if @waited >= 0 { @diagnosis.reconsider(swing, options) }
-    @report(@diagnosis.cause(swing, @has_room(options)), edit events)
+    if @diagnosis.can_judge(swing, options) {
+      @report(@diagnosis.cause(swing, @has_room(options)), edit events)
+    }
   }
 
   @waited = if @is_suspect(options) { @waited + 1 } else { min(@waited + 1, 0) }

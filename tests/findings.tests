@@ -108,6 +108,15 @@ test "a cure doesn't explain a later swing with another period" {
   expect_closed(edit bench, :unclear)
 }
 
+test "a swing that a kept gain made smaller and slower is still put down to tuning" {
+  var bench = Bench.of([("flow", Wave { gain: 1.5 })])
+  expect bench.next_advice() == :lower("flow", 1.5, 0.75)
+  bench.apply("flow", 0.75)
+  bench.waves["flow"] = Wave { ..bench.waves["flow"], size: 0.5, period: 80.0 }
+  expect bench.next_advice() == :keep("flow", 0.75)
+  expect_closed(edit bench, :tuning)
+}
+
 test "a target that has stopped moving is no longer blamed" {
   var bench = Bench.of([("flow", Wave { target_share: 0.3 })])
   fail_trial(edit bench, 2.0, :no_better, Wave { gain: 2.0, target_share: 0.3 })
