@@ -39,6 +39,10 @@ test "a target that moves too little, or not with the error, isn't the cause" {
   expect causes(t => 5.0 * sine(t, 700.0)).is_empty()
 }
 
+test "a target that speeds up steadily isn't the cause" {
+  expect causes(t => 0.001 * t * t).is_empty()
+}
+
 test "a loop whose output never moves is being disturbed" {
   expect causes(_ => 5.0, output_gain: 0.0) == [:disturbance]
 }
