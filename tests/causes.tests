@@ -43,6 +43,24 @@ test "a target that speeds up steadily isn't the cause" {
   expect causes(t => 0.001 * t * t).is_empty()
 }
 
+test "a target that follows a smooth profile isn't the cause, however sharply it curves" {
+  (sharpness, middle, power) = (each(-1e4, -10.0, 1.0, 100.0), each(0.0, 317.0, 600.0), each(2, 3))
+  expect causes(t => sharpness * ((t - middle) / 60.0).powi(power)).is_empty()
+}
+
+test "a target that swings much more slowly isn't the cause, though it dwarfs the error" {
+  (size, period) = each((10.0, 300.0), (40.0, 500.0), (100.0, 700.0), (1000.0, 2000.0))
+  lead = F64(each(0..6)) * 5.0
+  expect causes(t => size * sine(t + lead, period)).is_empty()
+}
+
+test "a target that swings with the error is still the cause on a curve, or across a step" {
+  (lead, jump, second) = (F64(each(0..6)) * 10.0, each(-50.0, 50.0), each(490.0, 500.0, 510.0))
+  expect causes(t => (if t < second { 0.0 } else { jump }) + 0.6 * sine(t + lead, 60.0))
+    == [:moving_target]
+  expect causes(t => jump * (t / 60.0).powi(2) + 0.6 * sine(t + lead, 60.0)) == [:moving_target]
+}
+
 test "a loop whose output never moves is being disturbed" {
   expect causes(_ => 5.0, output_gain: 0.0) == [:disturbance]
 }
