@@ -90,13 +90,21 @@ fn periodic_target(halves: [HalfCycle]) -> F64 {
   in_step.hypot(out_of_step) / 2.0.sqrt()
 }
 
-// The amplitude with which the values go up and down in turn. Second differences leave out a ramp,
-// and their median leaves out a step.
+// The amplitude with which the values go up and down in turn. Once every other sign is flipped,
+// that part is constant, and each round of averaging takes out more of what's smooth: a level, a
+// ramp, a parabola, and then a cubic.
 fn alternation(values: [F64]) -> F64 {
-  median(List.filled_by(values.size - 2, i => {
-    bend = (values[i] - 2.0 * values[i + 1] + values[i + 2]) / 4.0
-    if i % 2 == 0 { bend } else { -bend }
-  })).abs()
+  flipped = List.filled_by(values.size, i => if i % 2 == 0 { values[i] } else { -values[i] })
+  third = midpoints(midpoints(midpoints(flipped)))
+  fourth = midpoints(third)
+
+  // A median leaves out a step, but by the fourth round that has spread to most of the values.
+  ceiling = fourth.map(value => value.abs()).sorted_by(size => -size)[0]
+  min(median(third).abs(), ceiling)
+}
+
+fn midpoints(values: [F64]) -> List<F64> {
+  List.filled_by(values.size - 1, i => (values[i] + values[i + 1]) / 2.0)
 }
 
 fn median(values: [F64]) -> F64 {
