@@ -17,6 +17,14 @@ test "the largest swing is the one that's furthest outside its own noise band" {
   expect bench.next_advice() == :lower("b", 4.0, 2.0)
 }
 
+test "the largest swing still goes first after a larger one has been unwatched" {
+  var bench = Bench.of([("a", Wave {}), ("b", Wave { size: 2.0 }), ("c", Wave { size: 3.0 })])
+  for _ in 0..360 { _ = bench.step() }
+  bench.dog.unwatch("c")
+  _ = bench.waves.swap_remove("c")
+  expect bench.next_advice() == :lower("b", 4.0, 2.0)
+}
+
 test "advice is withdrawn once the swing is dying out, and before it has stopped" {
   var bench = Bench.of([("flow", Wave {})])
   expect bench.next_advice() == :lower("flow", 4.0, 2.0)
