@@ -25,6 +25,33 @@ test "the largest swing still goes first after a larger one has been unwatched" 
   expect bench.next_advice() == :lower("b", 4.0, 2.0)
 }
 
+test "however and whenever the favorite drops out, the largest of the rest goes first" {
+  lag = each(-0.15, 0.15)
+  var bench = Bench.of([
+    ("a", Wave {}),
+    ("b", Wave { phase: lag }),
+    ("c", Wave { phase: 2.0 * lag }),
+    ("favorite", Wave { size: 5.0 }),
+  ])
+  (largest, second) = each(("a", "b"), ("a", "c"), ("b", "a"), ("b", "c"), ("c", "a"), ("c", "b"))
+  bench.waves[largest].size = 3.0
+  bench.waves[second].size = 2.0
+
+  // The favorite is recognized at 334 s, and would be tried at 454 s.
+  for _ in 0..each(340, 410) { _ = bench.step() }
+  match each(0..4) {
+    0 => bench.waves["favorite"].size = 0.0
+    1 => bench.dog.retune("favorite", Settings { gain: 4.0, floor: 4.0, noise_band: 0.1 })
+    2 => _ = bench.waves.swap_remove("favorite")
+    else => {
+      _ = bench.waves.swap_remove("favorite")
+      bench.dog.unwatch("favorite")
+    }
+  }
+
+  expect bench.next_advice() == :lower(largest, 4.0, 2.0) and bench.second <= 334 + 7 * 60
+}
+
 test "advice is withdrawn once the swing is dying out, and before it has stopped" {
   var bench = Bench.of([("flow", Wave {})])
   expect bench.next_advice() == :lower("flow", 4.0, 2.0)
