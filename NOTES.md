@@ -24,7 +24,7 @@
 - A swing is outside the noise band if each of its last ten half cycles either averages outside it, or stays outside for over a quarter of its length without a break. Each also has to accumulate more error than a sine that just fills the band.
 - A swing has stopped when its cycles become uneven, or after one and a half periods without a crossing.
 - A sample's values have to be within 1e100 of 0, so that their squares can be summed. Each loop's times have to rise. After a clock is set back, `retune` starts the loop afresh.
-- Advice comes at least two periods after a swing is recognized, so that the rest of its group can be recognized too.
+- Advice comes at least two periods after a swing is recognized, so that the rest of its group can be recognized too. If the largest swing drops out before its trial, the next largest is tried about four periods later.
 - Nobody leaves a group while it has a trial. A loop in another group also waits, if its period is close to the trial's.
 - After a trial, those loops rest for eight cycles.
 - Advice that isn't confirmed stands for as long as the swing does. Then it's withdrawn by a `restore`, which has to be confirmed like any other.

@@ -9,11 +9,16 @@ pub type GroupId = Int
 pub data Bid { name: Text, rank: (Int, F64) }
 
 // Loops that share a cause are recognized at slightly different times. So the best bid is held
-// for this many half cycles, and if its loop then doesn't come forward, any other may go.
+// for this many half cycles.
 const bidding_time = 4
-const longest_wait = 8
 
-type Group { id: GroupId, period: Duration, members: Int, best: Bid? = none }
+// The best bid's loop may never come forward. So after this many half cycles the others bid again,
+// in a new round that outranks the last.
+const round_length = 8
+
+type Leader { bid: Bid, round: Int }
+
+type Group { id: GroupId, period: Duration, members: Int, leader: Leader? = none }
 
 pub type Groups { oldest_first: List<Group> = [], next_id: GroupId = 1 }
 
@@ -50,15 +55,15 @@ pub fn Groups.leave(edit self, id: GroupId) {
 // Returns true if the bidder, which has waited this many half cycles, should be tried now.
 pub fn Groups.bid(edit self, id: GroupId, take bid: Bid, waited: Int) -> Bool {
   edit group = @find(id)
-  is_best = if group.best is some(best) {
-    best.name == bid.name or bid.rank > best.rank
-  } else {
-    true
+  round = (waited - 1) / round_length
+  if group.leader is some(leader)
+      and leader.bid.name != bid.name
+      and (round, bid.rank) <= (leader.round, leader.bid.rank) {
+    return false
   }
 
-  if is_best { group.best = bid }
-  has_won = waited > (if is_best { bidding_time } else { longest_wait })
-  if has_won { group.best = none }
+  has_won = waited - round * round_length > bidding_time
+  group.leader = if has_won { none } else { Leader { bid, round } }
   has_won
 }
 
