@@ -1,6 +1,6 @@
 // The watchdog on a simulated process, which goes unstable at a gain of about 6.
 
-import watchdog { Cause, Event, Sample, Settings, Watchdog }
+import watchdog { Cause, Event, Options, Sample, Settings, Status, Watchdog }
 import ../demo/plant { Plant, wave }
 
 // Follows all advice for four hours, and returns the final gain and the causes that were reported.
@@ -120,10 +120,10 @@ test "a loop in manual that stays inside the band can't be told from one at rest
     == [:keep("heat", 3.5), :diagnosed("heat", :tuning)]
 }
 
-test "README's tank, which settles in one step at half the gain, keeps that gain" {
-  var gain = 2.0, level = 1.0, dog = Watchdog.new()
-  dog.watch("tank", Settings { gain, floor: 0.25, noise_band: 0.05 })
-  for second in 0..60 {
+fn run_tank(seconds: Int, noise_band: F64, options: Options = Options {}) -> Status {
+  var gain = 2.0, level = 1.0, dog = Watchdog.new(options)
+  dog.watch("tank", Settings { gain, floor: 0.25, noise_band })
+  for second in 0..seconds {
     output = gain * (0.0 - level)
     time = Moment.epoch() + 1s * second
     for event in dog.observe("tank", Sample { time, target: 0.0, measurement: level, output }) {
@@ -136,5 +136,15 @@ test "README's tank, which settles in one step at half the gain, keeps that gain
     level += output
   }
 
-  expect dog.status("tank") is some(status) and status.kept_gain == 1.0 and status.cause == :tuning
+  dog.status("tank") else panic("not watched")
+}
+
+test "README's tank, which settles in one step at half the gain, keeps that gain" {
+  status = run_tank(60, noise_band: 0.05)
+  expect status.kept_gain == 1.0 and status.cause == :tuning
+}
+
+test "a cured tank with no noise band keeps its cause while its ringing fades to nothing" {
+  status = run_tank(1200, noise_band: 0.0, options: Options { gain_ratio: 0.75 })
+  expect status.kept_gain == 1.5 and status.cause == :tuning
 }
