@@ -2,7 +2,7 @@
 
 import random
 import watchdog { Event, Sample, Settings, Watchdog }
-import ../src/signals { at }
+import ../src/signals { at, sine, stream }
 import ./bench { Bench, Wave }
 
 const names: List<Text> = ["a", "b", "c", "d"]
@@ -102,6 +102,17 @@ test "swings of any size and speed get a trial" {
   }
 
   expect lowered == 1
+}
+
+test "however small a swing is, a steady target and a working output aren't blamed for it" {
+  size = 0.1.powi(each(0..=323))
+  var dog = Watchdog.new()
+  dog.watch("x", Settings { gain: 1.0, floor: 0.0, noise_band: 0.0 })
+  for sample in stream(100, t => size * sine(t + 0.5, 8.0)) {
+    expect not dog.observe("x", sample).any(event => event is :diagnosed(_, _))
+  }
+
+  if size > 1e-140 { expect dog.status("x")?.is_under_trial == true }
 }
 
 test "any sample is either refused or taken" (samples: List<Sample>, noise_band: u8) {
