@@ -20,7 +20,7 @@
 
 ## Other rules
 - The noise band is a distance to either side of the target, and its edge is inside it.
-- A swing that never crosses its target isn't seen.
+- A swing that never crosses its target isn't seen, and nor is one smaller than 1e-150.
 - A swing is outside the noise band if each of its last ten half cycles either averages outside it, or stays outside for over a quarter of its length without a break. Each also has to accumulate more error than a sine that just fills the band.
 - A swing has stopped when its cycles become uneven, or after one and a half periods without a crossing.
 - A sample's values have to be within 1e100 of 0, so that their squares can be summed. Each loop's times have to rise. After a clock is set back, `retune` starts the loop afresh.

@@ -17,6 +17,9 @@ const sustained_share = 0.75
 // A stay outside the noise band is more than a noisy peak if it lasts this share of a half cycle.
 const stay_share = 0.25
 
+// Errors are squared and summed over time, which could round to 0 for a smaller swing.
+const smallest_size = 1e-150
+
 // The sizes are those of the median cycle, so that one upset doesn't distort them.
 pub data Swing {
   period: Duration,
@@ -42,6 +45,8 @@ pub fn recognize(halves: [HalfCycle], noise_band: F64) -> Swing? {
   period = try regular_period(halves)
   cycles = List.filled_by(cycles_needed, i => cycle_from(halves, 2 * i))
   sizes = cycles.map(cycle => cycle.error_swing())
+  if sizes.any(size => size < smallest_size) { return none }
+
   errors = cycles.map(cycle => cycle.mean_error())
   latest = sizes[cycles_needed - 1]
   Swing {
