@@ -143,7 +143,7 @@ pub fn Watchdog.unwatch(edit self, name: Str) fails Refusal {
 pub fn Watchdog.observe(edit self, name: Str, sample: Sample) -> List<Event> fails Refusal {
   spec was = (old self).status(name)
 
-  claim succeeds == (is_in_range(sample) and (old self).comes_next(name, sample.time))
+  claim succeeds == (is_measurable(sample) and (old self).comes_next(name, sample.time))
   claim if fails { identical(self, old self) }
   claim others_are_untouched(old self, self, name)
   claim if succeeds {
@@ -366,6 +366,12 @@ spec fn others_are_untouched(before: Watchdog, after: Watchdog, name: Str) -> Bo
   every other: Text {
     other == name or identical(after.monitors.get(other), before.monitors.get(other))
   }
+}
+
+spec fn is_measurable(sample: Sample) -> Bool {
+  -1e100 <= sample.target <= 1e100
+    and -1e100 <= sample.measurement <= 1e100
+    and -1e100 <= sample.output <= 1e100
 }
 
 spec fn is_valid(settings: Settings) -> Bool {

@@ -122,6 +122,7 @@ pub spec fn measures_nothing(before: Monitor, after: Monitor) -> Bool {
 }
 
 // Confirming the advised gain, and no other, sets its trial running against the present swing.
+// Confirming it again changes nothing.
 pub spec fn starts_if_advised(before: Monitor, after: Monitor, confirmed: F64) -> Bool {
   if before.gain.stage is :proposed(advised) and confirmed == advised {
     after.gain.stage is :trying(gain, trial)
@@ -132,7 +133,7 @@ pub spec fn starts_if_advised(before: Monitor, after: Monitor, confirmed: F64) -
       and trial.stillness.history.size == 0
       and identical(trial.stillness.noise_band, before.detector.noise_band)
   } else {
-    measures_nothing(before, after)
+    measures_nothing(before, after) and if is_lowered(before) { identical(after, before) }
   }
 }
 
