@@ -95,21 +95,21 @@ fn periodic_target(halves: [HalfCycle]) -> F64 {
   in_step.hypot(out_of_step) / 2.0.sqrt()
 }
 
-// The amplitude with which the values go up and down in turn. Once every other sign is flipped,
-// that part is constant, and each round of averaging takes out more of what's smooth: a level, a
-// ramp, a parabola, and then a cubic.
+// The amplitude with which the values go up and down in turn. Third differences leave out a ramp
+// or a parabola, and their median leaves out a step.
 fn alternation(values: [F64]) -> F64 {
-  flipped = List.filled_by(values.size, i => if i % 2 == 0 { values[i] } else { -values[i] })
-  third = midpoints(midpoints(midpoints(flipped)))
-  fourth = midpoints(third)
+  thirds = List.filled_by(values.size - 3, i => {
+    third = (values[i] - values[i + 3] - 3.0 * (values[i + 1] - values[i + 2])) / 8.0
+    if i % 2 == 0 { third } else { -third }
+  })
 
-  // A median leaves out a step, but by the fourth round that has spread to most of the values.
-  ceiling = fourth.map(value => value.abs()).sorted_by(size => -size)[0]
-  min(median(third).abs(), ceiling)
-}
+  // Fourth differences leave out a cubic too, but a step reaches too many of them for a median.
+  var ceiling = 0.0
+  for i in 1..thirds.size {
+    ceiling = max(ceiling, (thirds[i - 1] + thirds[i]).abs() / 2.0)
+  }
 
-fn midpoints(values: [F64]) -> List<F64> {
-  List.filled_by(values.size - 1, i => (values[i] + values[i + 1]) / 2.0)
+  min(median(thirds).abs(), ceiling)
 }
 
 fn median(values: [F64]) -> F64 {
