@@ -3,7 +3,11 @@
 ## Open questions
 - **Who changes a gain?** SPEC.md says both "tries" and "recommends". The watchdog only recommends, and starts measuring when the caller confirms that the controller has the lower gain.
 - **Which gain?** Each loop declares one, which is meant to be the controller's overall gain.
-- **What is "really eases"?** The swing has to shrink by a quarter more than it was already fading, and the mean error mustn't grow. The old gain isn't tried again to rule out a coincidence, since that would set a calm loop swinging.
+- **What is "really eases"?** The swing has to shrink by a quarter more than it was already fading, and still be a quarter smaller in the trial's last period. The mean error mustn't grow.
+- **Should a cure be checked against coincidence?** The old gain isn't tried again, since that would set a calm loop swinging. So a disturbance of 13 cycles every hour earns a `keep` each time, down to the floor. The alternative is to retry the old gain, or stop cutting, when a cured swing comes back.
+- **Should a trial be void if its target stops swinging?** It isn't, so a loop that was only amplifying its target can earn a `keep`. Voiding it would lose the real cure of a cascade's inner loop, whose target calms down with it.
+- **Should deeper cuts have a limit?** Only the floor stops them. With a floor of 0, an output that ignores the gain, as feedforward does, gets hundreds of trials at next to no gain. The alternative is a fixed number of cuts, which would leave a gain that's very far too high uncured.
+- **Should a trial be void if its samples slow to two a period?** It isn't, and if they land near the crossings, an unchanged swing earns a `keep`. Voiding it would lose the cures of feeds that slow down once they're calm.
 - **When is a noisy swing inside the band?** Noise can take a swing's peaks out of the band, so the watchdog asks for more than peaks (see below), and leans toward leaving a loop alone. A clean sine with eight or more samples to a cycle is seen from about 1.1 times the band, and a very noisy one from about 1.7 times.
 - **Is a still output in manual?** A sample can't tell, and the owner wants no mode or quality flag. So a loop in manual, or a feed that freezes, can earn a `keep` while it's inside the noise band.
 - **What if none of the three causes can be shown?** The watchdog reports a fourth, `unclear`, and doesn't guess.
@@ -30,7 +34,7 @@
 - Advice that isn't confirmed stands for as long as the swing does. Then it's withdrawn by a `restore`, which has to be confirmed like any other.
 - A trial is void, and restored, if the target moves unusually, a suspect standstill has lasted a whole period, or samples are over three quarters of a period apart. A loop whose trial was void, withdrawn or canceled is tried again later, and others that are waiting go first.
 - A standstill is timed from the output's last move, and not from when it became suspect. So after a period at rest, one sample outside the band voids the trial at once.
-- If the output was still at its limits in a failed trial, the next trial cuts deeper, starting from the restored gain.
+- If the output worked about as hard as before in a failed trial, as it does at its limits, the next trial cuts deeper, starting from the restored gain.
 - A trial that fails with a swing that was irregular or came back (`uneven`), or only for its mean error (`off_target`), may have met an upset. It's repeated once before a cause is named.
 - After any other failed trial, the same swing isn't tried again.
 - What a loop's trials showed, including a cure or the need for a deeper cut, is forgotten when its period changes, its swing doubles, a target that was blamed swings less than a tenth as much as the error, it's calm for 100 periods, or it's retuned.

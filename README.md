@@ -46,7 +46,7 @@ For four simulated loops with three different causes, build the demo with `stet 
 | `expire(now)` | Ends the trials of loops that have gone silent. Call it now and then. |
 | `status(name)`, `groups()` | Say how things stand. |
 
-Bad input fails with a `Refusal`. Keep sending samples while a loop is calm, several to a period. The watchdog saves nothing, so store each gain that it keeps, and after a restart put the controller back to that gain before you watch it again.
+Bad input fails with a `Refusal`. Keep sending samples while a loop is calm, at least three to a period, since two can both land on the crossings and hide a swing. Leave any feedforward out of `output`, or the controller will seem to be at its limits, and get deeper and deeper cuts. The watchdog saves nothing, so store each gain that it keeps, and after a restart put the controller back to that gain before you watch it again.
 
 ## How it decides
 1. It adds up the error between target crossings. A loop is **swinging** after five cycles that are about equally long, leave the noise band on both sides, and aren't dying out.
@@ -57,11 +57,11 @@ Bad input fails with a `Refusal`. Keep sending samples while a loop is calm, sev
 | Cause | What showed it |
 |-|-|
 | `tuning` | A lower gain eased the swing, even if it was restored for a larger mean error, or it changed the period. A sticking valve can look like this too. |
-| `moving_target` | The target swings with the same period. If that explains the error, there's no trial. |
+| `moving_target` | The target swings with the same period. If that explains the error, there's no trial. A target that dwarfs the error can look like this at a nearby or shorter period too. |
 | `disturbance` | A lower gain didn't help, or the output isn't moving at all. The source may be another loop. |
 | `unclear` | The floor leaves too little room to find out, or a lower gain made things much worse. |
 
-If a disturbance happens to end during a trial, the lower gain gets the credit. So it does if the feed freezes inside the noise band, so don't pass on samples that you know are stale.
+If a disturbance, or a target's swing, happens to end during a trial or just before it, the lower gain gets the credit. One that comes in short bursts can take a gain to its floor that way, so choose a floor that you can run at. The lower gain also gets the credit if the feed freezes inside the noise band, so don't pass on samples that you know are stale.
 
 Samples can't tell a rest from manual, so a loop that goes to manual and stays inside its noise band may earn a `keep`. **You must `cancel` the trial when a loop goes to manual.** And a deadband that's wider than the noise band can void trials, since the output then stands still outside the band.
 
@@ -74,11 +74,12 @@ These hold for every input and every order of calls, for the calls that return.
 
 **Keeping a gain**
 - A `keep` only names a gain that was advised and that you confirmed. Its trial has counted each sample since then once, left out three periods and measured at least five.
-- The measured swing is smaller, by more than `easing`, than it was at your confirmation, and than its trend would have left it. The last period's swing is smaller than it was by that much too. The measured mean error is no larger. The arithmetic that gives a size, a trend, a mean error or a length of time is only tested.
+- The measured swing is smaller, by more than `easing`, than the median of the last five cycles that were seen before your confirmation, and than its trend would have left it. The last period's swing is smaller than it was by that much too. The measured mean error is no larger. The arithmetic that gives a size, a trend, a mean error or a length of time is only tested.
 - A gain is never kept during a suspect standstill, whichever of its samples made it suspect.
 
 **Restoring a gain**
 - Every `restore` names exactly the gain from before the trial. That gain only changes with a `keep` event or a `retune`.
+- A trial whose swing shrank by enough is never judged `no_better`, `period_shifted` or `saturated`. Passing that reason on to you is only tested.
 - No trial ends without a `keep` or a `restore`, unless you retune the loop.
 - A running trial gets one or the other as soon as it has measured five periods and isn't in a suspect standstill, or a sample comes after a gap of over three quarters of a period.
 - `observe` only voids a trial for a still output during a suspect standstill. So it never does if the output moved after the trial's first sample, and the error has been inside the band throughout the standstill. Timing a standstill is only tested.
@@ -87,12 +88,12 @@ These hold for every input and every order of calls, for the calls that return.
 **Groups, floors and refusals**
 - Two loops in the same group are never under trial together. A trial lasts from the advice until the gain is kept, its restoring is confirmed, or you retune the loop. After that, the loop no longer holds its group's turn.
 - No gain that's recommended is below the loop's floor, and only `retune` changes a floor.
-- A refused call changes nothing. `observe` refuses only an unknown loop, a value out of range, or a sample out of order. `watch` and `retune` refuse only a wrong name or invalid settings, and `confirm` never refuses the gain that's being asked for.
+- A refused call changes nothing. `observe` refuses only an unknown loop, a value out of range, or a sample out of order. `watch` and `retune` refuse only a wrong name or invalid settings, and `confirm` never refuses the gain that's being asked for. Confirming a lower gain again doesn't disturb its trial.
 
 ## What's only tested
 - Recognizing swings, grouping by period, the order and timing of trials, and naming the cause.
 - That a trial is ever proposed or kept, and that it's void if its target moves or a suspect standstill lasts a period.
-- That noise doesn't carry a swing out of the band. This is a matter of odds: a square wave within about 5% of the band's edge, with heavy noise or only a few samples to a cycle, can still measure outside it.
+- That noise doesn't carry a swing out of the band. This is a matter of odds: a square wave within about 10% of the band's edge, with heavy noise or only a few samples to a cycle, can still measure outside it.
 - That no call panics. Indexes and counts are checked at run time.
 
 The tests use made-up signals, a simulated PI loop, long random runs and 20,000 loops at once, but no recordings from a real plant.
