@@ -1,0 +1,76 @@
+// Swings that come after a gain has been kept, which may be passing bursts or a second fault.
+
+import watchdog { Event, Settings }
+import ./rig { Rig, swing_if }
+
+// Ten cycles at the start of each stretch of `gap` hours, whatever the gain.
+fn bursts(gap: Int, hours: Int) -> Rig {
+  var rig = Rig.of(["x"])
+  for second in 0..hours * 3600 {
+    rig.feed("x", second, swing_if(second % (gap * 3600) < 600, second))
+  }
+
+  rig
+}
+
+test "short bursts cost one cut, however long the calm between them" {
+  (gap, hours) = each((1, 24), (8, 48))
+  rig = bursts(gap, hours)
+  expect rig.status("x").gain == 2.0
+  expect rig.times(event => event is :lower(_, _, _)) == [454]
+  expect rig.times(event => event is :keep(_, _)) == [934]
+  expect rig.times(event => event is :swinging(_, _)).size == hours / gap
+}
+
+// A process that goes on changing, so that it swings at lower and lower gains.
+fn worsening(second: Int, gain: F64) -> F64 {
+  limit = if second < 3600 { 3.0 } else if second < 10_800 { 1.5 } else { 0.75 }
+  swing_if(gain > limit, second)
+}
+
+fn three_faults() -> Rig {
+  var rig = Rig.of(["x"])
+  for second in 0..=18_000 {
+    rig.feed("x", second, worsening(second, rig.status("x").gain))
+  }
+
+  rig
+}
+
+test "each real fault is cured, but waits 20 periods longer than the last" {
+  rig = three_faults()
+  began = rig.times(event => event is :swinging(_, _))
+  advised = rig.times(event => event is :lower(_, _, _))
+  expect began.size == 3 and advised.size == 3 and advised[0] == 454
+  expect 20 * 60 <= advised[1] - began[1] <= 24 * 60
+  expect 40 * 60 <= advised[2] - began[2] <= 44 * 60
+  expect rig.log.map(((_, event)) => event).filter(event => event is :keep(_, _))
+    == [:keep("x", 2.0), :keep("x", 1.0), :keep("x", 0.5)]
+}
+
+test "a loop that's retuned doesn't wait" {
+  var rig = Rig.of(["x"])
+  for second in 0..4100 {
+    if second == 3000 {
+      rig.dog.retune("x", Settings { gain: 2.0, floor: 0.1, noise_band: 0.3 })
+    }
+
+    rig.feed("x", second, worsening(second, rig.status("x").gain))
+  }
+
+  expect rig.news().last() == (4054, Event.lower("x", 2.0, 1.0))
+}
+
+test "a smaller swing is tried while a larger one in its group is waiting" {
+  var rig = Rig.of(["a", "b"])
+  for second in 0..=7200 {
+    rig.feed("a", second, 2.0 * worsening(second, rig.status("a").gain))
+    rig.feed("b", second, swing_if(second >= 3600 and rig.status("b").gain > 3.0, second))
+  }
+
+  began = rig.times(event => event is :swinging("a", _))
+  advised = rig.times(event => event is :lower("a", _, _))
+  expect rig.times(event => event is :lower("b", _, _)) == [4054]
+  expect advised.size == 2 and advised[1] - began[1] >= 20 * 60
+  expect (rig.status("a").kept_gain, rig.status("b").kept_gain) == (1.0, 2.0)
+}
