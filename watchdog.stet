@@ -13,8 +13,8 @@ import ./src/groups { GroupId, Groups }
 import ./src/monitor { Monitor, is_grounded }
 import ./src/options
 import ./src/rules {
-  announces, counts_sample, is_due, is_lost, is_lowered, may_be_idle, may_keep, measures_nothing,
-  restores, starts_if_advised, swings_outside,
+  announces, counts_sample, has_lasted, is_due, is_lost, is_lowered, may_be_idle, may_keep,
+  measures_nothing, remembers, restores, starts_if_advised, swings_outside,
 }
 import ./src/tally
 import ./src/trial
@@ -101,6 +101,7 @@ pub fn Watchdog.new(options: Options = Options {}) -> Watchdog {
 pub fn Watchdog.watch(edit self, name: Str, settings: Settings) fails Refusal {
   claim succeeds == (is_valid(settings) and (old self).status(name) is none)
   claim if succeeds { starts_from(@status(name), settings) } else { identical(self, old self) }
+  claim if succeeds { @monitors[name].gain.keeps == 0 }
   claim others_are_untouched(old self, self, name)
 
   if @monitors.has(name) { fail :already_watched }
@@ -112,6 +113,7 @@ pub fn Watchdog.watch(edit self, name: Str, settings: Settings) fails Refusal {
 pub fn Watchdog.retune(edit self, name: Str, settings: Settings) fails Refusal {
   claim succeeds == (is_valid(settings) and (old self).status(name) is not none)
   claim if succeeds { starts_from(@status(name), settings) } else { identical(self, old self) }
+  claim if succeeds { @monitors[name].gain.keeps == 0 }
   claim others_are_untouched(old self, self, name)
 
   edit monitor = @monitors.get(name) else fail :unknown_loop
@@ -163,6 +165,14 @@ pub fn Watchdog.observe(edit self, name: Str, sample: Sample) -> List<Event> fai
   // Nor does a swing inside it. Advice is only given, and only stands, while the swing is outside.
   claim if @monitors.get(name) is some(after) and after.gain.stage is :proposed(_) {
     swings_outside(after.detector.recent, after.detector.noise_band)
+  }
+
+  // Each gain that a loop has kept makes its swing wait for advice.
+  claim if succeeds { remembers(result, (old @monitors)[name], @monitors[name], sample.time) }
+  claim if succeeds {
+    every event in result {
+      if event is :lower(_, _, _) { has_lasted(@monitors[name], sample.time) }
+    }
   }
 
   // A gain is only kept if it was confirmed, and the samples since then show that the swing eased.

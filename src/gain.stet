@@ -17,6 +17,7 @@ pub type Gain {
   pub readonly floor: F64,
   // A trial doesn't touch this unless it succeeds, so restoring a gain takes no arithmetic.
   pub readonly kept: F64,
+  pub readonly keeps: Int = 0,  // How many lower gains have been kept.
   pub readonly stage: Stage = :steady,
 }
   claim @floor <= @kept
@@ -81,7 +82,7 @@ pub fn Gain.follow(edit self, interval: Interval, half: HalfCycle?, options: Opt
   lower = gain
   verdict = try trial.follow(interval, half, options)
   match verdict {
-    :keep => self = Gain { floor: @floor, kept: lower }
+    :keep => self = Gain { floor: @floor, kept: lower, keeps: @keeps + 1 }
     :restore(_) => @stage = :restoring(lower)
   }
 

@@ -6,7 +6,7 @@ import ./events { Event }
 import ./gain { Gain }
 import ./groups { Bid, GroupId }
 import ./options { Options }
-import ./rules { announces, counts_sample, is_due, is_lowered, may_be_idle, may_keep }
+import ./rules { announces, counts_sample, is_due, is_lowered, may_be_idle, may_keep, remembers }
 import ./swing { cycles_needed }
 import ./tally { Interval, Sample }
 import ./trial { Reason, Verdict, settling_cycles }
@@ -21,6 +21,7 @@ pub type Monitor {
   pub readonly detector: Detector,
   diagnosis: Diagnosis = Diagnosis.new(),
   pub readonly latest: Sample? = none,
+  pub readonly swinging_since: Moment? = none,  // The time of the latest `swinging` event.
   pub readonly cause: Cause? = none,
   pub group: GroupId? = none,
   // How many half cycles the loop has waited for a trial. It's negative while the loop rests.
@@ -83,6 +84,7 @@ pub fn Monitor.observe(
   }
 
   claim announces(events, old self, self)
+  claim remembers(events, old self, self, sample.time)
   claim is_grounded(self)
   claim if is_due(old self, sample) { not is_lowered(self) }
 
@@ -112,6 +114,7 @@ fn Monitor.announce_swing(edit self, was_swinging: Bool, edit events: List<Event
   match (was_swinging, @detector.swing) {
     (false, some(swing)) => {
       if not @gain.is_under_trial() { @cause = none }
+      @swinging_since = @latest?.time
       events.push(:swinging(@name, swing.period))
     }
     (true, none) => events.push(:stopped(@name))

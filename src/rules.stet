@@ -115,9 +115,29 @@ pub spec fn counts_sample(before: Monitor, after: Monitor, sample: Sample) -> Bo
     and records(so_far, trial, interval)
 }
 
+// The loop's count of keeps, and the start of its swing, are what its events have told the caller.
+pub spec fn remembers(events: [Event], before: Monitor, after: Monitor, now: Moment) -> Bool {
+  has_kept = any event in events { event is :keep(_, _) }
+  has_begun = any event in events { event is :swinging(_, _) }
+  after.gain.keeps == before.gain.keeps + (if has_kept { 1 } else { 0 })
+    and after.swinging_since == if has_begun { some(now) } else { before.swinging_since }
+}
+
+// The swing has lasted 20 of its present periods for each gain that the loop has kept.
+pub spec fn has_lasted(monitor: Monitor, now: Moment) -> Bool {
+  monitor.detector.swing is some(swing)
+    and monitor.swinging_since is some(since)
+    and now - since >= swing.period * 20 * monitor.gain.keeps
+}
+
+spec fn forgets_nothing(before: Monitor, after: Monitor) -> Bool {
+  after.gain.keeps == before.gain.keeps and after.swinging_since == before.swinging_since
+}
+
 // No trial has been set running, and one that goes on is as it was.
 pub spec fn measures_nothing(before: Monitor, after: Monitor) -> Bool {
   identical(after.latest, before.latest)
+    and forgets_nothing(before, after)
     and if after.gain.stage is :trying(_, _) { identical(after.gain, before.gain) }
 }
 
@@ -127,6 +147,7 @@ pub spec fn starts_if_advised(before: Monitor, after: Monitor, confirmed: F64) -
   if before.gain.stage is :proposed(advised) and confirmed == advised {
     after.gain.stage is :trying(gain, trial)
       and identical(gain, advised)
+      and forgets_nothing(before, after)
       and identical(some(trial.before), before.detector.swing)
       and identical((trial.whole, trial.after), (Tally.empty(), Tally.empty()))
       and identical(trial.ending, Tally.empty())

@@ -1,6 +1,8 @@
 // Swings that come after a gain has been kept, which may be passing bursts or a second fault.
 
+import random
 import watchdog { Event, Settings }
+import ../src/signals { sine }
 import ./rig { Rig, swing_if }
 
 // Ten cycles at the start of each stretch of `gap` hours, whatever the gain.
@@ -20,6 +22,29 @@ test "short bursts cost one cut, however long the calm between them" {
   expect rig.times(event => event is :lower(_, _, _)) == [454]
   expect rig.times(event => event is :keep(_, _)) == [934]
   expect rig.times(event => event is :swinging(_, _)).size == hours / gap
+}
+
+// Sixty bursts, each of its own size and period, and up to `longest` cycles long. The gain has no
+// effect on them, so every cut that's kept is a loss.
+fn random_bursts(seed: Int, longest: Int) -> Rig {
+  var rig = Rig.of(["x"], floor: 0.0), rng = random.new(seed), second = 0
+  for _ in 0..60 {
+    (size, period) = ([1.0, 1.5, 9.0][rng.below(3)], [10, 10, 11, 24][rng.below(4)])
+    (cycles, calm) = (6 + rng.below(longest - 5), [100, 300, 3000][rng.below(3)])
+    for t in 0..cycles * period + calm {
+      second += 1
+      error = if t < cycles * period { size * sine(F64(t), F64(period)) } else { 0.0 }
+      rig.feed("x", second, error)
+    }
+  }
+
+  rig
+}
+
+test "bursts of any size and period cost one cut, and one more for each 20 cycles of length" {
+  (longest, most_cuts) = each((24, 1), (44, 2), (64, 3))
+  cuts = random_bursts(each(0..4), longest).times(event => event is :keep(_, _)).size
+  expect 1 <= cuts <= most_cuts
 }
 
 // A process that goes on changing, so that it swings at lower and lower gains.
