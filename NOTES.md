@@ -4,8 +4,6 @@
 - **Who changes a gain?** SPEC.md says both "tries" and "recommends". The watchdog only recommends, and starts measuring when the caller confirms that the controller has the lower gain.
 - **Which gain?** Each loop declares one, which is meant to be the controller's overall gain.
 - **What is "really eases"?** The swing has to shrink by a quarter more than it was already fading, and still be a quarter smaller in the trial's last period. The mean error mustn't grow.
-- **Should a cure be checked against coincidence?** The old gain isn't tried again, since that would set a calm loop swinging. So a disturbance of 13 cycles every hour earns a `keep` each time, down to the floor. The alternative is to retry the old gain, or stop cutting, when a cured swing comes back.
-- **Should a trial be void if its target stops swinging?** It isn't, so a loop that was only amplifying its target can earn a `keep`. Voiding it would lose the real cure of a cascade's inner loop, whose target calms down with it.
 - **Should deeper cuts have a limit?** Only the floor stops them. With a floor of 0, an output that ignores the gain, as feedforward does, gets hundreds of trials at next to no gain. The alternative is a fixed number of cuts, which would leave a gain that's very far too high uncured.
 - **Should a trial be void if its samples slow to two a period?** It isn't, and if they land near the crossings, an unchanged swing earns a `keep`. Voiding it would lose the cures of feeds that slow down once they're calm.
 - **When is a noisy swing inside the band?** Noise can take a swing's peaks out of the band, so the watchdog asks for more than peaks (see below), and leans toward leaving a loop alone. A clean sine with eight or more samples to a cycle is seen from about 1.1 times the band, and a very noisy one from about 1.7 times.
@@ -21,6 +19,7 @@
 6. A call that's refused changes nothing.
 7. A trial is never void for a still output, if the output moved after the trial's first sample and the error has been inside the band throughout the standstill.
 8. A gain is never kept during a suspect standstill.
+9. No loop is advised to lower its gain until its swing has lasted 20 periods for each gain that it has kept since it was watched or retuned.
 
 ## Other rules
 - The noise band is a distance to either side of the target, and its edge is inside it.
@@ -28,11 +27,12 @@
 - A swing is outside the noise band if each of its last ten half cycles either averages outside it, or stays outside for over a quarter of its length without a break. Each also has to accumulate more error than a sine that just fills the band.
 - A swing has stopped when its cycles become uneven, or after one and a half periods without a crossing.
 - A sample's values have to be within 1e100 of 0, so that their squares can be summed. Each loop's times have to rise. After a clock is set back, `retune` starts the loop afresh.
-- Advice comes at least two periods after a swing is recognized, so that the rest of its group can be recognized too. If the largest swing drops out before its trial, the next largest is tried about four periods later.
+- Advice comes at least two periods after a swing is recognized, so that the rest of its group can be recognized too. After a keep, those two periods follow the wait. If the largest swing drops out before its trial, the next largest is tried about four periods later.
 - Nobody leaves a group while it has a trial. A loop in another group also waits, if its period is close to the trial's.
 - After a trial, those loops rest for eight cycles.
 - Advice that isn't confirmed stands for as long as the swing does. Then it's withdrawn by a `restore`, which has to be confirmed like any other.
 - A trial is void, and restored, if the target moves unusually, a suspect standstill has lasted a whole period, or samples are over three quarters of a period apart. A loop whose trial was void, withdrawn or canceled is tried again later, and others that are waiting go first.
+- A trial isn't void because its target stops swinging, since that would lose the real cure of a cascade's inner loop.
 - A standstill is timed from the output's last move, and not from when it became suspect. So after a period at rest, one sample outside the band voids the trial at once.
 - If the output worked about as hard as before in a failed trial, as it does at its limits, the next trial cuts deeper, starting from the restored gain.
 - A trial that fails with a swing that was irregular or came back (`uneven`), or only for its mean error (`off_target`), may have met an upset. It's repeated once before a cause is named.

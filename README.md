@@ -50,7 +50,7 @@ Bad input fails with a `Refusal`. Keep sending samples while a loop is calm, at 
 
 ## How it decides
 1. It adds up the error between target crossings. A loop is **swinging** after five cycles that are about equally long, leave the noise band on both sides, and aren't dying out.
-2. Loops whose periods are within 15% form a **group**. The one that's furthest outside its noise band is tried first.
+2. Loops whose periods are within 15% form a **group**. The one that's furthest outside its noise band is tried first. But a loop gets no advice until its swing has lasted 20 periods for each gain that it has kept since it was watched or retuned. That counts from its latest `swinging` event, in its present period, and the other loops don't wait for it.
 3. A **trial** halves the gain, or takes it to its floor. It waits three periods and measures five. The gain is kept if the swing shrank by over a quarter, beyond any fading that had already begun, is still a quarter smaller in the last period, and the mean error didn't grow. It's restored early if the error triples.
 4. A still output is **at rest** while the error is exactly 0. Once the output has moved in the trial, not counting the first sample, it's also at rest anywhere in the noise band, edge included. Any other sample with an unchanged output makes that standstill **suspect** until the output next moves. The verdict then waits, and once the standstill has lasted a period, the trial is void and the gain is restored.
 
@@ -61,7 +61,9 @@ Bad input fails with a `Refusal`. Keep sending samples while a loop is calm, at 
 | `disturbance` | A lower gain didn't help, or the output isn't moving at all. The source may be another loop. |
 | `unclear` | The floor leaves too little room to find out, or a lower gain made things much worse. |
 
-If a disturbance, or a target's swing, happens to end during a trial or just before it, the lower gain gets the credit. One that comes in short bursts can take a gain to its floor that way, so choose a floor that you can run at. The lower gain also gets the credit if the feed freezes inside the noise band, so don't pass on samples that you know are stale.
+If a disturbance, or a target's swing, happens to end during a trial or just before it, the lower gain gets the credit. A kept gain is never raised, so the first burst of a disturbance may cost one cut. Longer bursts may cost more, about one for each further 20 cycles, so choose a floor that you can run at. The price of that limit is that a real second fault waits longer for its cure: 20 periods after one keep, 40 after two, and so on. Calm doesn't clear the count of keeps, but `retune` does.
+
+The lower gain also gets the credit if the feed freezes inside the noise band, so don't pass on samples that you know are stale.
 
 Samples can't tell a rest from manual, so a loop that goes to manual and stays inside its noise band may earn a `keep`. **You must `cancel` the trial when a loop goes to manual.** And a deadband that's wider than the noise band can void trials, since the output then stands still outside the band.
 
@@ -71,6 +73,9 @@ These hold for every input and every order of calls, for the calls that return.
 **The noise band**
 - A sample inside it never starts a trial or brings advice to lower a gain.
 - Advice is only given, and only waits for your confirmation, while each of the loop's last ten half cycles measured outside the band, on average or for over a quarter of its length without a break. Cutting the stream into half cycles, and measuring those, are only tested.
+
+**Waiting after a keep**
+- No loop is advised to lower its gain until 20 of its present periods have passed since its latest `swinging` event, for each `keep` that it has had since it was watched or retuned. Measuring the period is only tested.
 
 **Keeping a gain**
 - A `keep` only names a gain that was advised and that you confirmed. Its trial has counted each sample since then once, left out three periods and measured at least five.

@@ -168,7 +168,10 @@ pub fn Watchdog.observe(edit self, name: Str, sample: Sample) -> List<Event> fai
   }
 
   // Each gain that a loop has kept makes its swing wait for advice.
-  claim if succeeds { remembers(result, (old @monitors)[name], @monitors[name], sample.time) }
+  claim if succeeds {
+    remembers(result, (old @monitors)[name], @monitors[name], sample.time)
+  }
+
   claim if succeeds {
     every event in result {
       if event is :lower(_, _, _) { has_lasted(@monitors[name], sample.time) }
@@ -322,6 +325,7 @@ fn seek_turn(
   period = monitor.detector.swing?.period else return
   if monitor.gain.is_under_trial() { return turns.note_period(id, period) }
   if turns.is_blocked(id, period, options) { return monitor.start_resting() }
+  if not monitor.is_persistent() { return }
   if not grouping.bid(id, monitor.bid() else return, monitor.waited) { return }
 
   turns.begin(id, name, period)

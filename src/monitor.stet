@@ -15,6 +15,10 @@ import ./trial { Reason, Verdict, settling_cycles }
 // trial is compared with cycles that the last one didn't touch.
 const rest = 2 * (settling_cycles + cycles_needed)
 
+// A burst that ends during a trial looks like a cure. So a swing has to last this many periods, for
+// each gain that its loop has already kept, before it's tried.
+const cycles_per_keep = 20
+
 pub type Monitor {
   pub readonly name: Text,
   pub readonly gain: Gain,
@@ -133,7 +137,8 @@ fn Monitor.review(edit self, options: Options, edit events: List<Event>) {
     }
   }
 
-  @waited = if @is_suspect(options) { @waited + 1 } else { min(@waited + 1, 0) }
+  is_ready = @is_suspect(options) and @is_persistent()
+  @waited = if is_ready { @waited + 1 } else { min(@waited + 1, 0) }
 }
 
 fn Monitor.report(edit self, cause: Cause?, edit events: List<Event>) {
@@ -144,6 +149,14 @@ fn Monitor.report(edit self, cause: Cause?, edit events: List<Event>) {
 // Whether a lower gain is worth a try.
 fn Monitor.is_suspect(self, options: Options) -> Bool {
   @detector.swing is some(swing) and @diagnosis.calls_for_trial(swing) and @has_room(options)
+}
+
+// Whether the swing has gone on for long enough, given the gains that have been kept.
+pub fn Monitor.is_persistent(self) -> Bool {
+  @detector.swing is some(swing)
+    and @swinging_since is some(since)
+    and @latest is some(latest)
+    and latest.time - since >= swing.period * cycles_per_keep * @gain.keeps
 }
 
 fn Monitor.has_room(self, options: Options) -> Bool {

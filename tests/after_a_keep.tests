@@ -2,7 +2,8 @@
 
 import random
 import watchdog { Event, Settings }
-import ../src/signals { sine }
+import ../src/signals { at, sine }
+import ./bench { Bench, Wave }
 import ./rig { Rig, swing_if }
 
 // Ten cycles at the start of each stretch of `gap` hours, whatever the gain.
@@ -98,4 +99,45 @@ test "a smaller swing is tried while a larger one in its group is waiting" {
   expect rig.times(event => event is :lower("b", _, _)) == [4054]
   expect advised.size == 2 and advised[1] - began[1] >= 20 * 60
   expect (rig.status("a").kept_gain, rig.status("b").kept_gain) == (1.0, 2.0)
+}
+
+// "a" has kept a gain of 2, and has been calm since. "b" and "c" have always been calm.
+fn cured() -> Bench {
+  var bench = Bench.of([("a", Wave {}), ("b", Wave { size: 0.0 }), ("c", Wave { size: 0.0 })])
+  expect bench.next_advice() == :lower("a", 4.0, 2.0)
+  bench.apply("a", 2.0)
+  bench.waves["a"].size = 0.0
+  expect bench.next_advice() == :keep("a", 2.0)
+  for _ in 0..600 { _ = bench.step() }
+  bench
+}
+
+// Sets "a" swinging, and returns the second at which that's recognized.
+fn relapse(edit bench: Bench) -> Int {
+  bench.waves["a"].size = 5.0
+  while bench.status("a").period is none { _ = bench.step() }
+  bench.second
+}
+
+test "the wait is counted in the swing's present period" {
+  var bench = cured()
+  (began, period) = (relapse(edit bench), each(50.0, 70.0))
+  for _ in 0..600 {
+    bench.waves["a"].period += (period - 60.0) / 600.0
+    _ = bench.step()
+  }
+
+  expect bench.next_advice() == :lower("a", 2.0, 1.0)
+  expect 22.0 <= F64(bench.second - began) / period <= 22.6
+}
+
+test "a feed that goes silent starts the wait again, and doesn't clear the keeps" {
+  var bench = cured()
+  _ = relapse(edit bench)
+  for _ in 0..1000 { _ = bench.step() }
+  bench.second += 600
+  expect bench.dog.expire(at(bench.second)) == [:stopped("a")]
+  began = relapse(edit bench)
+  expect bench.next_advice() == :lower("a", 2.0, 1.0)
+  expect 22 * 60 <= bench.second - began <= 23 * 60
 }

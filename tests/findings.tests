@@ -129,7 +129,7 @@ test "a target that has stopped moving is no longer blamed" {
 // What's said about a loop, up to the next advice to lower its gain.
 fn story(edit bench: Bench) -> List<Text> {
   var said = List<Text>()
-  for _ in 0..3600 {
+  for _ in 0..7200 {
     said.append(bench.step().map(event => "{event}"))
     if bench.status("flow").is_under_trial { return said }
   }

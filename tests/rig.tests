@@ -7,7 +7,10 @@ pub data Rig { dog: Watchdog, log: List<(Int, Event)> = [] }  // Each event, wit
 
 pub fn Rig.of(names: [Str], floor: F64 = 0.1, options: Options = Options {}) -> Rig {
   var dog = Watchdog.new(options)
-  for name in names { dog.watch(name, Settings { gain: 4.0, floor, noise_band: 0.3 }) }
+  for name in names {
+    dog.watch(name, Settings { gain: 4.0, floor, noise_band: 0.3 })
+  }
+
   Rig { dog }
 }
 
