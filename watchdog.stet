@@ -325,7 +325,9 @@ fn seek_turn(
   period = monitor.detector.swing?.period else return
   if monitor.gain.is_under_trial() { return turns.note_period(id, period) }
   if turns.is_blocked(id, period, options) { return monitor.start_resting() }
-  if not monitor.is_persistent() { return }
+
+  // If its period has grown, a loop that has made a bid may have to wait again.
+  if not monitor.is_persistent() { return grouping.withdraw(id, name) }
   if not grouping.bid(id, monitor.bid() else return, monitor.waited) { return }
 
   turns.begin(id, name, period)

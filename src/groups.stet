@@ -16,9 +16,19 @@ const bidding_time = 4
 // in a new round that outranks the last.
 const round_length = 8
 
-type Leader { bid: Bid, round: Int }
+type Entry { bid: Bid, round: Int }
 
-type Group { id: GroupId, period: Duration, members: Int, leader: Leader? = none }
+fn Entry.outranks(self, other: Entry) -> Bool {
+  (@round, @bid.rank) > (other.round, other.bid.rank)
+}
+
+type Group {
+  id: GroupId,
+  period: Duration,
+  members: Int,
+  leader: Entry? = none,
+  runner_up: Entry? = none,  // It takes the lead if the leader withdraws.
+}
 
 pub type Groups { oldest_first: List<Group> = [], next_id: GroupId = 1 }
 
@@ -56,15 +66,27 @@ pub fn Groups.leave(edit self, id: GroupId) {
 pub fn Groups.bid(edit self, id: GroupId, take bid: Bid, waited: Int) -> Bool {
   edit group = @find(id)
   round = (waited - 1) / round_length
-  if group.leader is some(leader)
-      and leader.bid.name != bid.name
-      and (round, bid.rank) <= (leader.round, leader.bid.rank) {
-    return false
+  entry = Entry { bid, round }
+  if group.leader is some(leader) and leader.bid.name != entry.bid.name {
+    if not entry.outranks(leader) {
+      if group.runner_up?.outranks(entry) != true { group.runner_up = entry }
+      return false
+    }
+
+    group.runner_up = leader
   }
 
   has_won = waited - round * round_length > bidding_time
-  group.leader = if has_won { none } else { Leader { bid, round } }
+  group.leader = if has_won { none } else { entry }
+  if has_won { group.runner_up = none }
   has_won
+}
+
+// Takes back any bid that the loop has made.
+pub fn Groups.withdraw(edit self, id: GroupId, name: Str) {
+  edit group = @find(id)
+  if group.runner_up?.bid.name == name { group.runner_up = none }
+  if group.leader?.bid.name == name { group.leader = group.runner_up.take() }
 }
 
 pub fn Groups.period(self, id: GroupId) -> Duration { @find(id).period }

@@ -141,3 +141,39 @@ test "a feed that goes silent starts the wait again, and doesn't clear the keeps
   expect bench.next_advice() == :lower("a", 2.0, 1.0)
   expect 22 * 60 <= bench.second - began <= 23 * 60
 }
+
+// "a" has kept two gains, and its period starts to grow just as its wait ends, so it has to wait
+// again. "b" and the smaller "c" start to swing `delay` seconds into that wait. Returns the first
+// advice, and its time.
+fn advice_beside_a_slowing_swing(delay: Int, lag: F64, can_a_bid: Bool) -> (Event?, Int) {
+  var bench = cured()
+  _ = relapse(edit bench)
+  expect bench.next_advice() == :lower("a", 2.0, 1.0)
+  bench.apply("a", 1.0)
+  bench.waves["a"].size = 0.0
+  expect bench.next_advice() == :keep("a", 1.0)
+
+  began = relapse(edit bench)
+  if not can_a_bid {
+    bench.dog.retune("a", Settings { gain: 1.0, floor: 1.0, noise_band: 0.1 })
+  }
+
+  while bench.second < began + 2400 {
+    if bench.second == began + delay {
+      bench.waves["b"] = Wave { size: 2.0, period: 63.0 }
+      bench.waves["c"] = Wave { phase: lag, period: 63.0 }
+    }
+
+    _ = bench.step()
+  }
+
+  bench.waves["a"].period = 74.0
+  (bench.next_advice(), bench.second)
+}
+
+test "a loop that has to wait again doesn't delay the others, or change their order" {
+  (delay, lag) = (2040 + 15 * each(0..10), each(-0.1, 0.1))
+  (advice, second) = advice_beside_a_slowing_swing(delay, lag, can_a_bid: true)
+  expect advice == :lower("b", 4.0, 2.0)
+  expect second == advice_beside_a_slowing_swing(delay, lag, can_a_bid: false).1
+}
