@@ -25,6 +25,13 @@ test "short bursts cost one cut, however long the calm between them" {
   expect rig.times(event => event is :swinging(_, _)).size == hours / gap
 }
 
+test "only the burst that earned the keep is called tuning" {
+  rig = bursts(1, 24)
+  expect rig.news()
+    == [(454, :lower("x", 4.0, 2.0)), (934, :keep("x", 2.0)), (934, :diagnosed("x", :tuning))]
+  expect rig.status("x").cause is none
+}
+
 // Sixty bursts, each of its own size and period, and up to `longest` cycles long. The gain has no
 // effect on them, so every cut that's kept is a loss.
 fn random_bursts(seed: Int, longest: Int) -> Rig {
@@ -72,6 +79,13 @@ test "each real fault is cured, but waits 20 periods longer than the last" {
   expect 40 * 60 <= advised[2] - began[2] <= 44 * 60
   expect rig.log.map(((_, event)) => event).filter(event => event is :keep(_, _))
     == [:keep("x", 2.0), :keep("x", 1.0), :keep("x", 0.5)]
+}
+
+test "each real fault is called tuning with its own keep, and not before" {
+  rig = three_faults()
+  kept = rig.times(event => event is :keep(_, _))
+  expect rig.news().filter(((_, event)) => event is :diagnosed(_, _))
+    == kept.map(second => (second, Event.diagnosed("x", :tuning)))
 }
 
 test "a loop that's retuned doesn't wait" {
