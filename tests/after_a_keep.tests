@@ -1,7 +1,7 @@
 // Swings that come after a gain has been kept, which may be passing bursts or a second fault.
 
 import random
-import watchdog { Event, Settings }
+import watchdog { Cause, Event, Settings }
 import ../src/signals { at, sine }
 import ./bench { Bench, Wave }
 import ./rig { Rig, swing_if }
@@ -53,6 +53,14 @@ test "bursts of any size and period cost one cut, and one more for each 20 cycle
   (longest, most_cuts) = each((24, 1), (44, 2), (64, 3))
   cuts = random_bursts(each(0..4), longest).times(event => event is :keep(_, _)).size
   expect 1 <= cuts <= most_cuts
+}
+
+test "no burst is called tuning without a keep of its own" {
+  var has_kept = false
+  for (_, event) in random_bursts(each(0..4), longest: 12).log {
+    if event is :swinging(_, _) | :keep(_, _) { has_kept = event is :keep(_, _) }
+    if event is :diagnosed(_, :tuning) { expect has_kept }
+  }
 }
 
 // A process that goes on changing, so that it swings at lower and lower gains.
@@ -131,6 +139,58 @@ fn relapse(edit bench: Bench) -> Int {
   bench.waves["a"].size = 5.0
   while bench.status("a").period is none { _ = bench.step() }
   bench.second
+}
+
+test "a cure never explains a swing that's recognized later, in a trial or outside one" {
+  var bench = Bench.of([("a", Wave { size: 8.0 })]), is_new = false
+  expect bench.next_advice() == :lower("a", 4.0, 2.0)
+  bench.apply("a", 2.0)
+  bench.waves["a"].size = 4.0
+  expect bench.next_advice() == :keep("a", 2.0) and bench.status("a").cause == :tuning
+
+  // What's left of the swing pauses before its next trial, in it, or while that's being undone.
+  stage = each(0..3)
+  if stage >= 1 {
+    expect bench.next_advice() == :lower("a", 2.0, 1.0)
+    bench.apply("a", 1.0)
+  }
+
+  if stage == 2 { _ = bench.dog.cancel("a") }
+  (pause, size) = (each(95, 120), each(3.5, 4.0, 9.0))
+  for second in 0..900 {
+    bench.waves["a"].size = if second < pause { 0.0 } else { size }
+    for event in bench.step() {
+      if event is :swinging(_, _) { is_new = true }
+      if is_new { expect event != :diagnosed("a", :tuning) }
+    }
+
+    if is_new { expect bench.status("a").cause != :tuning }
+  }
+
+  expect is_new
+}
+
+test "a swing that comes after a keep still gets any other cause" {
+  var bench = cured()
+  cause = each(Cause.moving_target, Cause.disturbance)
+  bench.waves["a"] = if cause == :disturbance {
+    Wave { gain: 0.0 }
+  } else {
+    Wave { target_share: 1.0 }
+  }
+
+  _ = relapse(edit bench)
+  expect bench.status("a").cause == cause
+}
+
+test "a swing that comes after a keep at the floor is unclear" {
+  var bench = Bench.of([("a", Wave { gain: 1.5 })])
+  expect bench.next_advice() == :lower("a", 1.5, 0.75)
+  bench.apply("a", 0.75)
+  bench.waves["a"].size = 0.0
+  expect bench.next_advice() == :keep("a", 0.75)
+  bench.waves["a"].size = 1.0
+  expect bench.next_advice() is none and bench.status("a").cause == :unclear
 }
 
 test "the wait is counted in the swing's present period" {
