@@ -38,4 +38,5 @@
 - A trial that fails with a swing that was irregular or came back (`uneven`), or only for its mean error (`off_target`), may have met an upset. It's repeated once before a cause is named.
 - After any other failed trial, the same swing isn't tried again.
 - What a loop's trials showed, including a cure or the need for a deeper cut, is forgotten when its period changes, its swing doubles, a target that was blamed swings less than a tenth as much as the error, it's calm for 100 periods, or it's retuned.
+- A cure is also forgotten at the loop's next `swinging` event. That swing has no cause until its signals or its own trial show one, or is `unclear` if the gain is at its floor.
 - A loop under trial can't be unwatched, since its previous gain would be lost.

@@ -56,7 +56,7 @@ Bad input fails with a `Refusal`. Keep sending samples while a loop is calm, at 
 
 | Cause | What showed it |
 |-|-|
-| `tuning` | A lower gain eased the swing, even if it was restored for a larger mean error, or it changed the period. A sticking valve can look like this too. |
+| `tuning` | A lower gain eased the swing, even if it was restored for a larger mean error, or it changed the period. A sticking valve can look like this too. A keep doesn't explain a swing that's recognized after it. |
 | `moving_target` | The target swings with the same period. If that explains the error, there's no trial. A target that dwarfs the error can look like this at a nearby or shorter period too. |
 | `disturbance` | A lower gain didn't help, or the output isn't moving at all. The source may be another loop. |
 | `unclear` | The floor leaves too little room to find out, or a lower gain made things much worse. |

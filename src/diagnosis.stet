@@ -119,6 +119,11 @@ pub fn Diagnosis.note_remnant(edit self, remnant: Swing) {
   if edit @tried is some(tried) { tried.period = remnant.period }
 }
 
+// The swing that a keep ended may have been a passing burst, so it says nothing about the next.
+pub fn Diagnosis.note_new_swing(edit self) {
+  if @finding is :helped { @finding = :nothing }
+}
+
 // A swing with another period, or twice the size, may have another cause. So may one that has
 // outlasted the target's swing that it was blamed on.
 fn Diagnosis.is_about(self, swing: Swing, options: Options) -> Bool {

@@ -117,7 +117,8 @@ pub fn Monitor.observe(
 fn Monitor.announce_swing(edit self, was_swinging: Bool, edit events: List<Event>) {
   match (was_swinging, @detector.swing) {
     (false, some(swing)) => {
-      if not @gain.is_under_trial() { @cause = none }
+      @diagnosis.note_new_swing()
+      @cause = if @gain.is_under_trial() { @diagnosis.proven_cause() } else { none }
       @swinging_since = @latest?.time
       events.push(:swinging(@name, swing.period))
     }
