@@ -4,8 +4,8 @@
 - **Who changes a gain?** SPEC.md says both "tries" and "recommends". The watchdog only recommends, and starts measuring when the caller confirms that the controller has the lower gain.
 - **Which gain?** Each loop declares one, which is meant to be the controller's overall gain.
 - **What is "really eases"?** The swing has to shrink by a quarter more than it was already fading, and still be a quarter smaller in the trial's last period. The mean error mustn't grow.
-- **Should deeper cuts have a limit?** Only the floor stops them. With a floor of 0, an output that ignores the gain, as feedforward does, gets hundreds of trials at next to no gain. The alternative is a fixed number of cuts, which would leave a gain that's very far too high uncured.
 - **Should a trial be void if its samples slow to two a period?** It isn't, and if they land near the crossings, an unchanged swing earns a `keep`. Voiding it would lose the cures of feeds that slow down once they're calm.
+- **Does a keep clear the count of saturated trials?** It doesn't, since a keep isn't among the things that make a loop forget its findings. So after four saturated trials and a keep, a like swing within 100 periods is `unclear` after one more. Clearing it would give such a second fault five cuts of its own.
 - **When is a noisy swing inside the band?** Noise can take a swing's peaks out of the band, so the watchdog asks for more than peaks (see below), and leans toward leaving a loop alone. A clean sine with eight or more samples to a cycle is seen from about 1.1 times the band, and a very noisy one from about 1.7 times.
 - **Is a still output in manual?** A sample can't tell, and the owner wants no mode or quality flag. So a loop in manual, or a feed that freezes, can earn a `keep` while it's inside the noise band.
 - **What if none of the three causes can be shown?** The watchdog reports a fourth, `unclear`, and doesn't guess.
@@ -37,6 +37,6 @@
 - If the output worked about as hard as before in a failed trial, as it does at its limits, the next trial cuts deeper, starting from the restored gain.
 - A trial that fails with a swing that was irregular or came back (`uneven`), or only for its mean error (`off_target`), may have met an upset. It's repeated once before a cause is named.
 - After any other failed trial, the same swing isn't tried again.
-- What a loop's trials showed, including a cure or the need for a deeper cut, is forgotten when its period changes, its swing doubles, a target that was blamed swings less than a tenth as much as the error, it's calm for 100 periods, or it's retuned.
+- What a loop's trials showed, including a cure, the need for a deeper cut and the count of saturated trials, is forgotten when its period changes, its swing doubles, a target that was blamed swings less than a tenth as much as the error, it's calm for 100 periods, or it's retuned.
 - A cure is also forgotten at the loop's next `swinging` event. That swing has no cause until its signals or its own trial show one, or is `unclear` if the gain is at its floor.
 - A loop under trial can't be unwatched, since its previous gain would be lost.

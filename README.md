@@ -46,7 +46,7 @@ For four simulated loops with three different causes, build the demo with `stet 
 | `expire(now)` | Ends the trials of loops that have gone silent. Call it now and then. |
 | `status(name)`, `groups()` | Say how things stand. |
 
-Bad input fails with a `Refusal`. Keep sending samples while a loop is calm, at least three to a period, since two can both land on the crossings and hide a swing. Leave any feedforward out of `output`, or the controller will seem to be at its limits, and get deeper and deeper cuts. The watchdog saves nothing, so store each gain that it keeps, and after a restart put the controller back to that gain before you watch it again.
+Bad input fails with a `Refusal`. Keep sending samples while a loop is calm, at least three to a period, since two can both land on the crossings and hide a swing. Leave any feedforward out of `output`, or the controller will seem to be at its limits, and get up to five ever deeper cuts. The watchdog saves nothing, so store each gain that it keeps, and after a restart put the controller back to that gain before you watch it again.
 
 ## How it decides
 1. It adds up the error between target crossings. A loop is **swinging** after five cycles that are about equally long, leave the noise band on both sides, and aren't dying out.
@@ -59,7 +59,9 @@ Bad input fails with a `Refusal`. Keep sending samples while a loop is calm, at 
 | `tuning` | A lower gain eased the swing, even if it was restored for a larger mean error, or it changed the period. A sticking valve can look like this too. A keep doesn't explain a swing that's recognized after it. |
 | `moving_target` | The target swings with the same period. If that explains the error, there's no trial. A target that dwarfs the error can look like this at a nearby or shorter period too. |
 | `disturbance` | A lower gain didn't help, or the output isn't moving at all. The source may be another loop. |
-| `unclear` | The floor leaves too little room to find out, or a lower gain made things much worse. |
+| `unclear` | The floor leaves too little room to find out, a lower gain made things much worse, or five trials of the swing ended `saturated`. |
+
+A trial is `saturated` if the swing didn't ease and the output worked as hard as before. The next one cuts deeper, but after five the swing isn't tried again. Void trials don't count toward the five. **A gain that's still too high at the fifth cut needs retuning by hand.** By default, that cut is to a 32nd of the gain.
 
 If a disturbance, or a target's swing, happens to end during a trial or just before it, the lower gain gets the credit. A kept gain is never raised, so the first burst of a disturbance may cost one cut. Longer bursts may cost more, about one for each further 20 cycles, so choose a floor that you can run at. The price of that limit is that a real second fault waits longer for its cure: 20 periods after one keep, 40 after two, and so on. Calm doesn't clear the count of keeps, but `retune` does.
 
@@ -96,7 +98,7 @@ These hold for every input and every order of calls, for the calls that return.
 - A refused call changes nothing. `observe` refuses only an unknown loop, a value out of range, or a sample out of order. `watch` and `retune` refuse only a wrong name or invalid settings, and `confirm` never refuses the gain that's being asked for. Confirming a lower gain again doesn't disturb its trial.
 
 ## What's only tested
-- Recognizing swings, grouping by period, the order and timing of trials, and naming the cause.
+- Recognizing swings, grouping by period, the order and timing of trials, the limit of five saturated trials, and naming the cause.
 - That a trial is ever proposed or kept, and that it's void if its target moves or a suspect standstill lasts a period.
 - That noise doesn't carry a swing out of the band. This is a matter of odds: a square wave within about 10% of the band's edge, with heavy noise or only a few samples to a cycle, can still measure outside it.
 - That no call panics. Indexes and counts are checked at run time.

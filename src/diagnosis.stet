@@ -11,7 +11,7 @@ pub type Cause =
   | moving_target
   // Something else drives the swing, which may be another loop.
   | disturbance
-  // No trial can tell, since the floor leaves too little room or a lower gain wasn't safe.
+  // No trial can tell, since there's no room for another cut or a lower gain wasn't safe.
   | unclear
 
 // A well-tuned loop's error is at most about twice the swing of its target.
@@ -19,6 +19,9 @@ const most_amplification = 2.0
 
 // Once a trial has ruled out tuning, a target is blamed even if the error is this much larger.
 const resonant_amplification = 5.0
+
+// An output that ignores the gain is saturated at any cut, so the cuts stop after this many.
+const most_saturated_trials = 5
 
 // What the trials showed is forgotten after this many periods without a swing.
 const remembered_cycles = 100
@@ -52,6 +55,7 @@ pub type Diagnosis {
   finding: Finding = :nothing,
   tried: Swing? = none,        // The swing that the latest trial began with.
   has_repeated: Bool = false,  // Whether a trial that an upset may have spoiled got a second try.
+  saturated_trials: Int = 0,
   calm_for: Duration = 0s,
 }
 
@@ -98,6 +102,7 @@ pub fn Diagnosis.learn(edit self, verdict: Verdict, floor_ratio: F64, options: O
     return
   }
 
+  if reason is :saturated { @saturated_trials += 1 }
   ratio = @next_gain_ratio(options)
   @finding = match reason {
     // If the floor stopped the cut less than halfway, too little was tried to rule tuning out.
@@ -108,7 +113,8 @@ pub fn Diagnosis.learn(edit self, verdict: Verdict, floor_ratio: F64, options: O
     :period_shifted => :closed(:tuning)
     :off_target => :closed(:tuning)  // The swing did ease, though not at a price worth paying.
     // A gain that's far too high still drives the output from limit to limit after one cut.
-    :saturated if floor_ratio < ratio => :cut_deeper(ratio * options.gain_ratio)
+    :saturated if floor_ratio < ratio and @saturated_trials < most_saturated_trials =>
+      :cut_deeper(ratio * options.gain_ratio)
     :saturated | :worse => :closed(:unclear)
     :target_moved | :output_idle | :missing_samples | :withdrawn | :canceled => return
   }
