@@ -11,6 +11,7 @@ const before = Swing {
   effort: 4.0,
   target_swing: 0.0,
   periodic_target: 0.0,
+  mean_gap: 1s,
 }
 
 fn gain_of(value: F64, floor: F64) -> Gain { Gain.of(value, floor) else panic("a valid gain") }

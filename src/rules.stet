@@ -47,6 +47,11 @@ spec fn really_eased(before: Swing, after: Tally, options: Options) -> Bool {
   shrank(before, after, options) and after.mean_error() <= before.mean_error
 }
 
+// The measured samples came at least three to a period, or at three quarters of their earlier rate.
+pub spec fn kept_pace(before: Swing, after: Tally) -> Bool {
+  after.mean_gap() is some(gap) and (gap * 3 <= before.period or gap * 3 <= before.mean_gap * 4)
+}
+
 spec fn is_still(interval: Interval) -> Bool { interval.to.output == interval.from.output }
 
 // The output moved in a trial's first `count` samples. A move in the very first doesn't count.
@@ -81,6 +86,7 @@ pub spec fn records(before: Trial, after: Trial, interval: Interval) -> Bool {
 pub spec fn earns_keep(trial: Trial, last: Interval, options: Options) -> Bool {
   after = measured(trial, last)
   is_long_enough(after, trial.before)
+    and kept_pace(trial.before, after)
     and really_eased(trial.before, after, options)
     and measured_last(trial, last).error_swing() < trial.before.size * (1.0 - options.easing)
     and not is_suspect_after(trial, last)

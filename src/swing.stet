@@ -31,6 +31,7 @@ pub data Swing {
   effort: F64,           // The output's swing, for each unit of the error's.
   target_swing: F64,     // Over all of the cycles.
   periodic_target: F64,  // The part of the target's swing that has this period.
+  mean_gap: Duration,    // Between samples, over all of the cycles.
 }
 
 // Whether samples this far apart could miss the swing.
@@ -49,6 +50,7 @@ pub fn recognize(halves: [HalfCycle], noise_band: F64) -> Swing? {
 
   errors = cycles.map(cycle => cycle.mean_error())
   latest = sizes[cycles_needed - 1]
+  whole = Tally.total(cycles)
   Swing {
     period,
     size: median(sizes),
@@ -57,8 +59,9 @@ pub fn recognize(halves: [HalfCycle], noise_band: F64) -> Swing? {
     growth: (sizes.last_items(2).sum() / sizes[..2].sum()).pow(1.0 / F64(cycles_needed - 2)),
     is_sustained: sizes.all(size => latest >= sustained_share * size),
     effort: median(cycles.map(cycle => cycle.effort())),
-    target_swing: Tally.total(cycles).target_swing(),
+    target_swing: whole.target_swing(),
     periodic_target: periodic_target(halves),
+    mean_gap: whole.mean_gap() else panic("a cycle has samples"),
   }
 }
 

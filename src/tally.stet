@@ -26,6 +26,7 @@ fn Spread.add(edit self, other: Spread, own_seconds: F64, share: F64) {
 pub type Tally {
   pub readonly seconds: F64 = 0.0,
   pub readonly area: F64 = 0.0,  // The absolute error, summed over time.
+  intervals: F64 = 0.0,          // One that's split at a crossing counts in part on each side.
   error: Spread = Spread {},
   target: Spread = Spread {},
   output: Spread = Spread {},
@@ -41,6 +42,7 @@ pub fn Tally.add(edit self, other: Tally) {
   @output.add(other.output, @seconds, share)
   @seconds += other.seconds
   @area += other.area
+  @intervals += other.intervals
 }
 
 // For claims, which can't call `add`.
@@ -58,6 +60,9 @@ pub fn Tally.total(parts: [Tally]) -> Tally {
 
 pub fn Tally.mean_error(self) -> F64 { @area / @seconds }
 pub fn Tally.mean_target(self) -> F64 { @target.mean }
+
+// The mean time from one sample to the next. This is none if the tally is empty.
+pub fn Tally.mean_gap(self) -> Duration? { Duration.from_float_seconds(@seconds / @intervals) }
 
 // A signal's swing is its standard deviation.
 pub fn Tally.error_swing(self) -> F64 { (@error.squares / @seconds).sqrt() }
@@ -98,6 +103,7 @@ fn Interval.part(self, share: F64, mean_error: F64) -> Tally {
   Tally {
     seconds,
     area: mean_error * seconds,
+    intervals: share,
     error: Spread.between(@from.error(), @to.error(), seconds),
     target: Spread.between(@from.target, @to.target, seconds),
     output: Spread.between(@from.output, @to.output, seconds),

@@ -54,6 +54,7 @@ test "running totals agree with the textbook, however unevenly samples come" (st
 
   tally = tally_of(samples)
   expect tally.seconds.is_near(F64(second), 1e-6)
+  expect tally.mean_gap() is some(gap) and (gap - 1s * second / (samples.size - 1)).abs() <= 1us
   expect tally.error_swing().is_near(deviation(samples, s => s.target - s.measurement), 1e-6)
   expect tally.target_swing().is_near(deviation(samples, s => s.target), 1e-6)
   expect tally.output_swing().is_near(deviation(samples, s => s.output), 1e-6)

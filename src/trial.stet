@@ -2,7 +2,7 @@
 
 import ./crossings { HalfCycle }
 import ./options { Options }
-import ./rules { earns_keep, is_suspect_after, measured, measured_last, records, shrank }
+import ./rules { earns_keep, is_suspect_after, kept_pace, measured, measured_last, records, shrank }
 import ./stillness { Stillness }
 import ./swing { Swing, regular_period }
 import ./tally { Interval, Tally }
@@ -71,6 +71,17 @@ pub fn Trial.follow(edit self, interval: Interval, half: HalfCycle?, options: Op
   claim if result == :restore(:output_idle) { is_suspect_after(old self, interval) }
   claim if result is some(:restore(:no_better | :period_shifted | :saturated)) {
     not shrank(@before, measured(old self, interval), options)
+  }
+
+  // A feed that slowed is no ground for blame either, and one that didn't is only void for a gap.
+  claim if result
+      is some(:restore(:no_better | :period_shifted | :saturated | :uneven | :off_target)) {
+    kept_pace(@before, measured(old self, interval))
+  }
+
+  claim if result == :restore(:missing_samples) {
+    interval.length() > @before.period * 3 / 4
+      or not kept_pace(@before, measured(old self, interval))
   }
 
   claim if result is none {

@@ -178,3 +178,21 @@ test "calm doesn't count if the samples could have missed the swing" {
   expect judge(steady, t => if t % 60 == 0 { scaled(t, 1.0) } else { none })
     == (:restore(:missing_samples), 60)
 }
+
+test "a slowed feed doesn't hide a trial's early end, or another reason that it's void" {
+  reason = each(Reason.worse, Reason.target_moved, Reason.output_idle)
+  expect judge(steady, t => {
+    if t % 30 != 15 { return none }
+    match reason {
+      :worse => scaled(t, 10.0)
+      :target_moved => Sample { ..scaled(t, 0.1), target: F64(t), measurement: F64(t) }
+      else => Sample { ..scaled(t, 0.1), output: 40.0 }
+    }
+  }).0 == :restore(reason)
+}
+
+test "only the measured periods count toward a feed's rate" {
+  expect judge(steady, t => if t >= 780 or t % 30 == 0 { scaled(t, 0.5) } else { none }).0 == :keep
+  expect judge(steady, t => if t <= 780 or t % 30 == 0 { scaled(t, 0.5) } else { none }).0
+    == :restore(:missing_samples)
+}

@@ -1,6 +1,7 @@
 // Feeds that slow down during a trial.
 
 import watchdog { Event }
+import ../src/signals { sine }
 import ./rig { Rig, swing_if }
 
 // The loop always swings, and is advised at 454 s. From 480 s, its samples are `gap` seconds apart.
@@ -25,4 +26,31 @@ test "a trial is still judged if its feed slows to four samples a period, or to 
     (end, :restore("x", 4.0, :no_better)),
     (end, :diagnosed("x", :disturbance)),
   ]
+}
+
+// How the first trial ends, if samples are `before` seconds apart until the advice, and `during`
+// seconds apart from then. The trial scales the swing by `size`.
+fn verdict(before: Int, during: Int, size: F64, lead: Int) -> Event {
+  var rig = Rig.of(["x"]), second = 0
+  while second < 3600 {
+    is_on = rig.status("x").is_under_trial
+    second += if is_on { during } else { before }
+    rig.feed("x", second, (if is_on { size } else { 1.0 }) * sine(F64(second + lead), 60.0))
+    if rig.news() is [_, (_, ending), ..] { return ending }
+  }
+
+  panic("no trial ended")
+}
+
+test "a trial is void just when its feed falls below three a period and three quarters of its rate" {
+  (before, during) =
+    (each(1, 10, 15, 18, 21, 23), each(1, 15, 19, 20, 21, 24, 25, 28, 29, 30, 32, 33, 45))
+  (size, lead) = (each(0.5, 1.0), each(1, 8))
+  has_slowed = 60 < 3 * during and F64(before) / F64(during) < 0.75
+  expect (verdict(before, during, size, lead) == :restore("x", 4.0, :missing_samples)) == has_slowed
+}
+
+test "a feed that was always slow can still earn a keep" {
+  gap = each(23, 30)
+  expect verdict(gap, gap, size: 0.5, lead: 15) == :keep("x", 2.0)
 }
