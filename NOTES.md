@@ -4,7 +4,6 @@
 - **Who changes a gain?** SPEC.md says both "tries" and "recommends". The watchdog only recommends, and starts measuring when the caller confirms that the controller has the lower gain.
 - **Which gain?** Each loop declares one, which is meant to be the controller's overall gain.
 - **What is "really eases"?** The swing has to shrink by a quarter more than it was already fading, and still be a quarter smaller in the trial's last period. The mean error mustn't grow.
-- **Should a trial be void if its samples slow to two a period?** It isn't, and if they land near the crossings, an unchanged swing earns a `keep`. Voiding it would lose the cures of feeds that slow down once they're calm.
 - **Does a keep clear the count of saturated trials?** It doesn't, since a keep isn't among the things that make a loop forget its findings. So after four saturated trials and a keep, a like swing within 100 periods is `unclear` after one more. Clearing it would give such a second fault five cuts of its own.
 - **When is a noisy swing inside the band?** Noise can take a swing's peaks out of the band, so the watchdog asks for more than peaks (see below), and leans toward leaving a loop alone. A clean sine with eight or more samples to a cycle is seen from about 1.1 times the band, and a very noisy one from about 1.7 times.
 - **Is a still output in manual?** A sample can't tell, and the owner wants no mode or quality flag. So a loop in manual, or a feed that freezes, can earn a `keep` while it's inside the noise band.
@@ -20,6 +19,7 @@
 7. A trial is never void for a still output, if the output moved after the trial's first sample and the error has been inside the band throughout the standstill.
 8. A gain is never kept during a suspect standstill.
 9. No loop is advised to lower its gain until its swing has lasted 20 periods for each gain that it has kept since it was watched or retuned.
+10. A gain is never kept on a feed that slowed in its trial to under three samples a period and under three quarters of its earlier rate.
 
 ## Other rules
 - The noise band is a distance to either side of the target, and its edge is inside it.
@@ -32,6 +32,7 @@
 - After a trial, those loops rest for eight cycles.
 - Advice that isn't confirmed stands for as long as the swing does. Then it's withdrawn by a `restore`, which has to be confirmed like any other.
 - A trial is void, and restored, if the target moves unusually, a suspect standstill has lasted a whole period, or samples are over three quarters of a period apart. A loop whose trial was void, withdrawn or canceled is tried again later, and others that are waiting go first.
+- A slowed feed only voids a trial that has no other reason to be void, and whose error hasn't tripled, even at its last sample. The rates are compared as mean times between samples, to the microsecond.
 - A trial isn't void because its target stops swinging, since that would lose the real cure of a cascade's inner loop.
 - A standstill is timed from the output's last move, and not from when it became suspect. So after a period at rest, one sample outside the band voids the trial at once.
 - If the output worked about as hard as before in a failed trial, as it does at its limits, the next trial cuts deeper, starting from the restored gain.

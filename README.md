@@ -53,6 +53,7 @@ Bad input fails with a `Refusal`. Keep sending samples while a loop is calm, at 
 2. Loops whose periods are within 15% form a **group**. The one that's furthest outside its noise band is tried first. But a loop gets no advice until its swing has lasted 20 periods for each gain that it has kept since it was watched or retuned. That counts from its latest `swinging` event, in its present period, and the other loops don't wait for it.
 3. A **trial** halves the gain, or takes it to its floor. It waits three periods and measures five. The gain is kept if the swing shrank by over a quarter, beyond any fading that had already begun, is still a quarter smaller in the last period, and the mean error didn't grow. It's restored early if the error triples.
 4. A still output is **at rest** while the error is exactly 0. Once the output has moved in the trial, not counting the first sample, it's also at rest anywhere in the noise band, edge included. Any other sample with an unchanged output makes that standstill **suspect** until the output next moves. The verdict then waits, and once the standstill has lasted a period, the trial is void and the gain is restored.
+5. A trial that reaches its verdict is void, for `missing_samples`, if its feed **slowed**: its measured periods averaged fewer than three samples each, and that's under three quarters of the rate in the five cycles before the trial. So a feed that slows that much once it's calm loses its cure. One that was always that slow, as in the example, is judged as usual.
 
 | Cause | What showed it |
 |-|-|
@@ -83,6 +84,7 @@ These hold for every input and every order of calls, for the calls that return.
 - A `keep` only names a gain that was advised and that you confirmed. Its trial has counted each sample since then once, left out three periods and measured at least five.
 - The measured swing is smaller, by more than `easing`, than the median of the last five cycles that were seen before your confirmation, and than its trend would have left it. The last period's swing is smaller than it was by that much too. The measured mean error is no larger. The arithmetic that gives a size, a trend, a mean error or a length of time is only tested.
 - A gain is never kept during a suspect standstill, whichever of its samples made it suspect.
+- A gain is never kept on a feed that slowed. Working out the two rates is only tested.
 
 **Restoring a gain**
 - Every `restore` names exactly the gain from before the trial. That gain only changes with a `keep` event or a `retune`.

@@ -14,6 +14,9 @@ const measured_cycles = 5
 // A trial ends early if its error is this many times that of the worst cycle before it.
 const alarming_growth = 3.0
 
+// With fewer samples than this to a period, they can all land near the crossings and hide a swing.
+const fewest_samples = 3
+
 pub type Verdict = keep | restore(Reason)
 
 // Why the previous gain has to come back.
@@ -113,6 +116,7 @@ pub fn Trial.follow(edit self, interval: Interval, half: HalfCycle?, options: Op
   if @has_target_moved() { return :restore(:target_moved) }
   if is_idle { return :restore(:output_idle) }
   if is_alarming { return :restore(:worse) }
+  if @has_feed_slowed() { return :restore(:missing_samples) }
   if not has_eased(@before, @after, options) { return :restore(@explain_failure(options)) }
   has_lasted = @ending.error_swing() < easing_goal(@before, options)
   if not has_lasted { return :restore(:uneven) }
@@ -132,6 +136,12 @@ fn has_eased(before: Swing, after: Tally, options: Options) -> Bool {
 // A trial is longer than the cycles before it, so a steady ramp covers up to twice as much.
 fn Trial.has_target_moved(self) -> Bool {
   @whole.target_swing() > 2.0 * @before.target_swing + @before.size / 2.0
+}
+
+// A sparse feed still gives a fair comparison if it has three quarters of its earlier rate.
+fn Trial.has_feed_slowed(self) -> Bool {
+  gap = @after.mean_gap() else panic("a trial that's due has measured samples")
+  gap * fewest_samples > @before.period and gap * 3 > @before.mean_gap * 4
 }
 
 fn Trial.explain_failure(self, options: Options) -> Reason {
