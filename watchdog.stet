@@ -13,8 +13,8 @@ import ./src/groups { GroupId, Groups }
 import ./src/monitor { Monitor, is_grounded }
 import ./src/options
 import ./src/rules {
-  announces, counts_sample, has_lasted, is_due, is_lost, is_lowered, may_be_idle, may_keep,
-  measures_nothing, remembers, restores, starts_if_advised, swings_outside,
+  announces, counts_sample, forgets_nothing, has_lasted, is_due, is_lost, is_lowered, may_be_idle,
+  may_keep, measures_nothing, remembers, restores, starts_if_advised, swings_outside,
 }
 import ./src/tally
 import ./src/trial
@@ -321,6 +321,19 @@ fn seek_turn(
   options: Options,
   edit news: List<Event>,
 ) {
+  // Only a loop that has rested, and whose swing has lasted, is given advice.
+  claim identical(monitor.latest, old monitor.latest) and forgets_nothing(old monitor, monitor)
+  claim if identical(monitor.gain, old monitor.gain) {
+    identical(news, old news)
+  } else {
+    (old monitor).gain.stage is :steady
+      and old monitor.waited > 0
+      and monitor.gain.stage is :proposed(lower)
+      and identical(news, old news + [:lower(monitor.name, monitor.gain.kept, lower)])
+      and monitor.latest is some(latest)
+      and has_lasted(monitor, latest.time)
+  }
+
   id = monitor.group else return
   period = monitor.detector.swing?.period else return
   if monitor.gain.is_under_trial() { return turns.note_period(id, period) }

@@ -6,7 +6,9 @@ import ./events { Event }
 import ./gain { Gain }
 import ./groups { Bid, GroupId }
 import ./options { Options }
-import ./rules { announces, counts_sample, is_due, is_lowered, may_be_idle, may_keep, remembers }
+import ./rules {
+  announces, counts_sample, has_lasted, is_due, is_lowered, may_be_idle, may_keep, remembers,
+}
 import ./swing { cycles_needed }
 import ./tally { Interval, Sample }
 import ./trial { Reason, Verdict, settling_cycles }
@@ -154,6 +156,8 @@ fn Monitor.is_suspect(self, options: Options) -> Bool {
 
 // Whether the swing has gone on for long enough, given the gains that have been kept.
 pub fn Monitor.is_persistent(self) -> Bool {
+  claim result == (@latest is some(latest) and has_lasted(self, latest.time))
+
   @detector.swing is some(swing)
     and @swinging_since is some(since)
     and @latest is some(latest)

@@ -136,7 +136,7 @@ pub spec fn has_lasted(monitor: Monitor, now: Moment) -> Bool {
     and now - since >= swing.period * 20 * monitor.gain.keeps
 }
 
-spec fn forgets_nothing(before: Monitor, after: Monitor) -> Bool {
+pub spec fn forgets_nothing(before: Monitor, after: Monitor) -> Bool {
   after.gain.keeps == before.gain.keeps and after.swinging_since == before.swinging_since
 }
 
