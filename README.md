@@ -64,7 +64,7 @@ Bad input fails with a `Refusal`. Keep sending samples while a loop is calm, at 
 
 A trial is `saturated` if the swing didn't ease and the output worked as hard as before. The next one cuts deeper, but after five the swing isn't tried again. Void trials don't count toward the five. **A gain that's still too high at the fifth cut needs retuning by hand.** By default, that cut is to a 32nd of the gain.
 
-If a disturbance, or a target's swing, happens to end during a trial or just before it, the lower gain gets the credit. A kept gain is never raised, so the first burst of a disturbance may cost one cut. Longer bursts may cost more, about one for each further 20 cycles, so choose a floor that you can run at. The price of that limit is that a real second fault waits longer for its cure: 20 periods after one keep, 40 after two, and so on. Calm doesn't clear the count of keeps, but `retune` does.
+If a disturbance, or a target's swing, happens to end during a trial or just before it, the lower gain gets the credit. A kept gain is never raised, so the first burst of a disturbance may cost one cut. Longer bursts may cost more, up to about one for each further 20 cycles, so choose a floor that you can run at. The price of that limit is that a real second fault waits longer for its cure: 20 periods after one keep, 40 after two, and so on. Calm doesn't clear the count of keeps, but `retune` does.
 
 The lower gain also gets the credit if the feed freezes inside the noise band, so don't pass on samples that you know are stale.
 
@@ -101,6 +101,7 @@ These hold for every input and every order of calls, for the calls that return.
 
 ## What's only tested
 - Recognizing swings, grouping by period, the order and timing of trials, the limit of five saturated trials, and naming the cause.
+- That a loop which is waiting after a keep holds up no other.
 - That a trial is ever proposed or kept, and that it's void if its target moves or a suspect standstill lasts a period.
 - That noise doesn't carry a swing out of the band. This is a matter of odds: a square wave within about 10% of the band's edge, with heavy noise or only a few samples to a cycle, can still measure outside it.
 - That no call panics. Indexes and counts are checked at run time.

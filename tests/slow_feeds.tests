@@ -54,3 +54,18 @@ test "a feed that was always slow can still earn a keep" {
   gap = each(23, 30)
   expect verdict(gap, gap, size: 0.5, lead: 15) == :keep("x", 2.0)
 }
+
+test "a feed that slows just before a trial voids it, and the next is judged at the new rate" {
+  var rig = Rig.of(["x"])
+  for second in 0..2400 {
+    if second < 240 or second % 23 == 0 { rig.feed("x", second, swing_if(true, second)) }
+  }
+
+  expect rig.news().map(((_, event)) => event) == [
+    :lower("x", 4.0, 2.0),
+    :restore("x", 4.0, :missing_samples),
+    :lower("x", 4.0, 2.0),
+    :restore("x", 4.0, :no_better),
+    :diagnosed("x", :disturbance),
+  ]
+}
