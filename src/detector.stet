@@ -33,6 +33,7 @@ pub fn Detector.follow(edit self, interval: Interval) -> HalfCycle? {
 
   half = try @crossings.follow(interval, @noise_band)
   @since_half_cycle = 0s
+  if @recent.is_empty() { @recent.reserve(2 * cycles_needed) }  // This is most of a loop's memory.
   if @recent.size == 2 * cycles_needed { _ = @recent.remove(0) }
   @recent.push(half)
 
