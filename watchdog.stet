@@ -120,7 +120,7 @@ pub fn Watchdog.retune(edit self, name: Str, settings: Settings) fails Refusal {
   previous = replace(edit monitor, new_monitor(name, settings))
   if previous.group is some(id) {
     @turns.release(id, name)
-    @grouping.leave(id)
+    @grouping.leave(id, name)
   }
 }
 
@@ -137,7 +137,7 @@ pub fn Watchdog.unwatch(edit self, name: Str) fails Refusal {
 
   monitor = @monitors.get(name) else fail :unknown_loop
   if monitor.gain.is_under_trial() { fail :under_trial }
-  if monitor.group is some(id) { @grouping.leave(id) }
+  if monitor.group is some(id) { @grouping.leave(id, name) }
   _ = @monitors.swap_remove(name)
 }
 
@@ -211,7 +211,7 @@ pub fn Watchdog.observe(edit self, name: Str, sample: Sample) -> List<Event> fai
     regroup(edit monitor, edit @grouping, @turns, @options)
   }
 
-  if has_turned {
+  if has_turned or monitor.is_eager(sample) {
     seek_turn(name, edit monitor, edit @grouping, edit @turns, @options, edit news)
   }
 
@@ -310,7 +310,8 @@ fn release_turn(name: Str, monitor: Monitor, edit turns: Turns) {
 // A trial changes the periods of the loops around it, so nobody leaves a group that has one.
 fn regroup(edit monitor: Monitor, edit grouping: Groups, turns: Turns, options: Options) {
   if monitor.group is some(id) and turns.holder(id) is not none { return }
-  monitor.group = grouping.place(monitor.group, monitor.detector.swing?.period, options)
+  monitor.group =
+    grouping.place(monitor.name, monitor.group, monitor.detector.swing?.period, options)
 }
 
 fn seek_turn(
@@ -337,11 +338,10 @@ fn seek_turn(
   id = monitor.group else return
   period = monitor.detector.swing?.period else return
   if monitor.gain.is_under_trial() { return turns.note_period(id, period) }
-  if turns.is_blocked(id, period, options) { return monitor.start_resting() }
+  if turns.is_blocked(id, period, options) { monitor.start_resting() }
 
-  // If its period has grown, a loop that has made a bid may have to wait again.
-  if not monitor.is_persistent() { return grouping.withdraw(id, name) }
-  if not grouping.bid(id, monitor.bid() else return, monitor.waited) { return }
+  bid = monitor.bid() else return grouping.withdraw(id, name)
+  if not grouping.bid(id, name, bid) { return }
 
   turns.begin(id, name, period)
   monitor.propose(options, edit news)

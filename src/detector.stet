@@ -29,7 +29,7 @@ pub fn Detector.follow(edit self, interval: Interval) -> HalfCycle? {
   }
 
   @since_half_cycle += interval.length()
-  if @swing is some(swing) and @since_half_cycle > swing.period * 3 / 2 { @swing = none }
+  if @swing is some(swing) and @since_half_cycle > swing.longest_pause() { @swing = none }
 
   half = try @crossings.follow(interval, @noise_band)
   @since_half_cycle = 0s

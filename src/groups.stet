@@ -1,44 +1,28 @@
 // Sorts swinging loops into groups that share a period.
 
+import ./auction { Auction, Bid }
 import ./options { Options }
 
 // The number of a group that has emptied is never used again.
 pub type GroupId = Int
 
-// A loop's case for being its group's next trial. A higher rank goes first.
-pub data Bid { name: Text, rank: (Int, F64) }
-
-// Loops that share a cause are recognized at slightly different times. So the best bid is held
-// for this many half cycles.
-const bidding_time = 4
-
-// The best bid's loop may never come forward. So after this many half cycles the others bid again,
-// in a new round that outranks the last.
-const round_length = 8
-
-type Entry { bid: Bid, round: Int }
-
-fn Entry.outranks(self, other: Entry) -> Bool {
-  (@round, @bid.rank) > (other.round, other.bid.rank)
-}
-
-type Group {
-  id: GroupId,
-  period: Duration,
-  members: Int,
-  leader: Entry? = none,
-  runner_up: Entry? = none,  // It takes the lead if the leader withdraws.
-}
+type Group { id: GroupId, period: Duration, members: Int, auction: Auction = Auction.new() }
 
 pub type Groups { oldest_first: List<Group> = [], next_id: GroupId = 1 }
 
 pub fn Groups.new() -> Groups { Groups {} }
 
 // Returns the group that a loop now belongs in, given the one that it's in and its period.
-pub fn Groups.place(edit self, current: GroupId?, period: Duration?, options: Options) -> GroupId? {
+pub fn Groups.place(
+  edit self,
+  name: Str,
+  current: GroupId?,
+  period: Duration?,
+  options: Options,
+) -> GroupId? {
   // The loop joins before it leaves, so that a group of one keeps its number.
   next = period.map(known => @join(known, current, options))
-  if current is some(id) and next != current { @leave(id) }
+  if current is some(id) and next != current { @leave(id, name) }
   next
 }
 
@@ -57,37 +41,18 @@ fn Groups.join(edit self, period: Duration, current: GroupId?, options: Options)
   @next_id - 1
 }
 
-pub fn Groups.leave(edit self, id: GroupId) {
+pub fn Groups.leave(edit self, id: GroupId, name: Str) {
+  @withdraw(id, name)
   @find(id).members -= 1
   @oldest_first.retain(group => group.members > 0)
 }
 
-// Returns true if the bidder, which has waited this many half cycles, should be tried now.
-pub fn Groups.bid(edit self, id: GroupId, take bid: Bid, waited: Int) -> Bool {
-  edit group = @find(id)
-  round = (waited - 1) / round_length
-  entry = Entry { bid, round }
-  if group.leader is some(leader) and leader.bid.name != entry.bid.name {
-    if not entry.outranks(leader) {
-      if group.runner_up?.outranks(entry) != true { group.runner_up = entry }
-      return false
-    }
-
-    group.runner_up = leader
-  }
-
-  has_won = waited - round * round_length > bidding_time
-  group.leader = if has_won { none } else { entry }
-  if has_won { group.runner_up = none }
-  has_won
+// Returns true if the loop should be tried now.
+pub fn Groups.bid(edit self, id: GroupId, name: Str, bid: Bid) -> Bool {
+  @find(id).auction.bid(name, bid)
 }
 
-// Takes back any bid that the loop has made.
-pub fn Groups.withdraw(edit self, id: GroupId, name: Str) {
-  edit group = @find(id)
-  if group.runner_up?.bid.name == name { group.runner_up = none }
-  if group.leader?.bid.name == name { group.leader = group.runner_up.take() }
-}
+pub fn Groups.withdraw(edit self, id: GroupId, name: Str) { @find(id).auction.withdraw(name) }
 
 pub fn Groups.period(self, id: GroupId) -> Duration { @find(id).period }
 

@@ -1,15 +1,16 @@
 // All that the watchdog keeps about one loop.
 
+import ./auction { Bid, Urgency }
 import ./detector { Detector }
 import ./diagnosis { Cause, Diagnosis }
 import ./events { Event }
 import ./gain { Gain }
-import ./groups { Bid, GroupId }
+import ./groups { GroupId }
 import ./options { Options }
 import ./rules {
   announces, counts_sample, has_lasted, is_due, is_lowered, may_be_idle, may_keep, remembers,
 }
-import ./swing { cycles_needed }
+import ./swing { Swing, cycles_needed }
 import ./tally { Interval, Sample }
 import ./trial { Reason, Verdict, settling_cycles }
 
@@ -20,6 +21,13 @@ const rest = 2 * (settling_cycles + cycles_needed)
 // A burst that ends during a trial looks like a cure. So a swing has to last this many periods, for
 // each gain that its loop has already kept, before it's tried.
 const cycles_per_keep = 20
+
+// Loops that share a cause are recognized at slightly different times. So a loop bids for this many
+// cycles before it can be tried.
+const bidding_cycles = 2
+
+// A group gets advice by the time that one of its loops has been ready for this many periods.
+const most_ready_cycles = 10
 
 pub type Monitor {
   pub readonly name: Text,
@@ -32,6 +40,8 @@ pub type Monitor {
   pub group: GroupId? = none,
   // How many half cycles the loop has waited for a trial. It's negative while the loop rests.
   pub readonly waited: Int = 0,
+  // The end of the latest half cycle that didn't count toward that wait.
+  pub readonly unready_at: Moment? = none,
   void_trials: Int = 0,  // How many in a row have ended without showing anything.
 }
 
@@ -104,7 +114,7 @@ pub fn Monitor.observe(
   @announce_swing(was_swinging, edit events)
   @diagnosis.pass_time(interval.length(), @detector.swing is none and not @gain.is_under_trial())
 
-  if half is not none { @review(options, edit events) }
+  if half is not none { @review(interval, options, edit events) }
   if @gain.follow(interval, half, options) is some(verdict) {
     @conclude(verdict, edit events)
     @diagnosis.learn(verdict, @gain.floor / @gain.kept, options)
@@ -130,7 +140,7 @@ fn Monitor.announce_swing(edit self, was_swinging: Bool, edit events: List<Event
 }
 
 // Brings the diagnosis and the wait up to date, at the end of a half cycle.
-fn Monitor.review(edit self, options: Options, edit events: List<Event>) {
+fn Monitor.review(edit self, interval: Interval, options: Options, edit events: List<Event>) {
   if @gain.is_under_trial() { return }
   if @detector.swing is some(swing) {
     // Until the loop has rested, a swing may only look different because of the last trial.
@@ -142,6 +152,10 @@ fn Monitor.review(edit self, options: Options, edit events: List<Event>) {
 
   is_ready = @is_suspect(options) and @is_persistent()
   @waited = if is_ready { @waited + 1 } else { min(@waited + 1, 0) }
+
+  // A swing can outlive a gap in its feed, and mustn't be overdue because of that.
+  was_silent = @detector.swing is some(swing) and interval.length() > swing.longest_pause()
+  if @waited <= 0 or was_silent { @unready_at = interval.to.time }
 }
 
 fn Monitor.report(edit self, cause: Cause?, edit events: List<Event>) {
@@ -155,7 +169,7 @@ fn Monitor.is_suspect(self, options: Options) -> Bool {
 }
 
 // Whether the swing has gone on for long enough, given the gains that have been kept.
-pub fn Monitor.is_persistent(self) -> Bool {
+fn Monitor.is_persistent(self) -> Bool {
   claim result == (@latest is some(latest) and has_lasted(self, latest.time))
 
   @detector.swing is some(swing)
@@ -172,11 +186,29 @@ fn Monitor.has_room(self, options: Options) -> Bool {
 // goes first. But one whose trials keep being called off mustn't hold up the others.
 pub fn Monitor.bid(self) -> Bid? {
   swing = try @detector.swing
-  if @waited > 0 {
-    Bid { name: @name, rank: (-@void_trials, swing.size / @detector.noise_band) }
-  } else {
-    none
-  }
+  if @waited <= 0 or not @is_persistent() { return none }
+  rank = (-@void_trials, swing.size / @detector.noise_band)
+  urgency = @urgency(swing, try @swinging_since, (try @latest).time)
+  Bid { rank, urgency, waited: @waited }
+}
+
+fn Monitor.urgency(self, swing: Swing, recognized: Moment, now: Moment) -> Urgency {
+  ready_for = now - max(recognized, @unready_at else recognized)
+
+  // The error may pause inside the noise band, where the loop stays ready but can't be advised.
+  time_left = swing.period * most_ready_cycles - swing.longest_pause() - ready_for
+  if time_left < 0s { return :overdue }
+  if not @has_bid_enough() { return :early }
+
+  // A better loop needs up to half a period to leave its band and take the turn.
+  if time_left <= swing.period / 2 { :late } else { :due }
+}
+
+fn Monitor.has_bid_enough(self) -> Bool { @waited > 2 * bidding_cycles }
+
+// A loop that may be tried bids with each sample outside its band, so that it misses no last call.
+pub fn Monitor.is_eager(self, sample: Sample) -> Bool {
+  @has_bid_enough() and not @gain.is_under_trial() and sample.error().abs() > @detector.noise_band
 }
 
 pub fn Monitor.start_resting(edit self) { @waited = -rest }

@@ -37,6 +37,9 @@ pub data Swing {
 // Whether samples this far apart could miss the swing.
 pub fn Swing.could_hide_in(self, gap: Duration) -> Bool { gap > @period * 3 / 4 }
 
+// The swing has stopped if it goes longer than this without finishing a half cycle.
+pub fn Swing.longest_pause(self) -> Duration { @period * 3 / 2 }
+
 pub fn recognize(halves: [HalfCycle], noise_band: F64) -> Swing? {
   claim if result is not none { swings_outside(halves, noise_band) }
 

@@ -14,6 +14,7 @@ data Member {
   is_sending: Bool = true,
   upset_at: Int? = none,  // Until it's upset, its swing is steady.
   recognized_at: Int? = none,
+  resting_since: Int? = none,
   void_trials: Int = 0,
   has_cause: Bool = false,
 }
@@ -25,7 +26,6 @@ data Crowd {
   members: Map<Text, Member> = Map(),
   second: Int = 0,
   on_trial: Set<Text> = Set(),
-  last_trial_at: Int? = none,  // The latest second at which a trial was on.
 }
 
 fn Crowd.new(period: F64, seed: Int) -> Crowd {
@@ -63,7 +63,6 @@ fn Crowd.upset(edit self, name: Str, kind: Int) {
 
 // Runs for one second, and returns the loop that was advised, if there is one.
 fn Crowd.step(edit self) -> Text? {
-  if not @on_trial.is_empty() { @last_trial_at = @second }
   @second += 1
   for name, edit member in @members {
     member.phase += 1.0 / member.period
@@ -87,7 +86,12 @@ fn Crowd.record(edit self, event: Event) {
     :stopped(_) => {}
     :diagnosed(name, _) => @members[name].has_cause = true
     :lower(name, _, _) => @on_trial.add(name)
-    :keep(name, _) | :restore(name, _, _) => _ = @on_trial.swap_remove(name)
+    :keep(name, _) | :restore(name, _, _) => {
+      _ = @on_trial.swap_remove(name)
+      for _, edit member in @members {
+        if member.recognized_at is not none { member.resting_since = @second }
+      }
+    }
   }
 }
 
@@ -106,8 +110,8 @@ fn Crowd.periods_since(self, second: Int) -> F64 { F64(@second - second) / @peri
 // For how many periods a loop has been ready, if it hasn't been upset. It's negative in a rest.
 fn Crowd.ready_for(self, member: Member) -> F64 {
   if member.has_cause { return 0.0 }
-  age = @periods_since(member.recognized_at else return 0.0)
-  if @last_trial_at is some(ended) { min(age, @periods_since(ended) - 8.0) } else { age }
+  if member.resting_since is some(second) { return @periods_since(second) - 8.0 }
+  @periods_since(member.recognized_at else return 0.0)
 }
 
 test "however loops come, go and change, advice takes at most ten periods" {
@@ -129,6 +133,7 @@ test "however loops come, go and change, advice takes at most ten periods" {
       crowd.maybe_cancel(name)
     }
 
+    if not crowd.on_trial.is_empty() { continue }
     for _, member in crowd.members {
       if member.upset_at is none { expect crowd.ready_for(member) <= 10.0 }
     }
@@ -158,7 +163,7 @@ test "in every trial, only a newcomer is passed over, and only when time is runn
     crowd.maybe_cancel(name)
   }
 
-  expect crowd.last_trial_at is not none
+  expect crowd.members.any((_, member) => member.resting_since is not none)
 }
 
 test "however many favorites drop out, the largest of the rest is tried" {
