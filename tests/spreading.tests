@@ -94,3 +94,19 @@ test "a largest swing that ends before its turn is passed over" {
   expect story(rig) == failed_trials(["2", "1"])
   expect advice_times(rig)[0] <= 934
 }
+
+test "a swing that spreads again long after a cure is advised within ten periods too" {
+  names = sizes(8)
+  var rig = Rig.of(names.map(name => name[..]))
+  for second in 0..9000 {
+    for i, name in names {
+      age = second - 7200 - 80 * i
+      error = if second < 7200 { swing_if(second < 480, second) } else { swing_if(age >= 0, age) }
+      rig.feed(name, second, F64(i + 1) * error)
+    }
+  }
+
+  // The calm began before any of them had rested, so each has three cycles of that left.
+  recognized = rig.times(event => event is :swinging("1", _))[1]
+  expect recognized + 5 * 60 <= advice_times(rig)[1] <= recognized + 10 * 60
+}
