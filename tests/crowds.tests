@@ -142,6 +142,29 @@ test "however loops come, go and change, advice takes at most ten periods" {
   expect trials >= 3
 }
 
+test "however long a crowd is calm after a trial, advice takes at most ten periods" {
+  var crowd = Crowd.new(period: 12.0, seed: each(0..4))
+  while crowd.members.size < 10 { crowd.grow(most: 10, periods_apart: 0.0) }
+  while crowd.step() is none {}
+  began = crowd.second
+  while crowd.periods_since(began) < 1.0 { _ = crowd.step() }
+  for _, edit member in crowd.members {
+    member = Member { size: 0.0, period: crowd.period, phase: crowd.rng.float() }
+  }
+
+  // The trial and the rest take 16 periods, and a swing takes five to be recognized.
+  calm = each(11.0, 12.5, 16.0, 120.0)
+  loop {
+    for i in 0..10 {
+      has_begun = crowd.periods_since(began) >= calm + 1.3 * F64(i)
+      if has_begun { crowd.members["loop {i}"].size = F64(i + 1) }
+    }
+
+    if crowd.step() is not none { break }
+    expect crowd.ready_for(crowd.members["loop 0"]) <= 10.0
+  }
+}
+
 // Whether a loop that was passed over had the better case.
 fn should_precede(one: Member, other: Member) -> Bool {
   (-one.void_trials, one.size) > (-other.void_trials, 1.05 * other.size)
