@@ -309,7 +309,7 @@ fn release_turn(name: Str, monitor: Monitor, edit turns: Turns) {
 
 // A trial changes the periods of the loops around it, so nobody leaves a group that has one.
 fn regroup(edit monitor: Monitor, edit grouping: Groups, turns: Turns, options: Options) {
-  if monitor.group is some(id) and turns.holder(id) is not none { return }
+  if monitor.group is some(id) and turns.holder(id) is not none { return monitor.note_trial() }
   monitor.group =
     grouping.place(monitor.name, monitor.group, monitor.detector.swing?.period, options)
 }

@@ -14,9 +14,9 @@ import ./swing { Swing, cycles_needed }
 import ./tally { Interval, Sample }
 import ./trial { Reason, Verdict, settling_cycles }
 
-// A trial upsets the loops around it. After one, they wait this many half cycles, so that the next
+// A trial upsets the loops around it. After one, they wait this many cycles, so that the next
 // trial is compared with cycles that the last one didn't touch.
-const rest = 2 * (settling_cycles + cycles_needed)
+const rest_cycles = settling_cycles + cycles_needed
 
 // A burst that ends during a trial looks like a cure. So a swing has to last this many periods, for
 // each gain that its loop has already kept, before it's tried.
@@ -40,8 +40,8 @@ pub type Monitor {
   pub group: GroupId? = none,
   // How many half cycles the loop has waited for a trial. It's negative while the loop rests.
   pub readonly waited: Int = 0,
-  // The end of the latest half cycle that didn't count toward that wait.
-  pub readonly unready_at: Moment? = none,
+  pub readonly unready_at: Moment? = none,  // When it was last found not to be ready for one.
+  trial_seen_at: Moment? = none,  // When a trial, its own or another loop's, last held it up.
   void_trials: Int = 0,  // How many in a row have ended without showing anything.
 }
 
@@ -155,7 +155,14 @@ fn Monitor.review(edit self, interval: Interval, options: Options, edit events: 
 
   // A swing can outlive a gap in its feed, and mustn't be overdue because of that.
   was_silent = @detector.swing is some(swing) and interval.length() > swing.longest_pause()
-  if @waited <= 0 or was_silent { @unready_at = interval.to.time }
+  now = interval.to.time
+  if not is_ready or was_silent {
+    @unready_at = now
+  } else if @waited <= 0 and @detector.swing is some(swing) and @trial_seen_at is some(seen) {
+    // A calm has no cycles, so it can leave some of a rest over. That doesn't put off the deadline.
+    resting_at = min(now, seen + swing.period * rest_cycles)
+    @unready_at = max(resting_at, @unready_at else resting_at)
+  }
 }
 
 fn Monitor.report(edit self, cause: Cause?, edit events: List<Event>) {
@@ -211,7 +218,12 @@ pub fn Monitor.is_eager(self, sample: Sample) -> Bool {
   @has_bid_enough() and not @gain.is_under_trial() and sample.error().abs() > @detector.noise_band
 }
 
-pub fn Monitor.start_resting(edit self) { @waited = -rest }
+pub fn Monitor.note_trial(edit self) { @trial_seen_at = @latest?.time }
+
+pub fn Monitor.start_resting(edit self) {
+  @note_trial()
+  @waited = -2 * rest_cycles
+}
 
 pub fn Monitor.propose(edit self, options: Options, edit events: List<Event>) {
   ratio = @diagnosis.next_gain_ratio(options)
