@@ -2,6 +2,7 @@
 
 import watchdog { Reason, Settings }
 import ./bench { Bench, Wave }
+import ./rig { Rig, swing_if }
 
 test "advice comes two periods after a swing is recognized" {
   var bench = Bench.of([("flow", Wave { phase: 0.01 })])
@@ -9,6 +10,17 @@ test "advice comes two periods after a swing is recognized" {
   recognized = bench.second
   expect bench.next_advice() == :lower("flow", 4.0, 2.0)
   expect bench.second - recognized == 120
+}
+
+test "a swing that's recognized again after a pause isn't advised at once" {
+  var rig = Rig.of(["x"])
+  for second in 0..650 {
+    // It stands still for 80 s, just past a crossing and inside its band.
+    rig.feed("x", second, swing_if(true, second - (second - 451).clamp(0, 80)))
+  }
+
+  expect rig.times(event => event is :swinging(_, _)) == [334, 533]
+  expect rig.times(event => event is :lower(_, _, _)) == []
 }
 
 test "the largest swing is the one that's furthest outside its own noise band" {
