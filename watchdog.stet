@@ -13,8 +13,9 @@ import ./src/groups { GroupId, Groups }
 import ./src/monitor { Monitor, is_grounded }
 import ./src/options
 import ./src/rules {
-  announces, counts_sample, forgets_nothing, has_lasted, is_due, is_lost, is_lowered, may_be_idle,
-  may_keep, measures_nothing, remembers, restores, starts_if_advised, swings_outside,
+  announces, counts_sample, forgets_nothing, has_lasted, is_due, is_established, is_lost,
+  is_lowered, may_be_idle, may_keep, measures_nothing, remembers, restores, starts_if_advised,
+  swings_outside,
 }
 import ./src/tally
 import ./src/trial
@@ -178,6 +179,13 @@ pub fn Watchdog.observe(edit self, name: Str, sample: Sample) -> List<Event> fai
     }
   }
 
+  // No loop gets advice sooner than two periods after its swing is recognized.
+  claim if succeeds {
+    every event in result {
+      if event is :lower(_, _, _) { is_established(@monitors[name], sample.time) }
+    }
+  }
+
   // A gain is only kept if it was confirmed, and the samples since then show that the swing eased.
   claim if succeeds {
     counts_sample((old @monitors)[name], @monitors[name], sample)
@@ -333,6 +341,7 @@ fn seek_turn(
       and identical(news, old news + [:lower(monitor.name, monitor.gain.kept, lower)])
       and monitor.latest is some(latest)
       and has_lasted(monitor, latest.time)
+      and is_established(monitor, latest.time)
   }
 
   id = monitor.group else return

@@ -136,6 +136,13 @@ pub spec fn has_lasted(monitor: Monitor, now: Moment) -> Bool {
     and now - since >= swing.period * 20 * monitor.gain.keeps
 }
 
+// The swing was recognized at least two of its present periods ago.
+pub spec fn is_established(monitor: Monitor, now: Moment) -> Bool {
+  monitor.detector.swing is some(swing)
+    and monitor.swinging_since is some(since)
+    and now - since >= swing.period * 2
+}
+
 pub spec fn forgets_nothing(before: Monitor, after: Monitor) -> Bool {
   after.gain.keeps == before.gain.keeps and after.swinging_since == before.swinging_since
 }

@@ -23,6 +23,17 @@ test "a swing that's recognized again after a pause isn't advised at once" {
   expect rig.times(event => event is :lower(_, _, _)) == []
 }
 
+test "however a new swing changes, advice waits two of its periods, and little longer" {
+  var bench = Bench.of([("flow", Wave { size: 0.15, period: each(60.0, 61.3) })])
+  while bench.status("flow").period is none { _ = bench.step() }
+  recognized = bench.second
+  bench.waves["flow"].size = each(0.15, 5.0)
+  bench.waves["flow"].period *= each(1.0, 0.85, 1.1)
+  expect bench.next_advice() == :lower("flow", 4.0, 2.0)
+  period = bench.status("flow").period else panic("advice needs a swing")
+  expect period * 2 <= 1s * (bench.second - recognized) <= period * 9 / 4
+}
+
 test "the largest swing is the one that's furthest outside its own noise band" {
   var bench = Bench.of([("a", Wave { size: 3.0 }), ("b", Wave {})])
   bench.dog.retune("a", Settings { gain: 4.0, floor: 0.75, noise_band: 1.0 })
