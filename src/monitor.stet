@@ -205,7 +205,7 @@ fn Monitor.urgency(self, swing: Swing, recognized: Moment, now: Moment) -> Urgen
   // The error may pause inside the noise band, where the loop stays ready but can't be advised.
   time_left = swing.period * most_ready_cycles - swing.longest_pause() - ready_for
   if time_left < 0s { return :overdue }
-  if not @has_bid_enough() { return :early }
+  if not @has_bid_enough() or now - recognized < swing.period * bidding_cycles { return :early }
 
   // A better loop needs up to half a period to leave its band and take the turn.
   if time_left <= swing.period / 2 { :late } else { :due }
