@@ -10,12 +10,12 @@ import ./src/diagnosis
 import ./src/events
 import ./src/gain { Gain }
 import ./src/groups { GroupId, Groups }
-import ./src/monitor { Monitor, is_grounded }
+import ./src/monitor { Monitor, has_same_settings, has_time_left, is_grounded, is_wait_sound }
 import ./src/options
 import ./src/rules {
-  announces, counts_sample, forgets_nothing, has_lasted, is_due, is_established, is_lost,
-  is_lowered, may_be_idle, may_keep, measures_nothing, remembers, restores, starts_if_advised,
-  swings_outside,
+  announces, counts_readiness, counts_sample, forgets_nothing, has_lasted, is_due, is_established,
+  is_lost, is_lowered, may_be_idle, may_keep, measures_nothing, ready_for, remembers, restores,
+  starts_if_advised, swings_outside,
 }
 import ./src/tally
 import ./src/trial
@@ -91,6 +91,13 @@ pub type Watchdog { options: Options, monitors: Map<Text, Monitor>, grouping: Gr
     }
   }
   claim every name, monitor in @monitors { monitor.name == name and is_grounded(monitor) }
+  claim every _, monitor in @monitors { is_wait_sound(monitor) and has_time_left(monitor) }
+  // No loop is ever left ready for over ten periods.
+  claim every _, monitor in @monitors {
+    if ready_for(monitor) is some(time) and monitor.detector.swing is some(swing) {
+      time <= swing.period * 10
+    }
+  }
   claim every pub method { identical(@options, old @options) }
 
 pub fn Watchdog.new(options: Options = Options {}) -> Watchdog {
@@ -186,6 +193,11 @@ pub fn Watchdog.observe(edit self, name: Str, sample: Sample) -> List<Event> fai
     }
   }
 
+  // Nothing that the other loops bid can start a ready loop's ten periods again.
+  claim if succeeds {
+    counts_readiness((old @monitors)[name], @monitors[name], sample.time)
+  }
+
   // A gain is only kept if it was confirmed, and the samples since then show that the swing eased.
   claim if succeeds {
     counts_sample((old @monitors)[name], @monitors[name], sample)
@@ -219,10 +231,14 @@ pub fn Watchdog.observe(edit self, name: Str, sample: Sample) -> List<Event> fai
     regroup(edit monitor, edit @grouping, @turns, @options)
   }
 
+  prove if monitor.gain.is_under_trial() { monitor.group is some(id) and @turns.holder(id) == name }
+  prove others_keep_turns(old @turns, @turns, name)
   if has_turned or monitor.is_eager(sample) {
     seek_turn(name, edit monitor, edit @grouping, edit @turns, @options, edit news)
   }
 
+  prove if monitor.gain.is_under_trial() { monitor.group is some(id) and @turns.holder(id) == name }
+  prove others_keep_turns(old @turns, @turns, name)
   news
 }
 
@@ -332,6 +348,8 @@ fn seek_turn(
 ) {
   // Only a loop that has rested, and whose swing has lasted, is given advice.
   claim identical(monitor.latest, old monitor.latest) and forgets_nothing(old monitor, monitor)
+  claim has_same_settings(monitor, old monitor)
+    and identical(monitor.gain.kept, old monitor.gain.kept)
   claim if identical(monitor.gain, old monitor.gain) {
     identical(news, old news)
   } else {
@@ -342,6 +360,28 @@ fn seek_turn(
       and monitor.latest is some(latest)
       and has_lasted(monitor, latest.time)
       and is_established(monitor, latest.time)
+  }
+
+  // It takes its group's turn, if that's free, and no other turn changes hands.
+  claim identical(monitor.group, old monitor.group)
+  claim identical(monitor.gain, old monitor.gain) or monitor.group is not none
+  claim every id: GroupId {
+    if monitor.group == id and not identical(monitor.gain, old monitor.gain) {
+      (old turns).holder(id) is none and turns.holder(id) == name
+    } else {
+      turns.holder(id) == (old turns).holder(id)
+    }
+  }
+
+  // A loop that's left ready has lost none of its wait.
+  claim ready_for(monitor) is none or ready_for(monitor) == ready_for(old monitor)
+  claim identical(monitor.detector, old monitor.detector)
+
+  // And it has time left, or it would have been advised.
+  claim if monitor.group is not none and monitor.latest is some(latest) {
+    if has_lasted(monitor, latest.time) and monitor.detector.since_half_cycle == 0s {
+      has_time_left(monitor)
+    }
   }
 
   id = monitor.group else return
@@ -403,6 +443,12 @@ spec fn Watchdog.comes_next(self, name: Str, time: Moment) -> Bool {
 spec fn others_are_untouched(before: Watchdog, after: Watchdog, name: Str) -> Bool {
   every other: Text {
     other == name or identical(after.monitors.get(other), before.monitors.get(other))
+  }
+}
+
+spec fn others_keep_turns(before: Turns, after: Turns, name: Str) -> Bool {
+  every id: GroupId {
+    if before.holder(id) is some(other) and other != name { after.holder(id) == other }
   }
 }
 

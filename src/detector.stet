@@ -10,9 +10,10 @@ pub type Detector {
   pub readonly swing: Swing? = none,
   crossings: Crossings = Crossings.new(),
   pub readonly recent: List<HalfCycle> = [],
-  since_half_cycle: Duration = 0s,
+  pub readonly since_half_cycle: Duration = 0s,
 }
   claim if @swing is not none { swings_outside(@recent, @noise_band) }
+  claim if @swing is some(swing) { @since_half_cycle <= swing.period * 3 / 2 }
 
 pub fn Detector.new(noise_band: F64) -> Detector { Detector { noise_band } }
 

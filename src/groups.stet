@@ -49,6 +49,9 @@ pub fn Groups.leave(edit self, id: GroupId, name: Str) {
 
 // Returns true if the loop should be tried now.
 pub fn Groups.bid(edit self, id: GroupId, name: Str, bid: Bid) -> Bool {
+  claim if bid.urgency is :early { not result }
+  claim if bid.urgency is :overdue { result }
+
   @find(id).auction.bid(name, bid)
 }
 

@@ -8,7 +8,8 @@ import ./gain { Gain }
 import ./groups { GroupId }
 import ./options { Options }
 import ./rules {
-  announces, counts_sample, has_lasted, is_due, is_lowered, may_be_idle, may_keep, remembers,
+  announces, counts_readiness, counts_sample, has_lasted, is_due, is_established, is_lowered,
+  may_be_idle, may_keep, ready_for, remembers,
 }
 import ./swing { Swing, cycles_needed }
 import ./tally { Interval, Sample }
@@ -72,6 +73,25 @@ pub spec fn is_grounded(monitor: Monitor) -> Bool {
     and if is_swinging or is_lowered(monitor) { monitor.latest is not none }
 }
 
+// The times that a loop's wait is counted from are in its past, and it rests after a `restore`.
+pub spec fn is_wait_sound(monitor: Monitor) -> Bool {
+  is_past(monitor.swinging_since, monitor)
+    and is_past(monitor.unready_at, monitor)
+    and (monitor.detector.swing is none or monitor.swinging_since is not none)
+    and (monitor.gain.stage is not :restoring(_) or monitor.waited < 0)
+}
+
+spec fn is_past(moment: Moment?, monitor: Monitor) -> Bool {
+  if moment is some(time) { monitor.latest is some(latest) and time <= latest.time }
+}
+
+// If a ready loop finished no more half cycles, its swing would stop within its ten periods.
+pub spec fn has_time_left(monitor: Monitor) -> Bool {
+  if ready_for(monitor) is some(time) and monitor.detector.swing is some(swing) {
+    time - monitor.detector.since_half_cycle + swing.period * 3 / 2 <= swing.period * 10
+  }
+}
+
 // Returns true if the sample shows that a half cycle is over.
 pub fn Monitor.observe(
   edit self,
@@ -79,7 +99,8 @@ pub fn Monitor.observe(
   options: Options,
   edit events: List<Event>,
 ) -> Bool {
-  proved require events.is_empty(), is_grounded(self)
+  proved require events.is_empty(), is_grounded(self), is_wait_sound(self)
+  proved require if @latest is some(latest) { latest.time < sample.time }
 
   claim has_same_settings(self, old self) and identical(@group, old @group)
   claim if sample.error().abs() <= @detector.noise_band { not result }
@@ -102,6 +123,11 @@ pub fn Monitor.observe(
   claim announces(events, old self, self)
   claim remembers(events, old self, self, sample.time)
   claim is_grounded(self)
+  claim is_wait_sound(self)
+  claim counts_readiness(old self, self, sample.time)
+  claim if has_time_left(old self) and not result { has_time_left(self) }
+  claim if result and ready_for(self) is not none { has_lasted(self, sample.time) }
+  claim if result { @detector.since_half_cycle == 0s }
   claim if is_due(old self, sample) { not is_lowered(self) }
 
   // A loop rests after a `keep`, so the sample that ends one trial can't start the next.
@@ -192,6 +218,10 @@ fn Monitor.has_room(self, options: Options) -> Bool {
 // A swing is usually largest where it starts, so the loop that's furthest outside its noise band
 // goes first. But one whose trials keep being called off mustn't hold up the others.
 pub fn Monitor.bid(self) -> Bid? {
+  claim if result is some(bid) and bid.urgency is not :early {
+    @latest is some(latest) and is_established(self, latest.time)
+  }
+
   swing = try @detector.swing
   if @waited <= 0 or not @is_persistent() { return none }
   rank = (-@void_trials, swing.size / @detector.noise_band)
@@ -203,12 +233,13 @@ fn Monitor.urgency(self, swing: Swing, recognized: Moment, now: Moment) -> Urgen
   ready_for = now - max(recognized, @unready_at else recognized)
 
   // The error may pause inside the noise band, where the loop stays ready but can't be advised.
-  time_left = swing.period * most_ready_cycles - swing.longest_pause() - ready_for
-  if time_left < 0s { return :overdue }
+  at_worst = ready_for + swing.longest_pause()
+  limit = swing.period * most_ready_cycles
+  if at_worst > limit { return :overdue }
   if not @has_bid_enough() or now - recognized < swing.period * bidding_cycles { return :early }
 
   // A better loop needs up to half a period to leave its band and take the turn.
-  if time_left <= swing.period / 2 { :late } else { :due }
+  if at_worst + swing.period / 2 >= limit { :late } else { :due }
 }
 
 fn Monitor.has_bid_enough(self) -> Bool { @waited > 2 * bidding_cycles }

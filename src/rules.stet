@@ -143,6 +143,23 @@ pub spec fn is_established(monitor: Monitor, now: Moment) -> Bool {
     and now - since >= swing.period * 2
 }
 
+// For how long only the loop's turn has been missing, or none if it isn't ready.
+pub spec fn ready_for(monitor: Monitor) -> Duration? {
+  if monitor.gain.stage is not :steady or monitor.detector.swing is none { return none }
+  if monitor.waited <= 0 { return none }
+  recognized = try monitor.swinging_since
+  (try monitor.latest).time - max(recognized, monitor.unready_at else recognized)
+}
+
+// A loop that stays ready, with no gap of over one and a half periods, has all of that counted.
+pub spec fn counts_readiness(before: Monitor, after: Monitor, now: Moment) -> Bool {
+  total = ready_for(after) else return true
+  so_far = ready_for(before) else return total >= 0s
+  before.latest is some(previous)
+    and after.detector.swing is some(swing)
+    and (total == so_far + (now - previous.time) or now - previous.time > swing.period * 3 / 2)
+}
+
 pub spec fn forgets_nothing(before: Monitor, after: Monitor) -> Bool {
   after.gain.keeps == before.gain.keeps and after.swinging_since == before.swinging_since
 }

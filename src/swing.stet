@@ -20,9 +20,11 @@ const stay_share = 0.25
 // Errors are squared and summed over time, which could round to 0 for a smaller swing.
 const smallest_size = 1e-150
 
+pub type Period = Duration where it >= 0s
+
 // The sizes are those of the median cycle, so that one upset doesn't distort them.
 pub data Swing {
-  period: Duration,
+  period: Period,
   size: F64,
   mean_error: F64,
   worst_error: F64,  // The largest mean error of any cycle.
