@@ -110,3 +110,38 @@ test "a swing that spreads again long after a cure is advised within ten periods
   recognized = rig.times(event => event is :swinging("1", _))[1]
   expect recognized + 5 * 60 <= advice_times(rig)[1] <= recognized + 10 * 60
 }
+
+test "a larger newcomer is waited for if it's recognized within six periods of the first" {
+  (apart, first) = each((70, "6"), (80, "5"))
+  expect advised(disturbed(6, apart, hours: 1))[0] == first
+}
+
+test "the order doesn't depend on the loops' clocks agreeing, or their samples being interleaved" {
+  (names, skew, batch) = (sizes(4), each(0, 86_400, -86_400), each(1, 30))
+  var rig = Rig.of(names.map(name => name[..]))
+  for from in 0..900 by batch {
+    for i, name in names {
+      for second in from..from + batch {
+        age = second - 80 * i
+        rig.feed(name, second + i * skew, F64(i + 1) * swing_if(age >= 0, age))
+      }
+    }
+  }
+
+  expect advised(rig) == ["4"]
+}
+
+test "whenever the loop that would have won goes silent, the advice still comes in time" {
+  (names, silent_from) = (sizes(8), 660 + 10 * each(0..16))
+  var rig = Rig.of(names.map(name => name[..]))
+  for second in 0..=934 {
+    for i, name in names {
+      if name == "5" and second >= silent_from { continue }
+      age = second - 80 * i
+      rig.feed(name, second, F64(i + 1) * swing_if(age >= 0, age))
+    }
+  }
+
+  // If it's too late to notice the silence, the loop whose time is up goes itself.
+  expect advised(rig) == [if silent_from <= 780 { "4" } else { "1" }]
+}

@@ -135,3 +135,16 @@ test "a loop in another group waits for a trial that had its period, or has it n
   expect bench.next_advice() is none
   expect bench.dog.groups().map(group => group.members) == [["a", "anchor"], ["b"]]
 }
+
+test "a gap in the feed doesn't count as time spent ready" {
+  var rig = Rig.of(["small", "large"])
+  for second in 0..1000 {
+    // The gap is ten periods long, and begins just after a crossing, so the swings outlive it.
+    if 362 < second < 965 { continue }
+    rig.feed("small", second, swing_if(true, second))
+    rig.feed("large", second, 2.0 * swing_if(true, second))
+    if second == 965 { expect rig.status("small").period is not none }
+  }
+
+  expect rig.news().is_empty()
+}
