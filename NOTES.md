@@ -1,10 +1,10 @@
 # Notes
 
 ## Open questions
+- **Is a loop still ready while its error pauses inside the band?** It's taken to be, until its swing counts as stopped, one and a half periods later. It can't be advised in that time, so to be sure of the ten periods, a group stops waiting for newcomers after eight. That passes over a larger one that's recognized six to eight periods after the first, though with hindsight it may have been in time. Of six ever larger loops that begin 80 s apart with a period of 60 s, the fifth goes first, and the sixth next.
 - **Who changes a gain?** SPEC.md says both "tries" and "recommends". The watchdog only recommends, and starts measuring when the caller confirms that the controller has the lower gain.
 - **Which gain?** Each loop declares one, which is meant to be the controller's overall gain.
 - **What is "really eases"?** The swing has to shrink by a quarter more than it was already fading, and still be a quarter smaller in the trial's last period. The mean error mustn't grow.
-- **Does a keep clear the count of saturated trials?** It doesn't, since a keep isn't among the things that make a loop forget its findings. So after four saturated trials and a keep, a like swing within 100 periods is `unclear` after one more. Clearing it would give such a second fault five cuts of its own.
 - **When is a noisy swing inside the band?** Noise can take a swing's peaks out of the band, so the watchdog asks for more than peaks (see below), and leans toward leaving a loop alone. A clean sine with eight or more samples to a cycle is seen from about 1.1 times the band, and a very noisy one from about 1.7 times.
 - **Is a still output in manual?** A sample can't tell, and the owner wants no mode or quality flag. So a loop in manual, or a feed that freezes, can earn a `keep` while it's inside the noise band.
 - **What if none of the three causes can be shown?** The watchdog reports a fourth, `unclear`, and doesn't guess.
@@ -20,6 +20,8 @@
 8. A gain is never kept during a suspect standstill.
 9. No loop is advised to lower its gain until its swing has lasted 20 periods for each gain that it has kept since it was watched or retuned.
 10. A gain is never kept on a feed that slowed in its trial to under three samples a period and under three quarters of its earlier rate.
+11. A group never goes without advice while one of its loops has been ready, and sending samples, for over ten periods.
+12. No loop gets advice sooner than two periods after its swing is recognized, or before its rest is over.
 
 ## Other rules
 - The noise band is a distance to either side of the target, and its edge is inside it.
@@ -27,9 +29,11 @@
 - A swing is outside the noise band if each of its last ten half cycles either averages outside it, or stays outside for over a quarter of its length without a break. Each also has to accumulate more error than a sine that just fills the band.
 - A swing has stopped when its cycles become uneven, or after one and a half periods without a crossing.
 - A sample's values have to be within 1e100 of 0, so that their squares can be summed. Each loop's times have to rise. After a clock is set back, `retune` starts the loop afresh.
-- Advice comes at least two periods after a swing is recognized, so that the rest of its group can be recognized too. After a keep, those two periods follow the wait. If the largest swing drops out before its trial, the next largest is tried about four periods later.
+- A loop has to be ready for two cycles before it's advised, so that the rest of its group can become ready too. They follow any rest, and any wait after a keep.
+- The two periods and the ten are a loop's own present period, by its own clock. It keeps its time spent ready if it changes groups, but not across a gap in its samples of over one and a half periods.
+- A loop that's no longer ready stops holding up the others at once. One that has gone silent is passed over after about two periods, or one if time is running out.
 - Nobody leaves a group while it has a trial. A loop in another group also waits, if its period is close to the trial's.
-- After a trial, those loops rest for eight cycles.
+- After a trial, those loops rest for eight cycles. A calm has no cycles, so up to three may be left when a loop's next swing is recognized. It still rests for those, but once eight periods have passed since the trial, they count toward its ten.
 - Advice that isn't confirmed stands for as long as the swing does. Then it's withdrawn by a `restore`, which has to be confirmed like any other.
 - A trial is void, and restored, if the target moves unusually, a suspect standstill has lasted a whole period, or samples are over three quarters of a period apart. A loop whose trial was void, withdrawn or canceled is tried again later, and others that are waiting go first.
 - A slowed feed only voids a trial that has no other reason to be void, and whose error hasn't tripled, even at its last sample. The rates are compared as mean times between samples, to the microsecond.
@@ -38,6 +42,6 @@
 - If the output worked about as hard as before in a failed trial, as it does at its limits, the next trial cuts deeper, starting from the restored gain.
 - A trial that fails with a swing that was irregular or came back (`uneven`), or only for its mean error (`off_target`), may have met an upset. It's repeated once before a cause is named.
 - After any other failed trial, the same swing isn't tried again.
-- What a loop's trials showed, including a cure, the need for a deeper cut and the count of saturated trials, is forgotten when its period changes, its swing doubles, a target that was blamed swings less than a tenth as much as the error, it's calm for 100 periods, or it's retuned.
+- What a loop's trials showed, including a cure, the need for a deeper cut and the count of saturated trials, is forgotten when its period changes, its swing doubles, a target that was blamed swings less than a tenth as much as the error, it's calm for 100 periods, or it's retuned. A keep doesn't clear the count of saturated trials.
 - A cure is also forgotten at the loop's next `swinging` event. That swing has no cause until its signals or its own trial show one, or is `unclear` if the gain is at its floor.
 - A loop under trial can't be unwatched, since its previous gain would be lost.

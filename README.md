@@ -51,9 +51,10 @@ Bad input fails with a `Refusal`. Keep sending samples while a loop is calm, at 
 ## How it decides
 1. It adds up the error between target crossings. A loop is **swinging** after five cycles that are about equally long, leave the noise band on both sides, and aren't dying out.
 2. Loops whose periods are within 15% form a **group**. The one that's furthest outside its noise band is tried first. But a loop gets no advice until its swing has lasted 20 periods for each gain that it has kept since it was watched or retuned. That counts from its latest `swinging` event, in its present period, and the other loops don't wait for it.
-3. A **trial** halves the gain, or takes it to its floor. It waits three periods and measures five. The gain is kept if the swing shrank by over a quarter, beyond any fading that had already begun, is still a quarter smaller in the last period, and the mean error didn't grow. It's restored early if the error triples.
-4. A still output is **at rest** while the error is exactly 0. Once the output has moved in the trial, not counting the first sample, it's also at rest anywhere in the noise band, edge included. Any other sample with an unchanged output makes that standstill **suspect** until the output next moves. The verdict then waits, and once the standstill has lasted a period, the trial is void and the gain is restored.
-5. A trial that reaches its verdict is void, for `missing_samples`, if its feed **slowed**: its measured periods averaged fewer than three samples each, and that's under three quarters of the rate in the five cycles before the trial. So a feed that slows that much once it's calm loses its cure. One that was always that slow, as in the example, is judged as usual.
+3. A loop is **ready** when only its turn is missing: its swing calls for a trial, its floor leaves room, it has rested and done any waiting for its keeps, and no trial in its group or at a nearby period blocks it. **By the time a loop that keeps sending samples has been ready for ten periods, some loop in its group has been advised.** No loop is advised until two periods after its swing is recognized, and the others wait for a larger newcomer. But once one of them has been ready for eight periods, the largest that can be tried goes. If none has gone by eight and a half, that loop goes itself, which leaves time for a swing to pause inside its band.
+4. A **trial** halves the gain, or takes it to its floor. It waits three periods and measures five. The gain is kept if the swing shrank by over a quarter, beyond any fading that had already begun, is still a quarter smaller in the last period, and the mean error didn't grow. It's restored early if the error triples.
+5. A still output is **at rest** while the error is exactly 0. Once the output has moved in the trial, not counting the first sample, it's also at rest anywhere in the noise band, edge included. Any other sample with an unchanged output makes that standstill **suspect** until the output next moves. The verdict then waits, and once the standstill has lasted a period, the trial is void and the gain is restored.
+6. A trial that reaches its verdict is void, for `missing_samples`, if its feed **slowed**: its measured periods averaged fewer than three samples each, and that's under three quarters of the rate in the five cycles before the trial. So a feed that slows that much once it's calm loses its cure. One that was always that slow, as in the example, is judged as usual.
 
 | Cause | What showed it |
 |-|-|
@@ -77,7 +78,9 @@ These hold for every input and every order of calls, for the calls that return.
 - A sample inside it never starts a trial or brings advice to lower a gain.
 - Advice is only given, and only waits for your confirmation, while each of the loop's last ten half cycles measured outside the band, on average or for over a quarter of its length without a break. Cutting the stream into half cycles, and measuring those, are only tested.
 
-**Waiting after a keep**
+**When advice comes**
+- No call leaves a loop that has been ready for over ten of its present periods, as of its latest sample. While it stays ready, only a gap in its samples of over one and a half periods starts that count again. Deciding when a loop is ready is only tested.
+- No loop is advised until two of its present periods have passed since its latest `swinging` event.
 - No loop is advised to lower its gain until 20 of its present periods have passed since its latest `swinging` event, for each `keep` that it has had since it was watched or retuned. Measuring the period is only tested.
 
 **Keeping a gain**
@@ -100,10 +103,10 @@ These hold for every input and every order of calls, for the calls that return.
 - A refused call changes nothing. `observe` refuses only an unknown loop, a value out of range, or a sample out of order. `watch` and `retune` refuse only a wrong name or invalid settings, and `confirm` never refuses the gain that's being asked for. Confirming a lower gain again doesn't disturb its trial.
 
 ## What's only tested
-- Recognizing swings, grouping by period, the order and timing of trials, the limit of five saturated trials, and naming the cause.
+- Recognizing swings, grouping by period, the order of trials, the rest between them, the limit of five saturated trials, and naming the cause.
 - That a loop which is waiting after a keep holds up no other.
 - That a trial is ever proposed or kept, and that it's void if its target moves or a suspect standstill lasts a period.
 - That noise doesn't carry a swing out of the band. This is a matter of odds: a square wave within about 10% of the band's edge, with heavy noise or only a few samples to a cycle, can still measure outside it.
 - That no call panics. Indexes and counts are checked at run time.
 
-The tests use made-up signals, a simulated PI loop, long random runs and 20,000 loops at once, but no recordings from a real plant.
+The tests use made-up signals, a simulated PI loop, long random runs, drawn crowds of loops that come and go, and 20,000 loops at once, but no recordings from a real plant.
