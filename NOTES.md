@@ -34,6 +34,7 @@
 - A loop that's no longer ready stops holding up the others at once. One that has gone silent is passed over after about two periods, or one if time is running out.
 - Nobody leaves a group while it has a trial. A loop in another group also waits, if its period is close to the trial's.
 - After a trial, those loops rest for eight cycles. A calm has no cycles, so up to three may be left when a loop's next swing is recognized. It still rests for those, but once eight periods have passed since the trial, they count toward its ten.
+- A loop may not rest after another's trial that was over within half a cycle, as when advice is declined at once.
 - Advice that isn't confirmed stands for as long as the swing does. Then it's withdrawn by a `restore`, which has to be confirmed like any other.
 - A trial is void, and restored, if the target moves unusually, a suspect standstill has lasted a whole period, or samples are over three quarters of a period apart. A loop whose trial was void, withdrawn or canceled is tried again later, and others that are waiting go first.
 - A slowed feed only voids a trial that has no other reason to be void, and whose error hasn't tripled, even at its last sample. The rates are compared as mean times between samples, to the microsecond.

@@ -148,3 +148,17 @@ test "a gap in the feed doesn't count as time spent ready" {
 
   expect rig.news().is_empty()
 }
+
+test "advice that's declined at once passes to the next largest" {
+  lag = each(-0.15, 0.15)
+  var bench = Bench.of([
+    ("a", Wave { phase: lag }),
+    ("b", Wave { size: 2.0, phase: -lag }),
+    ("c", Wave { size: 3.0 }),
+  ])
+  for name in ["c", "b", "a"] {
+    expect bench.next_advice() == :lower(name, 4.0, 2.0)
+    expect bench.dog.cancel(name) == [:restore(name, 4.0, :canceled)]
+    bench.apply(name, 4.0)
+  }
+}
