@@ -1,7 +1,7 @@
 # Notes
 
 ## Open questions
-- **Is a loop still ready while its error pauses inside the band?** It's taken to be, until its swing counts as stopped, one and a half periods later. It can't be advised in that time, so to be sure of the ten periods, a group stops waiting for newcomers after eight. That passes over a larger one that's recognized six to eight periods after the first, though with hindsight it may have been in time. Of six ever larger loops that begin 80 s apart with a period of 60 s, the fifth goes first, and the sixth next.
+- **Has a trial that ended `unclear` shown a cause?** It's taken to have, so a follower keeps that `unclear`, and doesn't borrow `disturbance`. Only the `unclear` of a floor that leaves no room for a trial gives way.
 - **Who changes a gain?** SPEC.md says both "tries" and "recommends". The watchdog only recommends, and starts measuring when the caller confirms that the controller has the lower gain.
 - **Which gain?** Each loop declares one, which is meant to be the controller's overall gain.
 - **What is "really eases"?** The swing has to shrink by a quarter more than it was already fading, and still be a quarter smaller in the trial's last period. The mean error mustn't grow.
@@ -22,6 +22,8 @@
 10. A gain is never kept on a feed that slowed in its trial to under three samples a period and under three quarters of its earlier rate.
 11. A group never goes without advice while one of its loops has been ready, and sending samples, for over ten periods.
 12. No loop gets advice sooner than two periods after its swing is recognized, or before its rest is over.
+13. No loop is advised to lower its gain while a loop upstream of it is swinging in its group.
+14. The links never form a circle, and name only watched loops.
 
 ## Other rules
 - The noise band is a distance to either side of the target, and its edge is inside it.
@@ -29,7 +31,8 @@
 - A swing is outside the noise band if each of its last ten half cycles either averages outside it, or stays outside for over a quarter of its length without a break. Each also has to accumulate more error than a sine that just fills the band.
 - A swing has stopped when its cycles become uneven, or after one and a half periods without a crossing.
 - A sample's values have to be within 1e100 of 0, so that their squares can be summed. Each loop's times have to rise. After a clock is set back, `retune` starts the loop afresh.
-- A loop has to be ready for two cycles before it's advised, so that the rest of its group can become ready too. They follow any rest, and any wait after a keep.
+- A loop has to be ready for two cycles before it's advised, so that the rest of its group can become ready too. They come after any rest, any wait after a keep, and any time as a follower.
+- A loop is still ready while its error pauses inside the band, until its swing counts as stopped.
 - The two periods and the ten are a loop's own present period, by its own clock. It keeps its time spent ready if it changes groups, but not across a gap in its samples of over one and a half periods.
 - A loop that's no longer ready stops holding up the others at once. One that has gone silent is passed over after about two periods, or one if time is running out.
 - Nobody leaves a group while it has a trial. A loop in another group also waits, if its period is close to the trial's.
@@ -46,3 +49,9 @@
 - What a loop's trials showed, including a cure, the need for a deeper cut and the count of saturated trials, is forgotten when its period changes, its swing doubles, a target that was blamed swings less than a tenth as much as the error, it's calm for 100 periods, or it's retuned. A keep doesn't clear the count of saturated trials.
 - A cure is also forgotten at the loop's next `swinging` event. That swing has no cause until its signals or its own trial show one, or is `unclear` if the gain is at its floor.
 - A loop under trial can't be unwatched, since its previous gain would be lost.
+- A link that names an unknown loop is refused for that, even if it would also join the loop to itself. So is unlinking one.
+- A loop that has stopped swinging is neither a source nor a follower, even while a trial keeps it in its group.
+- A follower rests after its group's trials like any other loop, and its swing's time as a follower counts toward a wait after a keep.
+- A loop only notices its sources at its own samples. A change that's undone between two of them brings no event, and doesn't start its two cycles again. Its status is right all the while, and as a follower it holds up no other loop.
+- Sources are named half a period after they change, as they are by then, so that loops which start or stop together bring one event.
+- A follower borrows `disturbance` from its first sample as one, even under trial. It loses that half a period after its last source, but keeps it if its own swing has stopped by then.
