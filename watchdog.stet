@@ -10,6 +10,7 @@ import ./src/diagnosis
 import ./src/events
 import ./src/gain { Gain }
 import ./src/groups { GroupId, Groups }
+import ./src/links { Links }
 import ./src/monitor { Monitor, has_same_settings, has_time_left, is_grounded, is_wait_sound }
 import ./src/options
 import ./src/rules {
@@ -49,6 +50,7 @@ pub type Refusal =
   | out_of_order
   | not_recommended
   | under_trial
+  | circular_link
 
 Refusal is Shown {
   fn text(self) -> Text {
@@ -61,6 +63,7 @@ Refusal is Shown {
       :out_of_order => "a sample must be later than its loop's previous one"
       :not_recommended => "that isn't the gain that was recommended"
       :under_trial => "the loop is under trial, so its gain has to be kept or restored first"
+      :circular_link => "a loop can't feed itself, directly or through other loops"
     }
   }
 }
@@ -74,12 +77,19 @@ pub data Status {
   period: Duration?,     // This is none unless the loop is swinging.
   group: GroupId?,
   cause: Cause?,  // Of the latest swing, even if that has stopped. This is none until it's known.
+  fed_by: List<Text>,  // The loops that feed it directly, sorted by name.
 }
 
 // Loops that share a period, and so may share a cause.
 pub data Group { id: GroupId, period: Duration, members: List<Text> }
 
-pub type Watchdog { options: Options, monitors: Map<Text, Monitor>, grouping: Groups, turns: Turns }
+pub type Watchdog {
+  options: Options,
+  monitors: Map<Text, Monitor>,
+  grouping: Groups,
+  turns: Turns,
+  links: Links,
+}
   // A loop under trial holds its group's turn, and a turn has only one holder.
   claim every name, monitor in @monitors {
     if monitor.gain.is_under_trial() { monitor.group is some(id) and @turns.holder(id) == name }
@@ -103,7 +113,13 @@ pub type Watchdog { options: Options, monitors: Map<Text, Monitor>, grouping: Gr
 pub fn Watchdog.new(options: Options = Options {}) -> Watchdog {
   claim identical(result.options, options) and result.monitors.is_empty()
 
-  Watchdog { options, monitors: Map(), grouping: Groups.new(), turns: Turns.new() }
+  Watchdog {
+    options,
+    monitors: Map(),
+    grouping: Groups.new(),
+    turns: Turns.new(),
+    links: Links.new(),
+  }
 }
 
 pub fn Watchdog.watch(edit self, name: Str, settings: Settings) fails Refusal {
@@ -147,6 +163,19 @@ pub fn Watchdog.unwatch(edit self, name: Str) fails Refusal {
   if monitor.gain.is_under_trial() { fail :under_trial }
   if monitor.group is some(id) { @grouping.leave(id, name) }
   _ = @monitors.swap_remove(name)
+  @links.isolate(name)
+}
+
+// Says that one loop feeds another, so that a swing in the first may be passed on to the second.
+pub fn Watchdog.link(edit self, from: Str, to: Str) fails Refusal {
+  if not (@monitors.has(from) and @monitors.has(to)) { fail :unknown_loop }
+  if not @links.add(from, to) { fail :circular_link }
+}
+
+// Takes back a link, if there is one.
+pub fn Watchdog.unlink(edit self, from: Str, to: Str) fails Refusal {
+  if not (@monitors.has(from) and @monitors.has(to)) { fail :unknown_loop }
+  @links.remove(from, to)
 }
 
 // Takes a loop's next sample, and returns what has changed for that loop. That's usually nothing.
@@ -417,6 +446,7 @@ pub fn Watchdog.status(self, name: Str) -> Status? {
     period: monitor.detector.swing?.period,
     group: monitor.group,
     cause: monitor.cause,
+    fed_by: @links.feeders(name).sorted(),
   }
 }
 
