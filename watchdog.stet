@@ -10,7 +10,6 @@ import ./src/diagnosis
 import ./src/events
 import ./src/gain { Gain }
 import ./src/groups { GroupId, Groups }
-import ./src/links { Links }
 import ./src/monitor { Monitor, has_same_settings, has_time_left, is_grounded, is_wait_sound }
 import ./src/options
 import ./src/rules {
@@ -19,6 +18,7 @@ import ./src/rules {
   starts_if_advised, swings_outside,
 }
 import ./src/tally
+import ./src/tracer { Tracer }
 import ./src/trial
 import ./src/turns { Turns }
 
@@ -77,6 +77,9 @@ pub data Status {
   period: Duration?,     // This is none unless the loop is swinging.
   group: GroupId?,
   cause: Cause?,  // Of the latest swing, even if that has stopped. This is none until it's known.
+  // The loops that its swing seems to come from, sorted by name. They're upstream of it and
+  // swinging in its group, and follow no loop themselves.
+  sources: List<Text>,
   fed_by: List<Text>,  // The loops that feed it directly, sorted by name.
 }
 
@@ -88,7 +91,7 @@ pub type Watchdog {
   monitors: Map<Text, Monitor>,
   grouping: Groups,
   turns: Turns,
-  links: Links,
+  tracer: Tracer,
 }
   // A loop under trial holds its group's turn, and a turn has only one holder.
   claim every name, monitor in @monitors {
@@ -118,7 +121,7 @@ pub fn Watchdog.new(options: Options = Options {}) -> Watchdog {
     monitors: Map(),
     grouping: Groups.new(),
     turns: Turns.new(),
-    links: Links.new(),
+    tracer: Tracer.new(),
   }
 }
 
@@ -142,6 +145,7 @@ pub fn Watchdog.retune(edit self, name: Str, settings: Settings) fails Refusal {
 
   edit monitor = @monitors.get(name) else fail :unknown_loop
   previous = replace(edit monitor, new_monitor(name, settings))
+  @tracer.move(name, previous.swinging_group(), none)
   if previous.group is some(id) {
     @turns.release(id, name)
     @grouping.leave(id, name)
@@ -162,20 +166,21 @@ pub fn Watchdog.unwatch(edit self, name: Str) fails Refusal {
   monitor = @monitors.get(name) else fail :unknown_loop
   if monitor.gain.is_under_trial() { fail :under_trial }
   if monitor.group is some(id) { @grouping.leave(id, name) }
+  @tracer.move(name, monitor.swinging_group(), none)
+  @tracer.isolate(name)
   _ = @monitors.swap_remove(name)
-  @links.isolate(name)
 }
 
 // Says that one loop feeds another, so that a swing in the first may be passed on to the second.
 pub fn Watchdog.link(edit self, from: Str, to: Str) fails Refusal {
   if not (@monitors.has(from) and @monitors.has(to)) { fail :unknown_loop }
-  if not @links.add(from, to) { fail :circular_link }
+  if not @tracer.link(from, to) { fail :circular_link }
 }
 
 // Takes back a link, if there is one.
 pub fn Watchdog.unlink(edit self, from: Str, to: Str) fails Refusal {
   if not (@monitors.has(from) and @monitors.has(to)) { fail :unknown_loop }
-  @links.remove(from, to)
+  @tracer.unlink(from, to)
 }
 
 // Takes a loop's next sample, and returns what has changed for that loop. That's usually nothing.
@@ -254,11 +259,14 @@ pub fn Watchdog.observe(edit self, name: Str, sample: Sample) -> List<Event> fai
   if monitor.latest is some(latest) and sample.time <= latest.time { fail :out_of_order }
 
   var news = List<Event>()
+  swung_in = monitor.swinging_group()
   has_turned = monitor.observe(sample, @options, edit news)
   release_turn(name, monitor, edit @turns)
   if has_turned or monitor.detector.swing is none {
     regroup(edit monitor, edit @grouping, @turns, @options)
   }
+
+  @tracer.move(name, swung_in, monitor.swinging_group())
 
   prove if monitor.gain.is_under_trial() { monitor.group is some(id) and @turns.holder(id) == name }
   prove others_keep_turns(old @turns, @turns, name)
@@ -349,8 +357,10 @@ pub fn Watchdog.expire(edit self, now: Moment) -> List<Event> {
 
   var news = List<Event>()
   for _, edit monitor in @monitors {
+    swung_in = monitor.swinging_group()
     monitor.expire(now, edit news)
     if monitor.detector.swing is none { regroup(edit monitor, edit @grouping, @turns, @options) }
+    @tracer.move(monitor.name, swung_in, monitor.swinging_group())
   }
 
   news
@@ -446,7 +456,8 @@ pub fn Watchdog.status(self, name: Str) -> Status? {
     period: monitor.detector.swing?.period,
     group: monitor.group,
     cause: monitor.cause,
-    fed_by: @links.feeders(name).sorted(),
+    sources: if monitor.swinging_group() is some(id) { @tracer.sources(name, id) } else { [] },
+    fed_by: @tracer.links.feeders(name).sorted(),
   }
 }
 

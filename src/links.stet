@@ -24,6 +24,8 @@ fn Ends.remove(edit self, name: Str, other: Str) {
 
 pub fn Links.new() -> Links { Links {} }
 
+pub fn Links.is_empty(self) -> Bool { @by_fed.by_name.is_empty() }
+
 pub fn Links.feeds(self, from: Str, to: Str) -> Bool { @by_feeder.has(from, to) }
 
 // The loops that feed this one directly, in no particular order.
@@ -34,7 +36,6 @@ pub fn Links.fed(self, name: Str) -> List<Text> { @by_feeder.of(name) }
 
 // Returns false, and changes nothing, if the link would close a circle.
 pub fn Links.add(edit self, from: Str, to: Str) -> Bool {
-  if @feeds(from, to) { return true }
   if @would_close_circle(from, to) { return false }
   @by_feeder.add(from, to)
   @by_fed.add(to, from)

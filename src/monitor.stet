@@ -50,6 +50,11 @@ pub fn Monitor.new(name: Str, take gain: Gain, noise_band: F64) -> Monitor {
   Monitor { name, gain, detector: Detector.new(noise_band) }
 }
 
+// A loop may be in a group without swinging, since nobody leaves a group that has a trial.
+pub fn Monitor.swinging_group(self) -> GroupId? {
+  if @detector.swing is none { none } else { @group }
+}
+
 // What any event but `lower` may say about a gain, given the monitor before and after.
 pub spec fn is_faithful(event: Event, before: Monitor, after: Monitor) -> Bool {
   match event {

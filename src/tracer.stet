@@ -1,0 +1,119 @@
+// Traces a group's swing up the links to its sources.
+//
+// A loop's sources come from those of its feeders, so each loop that's passed on the way is
+// remembered, whether or not it swings. A change only forgets what's downstream of it, and that's
+// traced again when it's next needed. So no link is walked twice between two changes.
+
+import ./groups { GroupId }
+import ./links { Links }
+
+// For each loop, the sources that it has in one group, or would have if it swung there. They're
+// sorted by name.
+type Traces = Map<Text, List<Text>>
+
+// One group's swing. A loop is only in `traces` if all of its feeders are.
+type Spread { swinging: Set<Text> = Set(), traces: Traces = Map() }
+
+// Returns the traces that are missing, for this loop and those upstream of it.
+fn Spread.search(self, links: Links, name: Str) -> Traces {
+  var found: Traces = Map(), pending: List<Text> = [name]
+  while pending.pop() is some(next) {
+    if @traces.has(next) or found.has(next) { continue }
+    feeders = links.feeders(next)
+    missing = feeders.filter(feeder => not @traces.has(feeder) and not found.has(feeder))
+    if missing.is_empty() {
+      found[next] = @sources_through(feeders, found)
+    } else {
+      pending.push(next)
+      pending.append(missing)
+    }
+  }
+
+  found
+}
+
+// A feeder passes on its own sources. If it has none, and swings, it's a source itself.
+fn Spread.sources_through(self, feeders: [Text], found: Traces) -> List<Text> {
+  var sources = List<Text>()
+  for feeder in feeders {
+    above = found.get(feeder) else @traces[feeder]
+    if above.is_empty() and @swinging.has(feeder) { sources.push(feeder) }
+    sources.extend(above)
+  }
+
+  sources.sort()
+  sources.dedup()
+  sources
+}
+
+// Forgets the traces of this loop and those downstream of it.
+fn Spread.forget(edit self, links: Links, name: Str) {
+  var pending: List<Text> = [name]
+  while pending.pop() is some(next) {
+    if @traces.swap_remove(next) is not none { pending.append(links.fed(next)) }
+  }
+}
+
+fn Spread.set_swinging(edit self, links: Links, name: Str, is_swinging: Bool) {
+  if is_swinging { @swinging.add(name) } else { @swinging.swap_remove(name) }
+
+  // A loop that has sources passes them on either way.
+  if @traces.get(name)?.is_empty() == true { @forget(links, name) }
+}
+
+pub type Tracer { pub readonly links: Links = Links.new(), by_group: Map<GroupId, Spread> = Map() }
+
+pub fn Tracer.new() -> Tracer { Tracer {} }
+
+// Returns false, and changes nothing, if the link would close a circle.
+pub fn Tracer.link(edit self, from: Str, to: Str) -> Bool {
+  if @links.feeds(from, to) { return true }
+  if not @links.add(from, to) { return false }
+  for _, edit spread in @by_group { spread.forget(@links, to) }
+  true
+}
+
+pub fn Tracer.unlink(edit self, from: Str, to: Str) {
+  if not @links.feeds(from, to) { return }
+  for _, edit spread in @by_group { spread.forget(@links, to) }
+  @links.remove(from, to)
+}
+
+// Removes every link to or from a loop.
+pub fn Tracer.isolate(edit self, name: Str) {
+  for _, edit spread in @by_group { spread.forget(@links, name) }
+  @links.isolate(name)
+}
+
+// Notes which group a loop was swinging in, and which it's swinging in now.
+pub fn Tracer.move(edit self, name: Str, from: GroupId?, to: GroupId?) {
+  if from == to { return }
+  if from is some(id) {
+    edit spread = @by_group[id]
+    spread.set_swinging(@links, name, false)
+    if spread.swinging.is_empty() { @by_group.swap_remove(id) }
+  }
+
+  if to is some(id) {
+    @by_group.get_or_insert(id, Spread {}).set_swinging(@links, name, true)
+  }
+}
+
+// The sources of a loop that's swinging in this group, sorted by name.
+pub fn Tracer.sources(self, name: Str, group: GroupId) -> List<Text> {
+  if @links.is_empty() { return [] }
+  spread = @by_group[group]
+  spread.traces.get(name) else spread.search(@links, name)[name]
+}
+
+// The same, but it remembers what it had to search for.
+pub fn Tracer.trace(edit self, name: Str, group: GroupId) -> List<Text> {
+  if @links.is_empty() { return [] }
+  edit spread = @by_group[group]
+  if spread.traces.get(name) is some(sources) { return sources }
+  for (loop_name, sources) in spread.search(@links, name).into_list() {
+    spread.traces[loop_name] = sources
+  }
+
+  spread.traces[name]
+}
