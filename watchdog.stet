@@ -267,11 +267,12 @@ pub fn Watchdog.observe(edit self, name: Str, sample: Sample) -> List<Event> fai
   }
 
   @tracer.move(name, swung_in, monitor.swinging_group())
+  if monitor.swinging_group() is some(id) { monitor.note_sources(@tracer.trace(name, id)) }
 
   prove if monitor.gain.is_under_trial() { monitor.group is some(id) and @turns.holder(id) == name }
   prove others_keep_turns(old @turns, @turns, name)
   if has_turned or monitor.is_eager(sample) {
-    seek_turn(name, edit monitor, edit @grouping, edit @turns, @options, edit news)
+    seek_turn(name, edit monitor, edit @grouping, edit @turns, edit @tracer, @options, edit news)
   }
 
   prove if monitor.gain.is_under_trial() { monitor.group is some(id) and @turns.holder(id) == name }
@@ -382,6 +383,7 @@ fn seek_turn(
   edit monitor: Monitor,
   edit grouping: Groups,
   edit turns: Turns,
+  edit tracer: Tracer,
   options: Options,
   edit news: List<Event>,
 ) {
@@ -429,7 +431,7 @@ fn seek_turn(
   if turns.is_blocked(id, period, options) { monitor.start_resting() }
 
   bid = monitor.bid() else return grouping.withdraw(id, name)
-  if not grouping.bid(id, name, bid) { return }
+  if not grouping.bid(id, name, bid, rival => not tracer.trace(rival, id).is_empty()) { return }
 
   turns.begin(id, name, period)
   monitor.propose(options, edit news)

@@ -48,15 +48,16 @@ pub type Auction {
 
 pub fn Auction.new() -> Auction { Auction {} }
 
-// Returns true if the loop should be tried now.
-pub fn Auction.bid(edit self, name: Str, bid: Bid) -> Bool {
+// Returns true if the loop should be tried now. A rival may have become a follower since it made
+// its bid, and then that doesn't count.
+pub fn Auction.bid(edit self, name: Str, bid: Bid, is_follower: fn(Str) -> Bool) -> Bool {
   claim if bid.urgency is :early { not result }
   claim if bid.urgency is :overdue { result }
 
   @record(name, bid)
   has_won = match bid.urgency {
     :early => false
-    :due | :late => not @is_outbid(bid)
+    :due | :late => not @is_outbid(bid, is_follower)
     :overdue => true
   }
 
@@ -76,14 +77,14 @@ fn Auction.record(edit self, name: Str, bid: Bid) {
   if is_late { @last_call = @bids }
 }
 
-fn Auction.is_outbid(edit self, bid: Bid) -> Bool {
+fn Auction.is_outbid(edit self, bid: Bid, is_follower: fn(Str) -> Bool) -> Bool {
   if @favorite is some(name) and @bidders.get(name) is some(rival) and @outbids(rival, bid) {
-    return true
+    if not is_follower(name) { return true }
   }
 
   var best = bid, favorite: Text? = none
   for name, rival in @bidders {
-    if @outbids(rival, best) {
+    if @outbids(rival, best) and not is_follower(name) {
       best = rival.bid
       favorite = name
     }

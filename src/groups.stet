@@ -48,11 +48,17 @@ pub fn Groups.leave(edit self, id: GroupId, name: Str) {
 }
 
 // Returns true if the loop should be tried now.
-pub fn Groups.bid(edit self, id: GroupId, name: Str, bid: Bid) -> Bool {
+pub fn Groups.bid(
+  edit self,
+  id: GroupId,
+  name: Str,
+  bid: Bid,
+  is_follower: fn(Str) -> Bool,
+) -> Bool {
   claim if bid.urgency is :early { not result }
   claim if bid.urgency is :overdue { result }
 
-  @find(id).auction.bid(name, bid)
+  @find(id).auction.bid(name, bid, is_follower)
 }
 
 pub fn Groups.withdraw(edit self, id: GroupId, name: Str) { @find(id).auction.withdraw(name) }

@@ -201,6 +201,15 @@ fn Monitor.report(edit self, cause: Cause?, edit events: List<Event>) {
   @cause = cause
 }
 
+// Takes the loop's sources, as they are after its latest sample. A follower isn't ready, but its
+// rest goes on.
+pub fn Monitor.note_sources(edit self, sources: [Text]) {
+  if not sources.is_empty() {
+    @waited = min(@waited, 0)
+    @unready_at = @latest?.time
+  }
+}
+
 // Whether a lower gain is worth a try.
 fn Monitor.is_suspect(self, options: Options) -> Bool {
   @detector.swing is some(swing) and @diagnosis.calls_for_trial(swing) and @has_room(options)

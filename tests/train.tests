@@ -31,3 +31,15 @@ pub fn Train.swing_until(edit self, last: Int) { @run_until(last, (_, _) => fals
 pub fn Train.sources(self) -> List<Text> {
   @periods.map((name, _) => @rig.status(name).sources.join(" "))
 }
+
+// Each `lower`, `keep` and `restore`, with its second.
+pub fn Train.trials(self) -> List<(Int, Event)> {
+  @rig.log.filter(((_, event)) => event is :lower(_, _, _) | :keep(_, _) | :restore(_, _, _))
+}
+
+// Who was advised to lower a gain, and when, as in "a 454".
+pub fn Train.advice(self) -> List<Text> {
+  @rig.log.filter_map(((second, event)) => {
+    if event is :lower(name, _, _) { some("{name} {second}") } else { none }
+  })
+}
