@@ -267,7 +267,11 @@ pub fn Watchdog.observe(edit self, name: Str, sample: Sample) -> List<Event> fai
   }
 
   @tracer.move(name, swung_in, monitor.swinging_group())
-  if monitor.swinging_group() is some(id) { monitor.note_sources(@tracer.trace(name, id)) }
+  if monitor.swinging_group() is some(id) {
+    monitor.note_sources(@tracer.trace(name, id), edit news)
+  }
+
+  monitor.report(edit news)
 
   prove if monitor.gain.is_under_trial() { monitor.group is some(id) and @turns.holder(id) == name }
   prove others_keep_turns(old @turns, @turns, name)
@@ -540,7 +544,7 @@ spec fn is_fair_step(name: Str, before: Status, after: Status, news: [Event]) ->
           and after.floor <= to < from
         :keep(who, gain) => who == name and identical(gain, after.kept_gain)
         :restore(who, to, _) => who == name and identical(to, before.kept_gain)
-        :swinging(_, _) | :stopped(_) | :diagnosed(_, _) => true
+        :swinging(_, _) | :stopped(_) | :follows(_, _) | :diagnosed(_, _) => true
       }
     }
 }

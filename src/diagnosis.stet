@@ -14,6 +14,21 @@ pub type Cause =
   // No trial can tell, since there's no room for another cut or a lower gain wasn't safe.
   | unclear
 
+// What a loop's own signals and trials say about its swing.
+pub type Evidence =
+  | shows(Cause)
+  | pending  // Nothing yet, but a trial might.
+  | no_room  // Nothing, and the floor leaves no room for a trial.
+
+pub fn Evidence.cause(self, is_follower: Bool) -> Cause? {
+  match self {
+    :shows(cause) => cause
+    :pending | :no_room if is_follower => :disturbance
+    :pending => none
+    :no_room => :unclear
+  }
+}
+
 // A well-tuned loop's error is at most about twice the swing of its target.
 const most_amplification = 2.0
 
@@ -66,11 +81,16 @@ pub fn Diagnosis.can_judge(self, swing: Swing, options: Options) -> Bool {
   evident_cause(swing) is not none or @is_about(swing, options)
 }
 
-pub fn Diagnosis.cause(self, swing: Swing, has_room: Bool) -> Cause? {
-  evident_cause(swing) else @proven_cause() else (if has_room { none } else { Cause.unclear })
+pub fn Diagnosis.evidence(self, swing: Swing, has_room: Bool) -> Evidence {
+  if (evident_cause(swing) else @proven_cause()) is some(cause) { return :shows(cause) }
+  if has_room { :pending } else { :no_room }
 }
 
-pub fn Diagnosis.proven_cause(self) -> Cause? {
+pub fn Diagnosis.trial_evidence(self) -> Evidence {
+  if @proven_cause() is some(cause) { :shows(cause) } else { :pending }
+}
+
+fn Diagnosis.proven_cause(self) -> Cause? {
   match @finding {
     :nothing | :cut_deeper(_) => none
     :helped => :tuning

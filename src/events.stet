@@ -8,6 +8,8 @@ pub type Event =
   | swinging(name: Text, period: Duration)
   // It no longer does.
   | stopped(name: Text)
+  // Its swing seems to come from these loops upstream, which are sorted by name.
+  | follows(name: Text, sources: List<Text>)
   // This is what the cause now looks like.
   | diagnosed(name: Text, cause: Cause)
   // Give the controller the gain `to`, and confirm it.
@@ -22,6 +24,7 @@ Event is Shown {
     match self {
       :swinging(name, period) => "{name}: swinging every {rounded(period)}"
       :stopped(name) => "{name}: no longer swinging regularly"
+      :follows(name, sources) => "{name}: the swing seems to come from {sources.join(", ")}"
       :diagnosed(name, cause) => "{name}: {explanation(cause)}"
       :lower(name, from, to) => "{name}: try lowering the gain from {from} to {to}"
       :keep(name, gain) => "{name}: the swing eased, so keep the gain at {gain}"

@@ -2,8 +2,9 @@
 
 import ./auction { Bid, Urgency }
 import ./detector { Detector }
-import ./diagnosis { Cause, Diagnosis }
+import ./diagnosis { Cause, Diagnosis, Evidence }
 import ./events { Event }
+import ./following { Following }
 import ./gain { Gain }
 import ./groups { GroupId }
 import ./options { Options }
@@ -37,7 +38,9 @@ pub type Monitor {
   diagnosis: Diagnosis = Diagnosis.new(),
   pub readonly latest: Sample? = none,
   pub readonly swinging_since: Moment? = none,  // The time of the latest `swinging` event.
-  pub readonly cause: Cause? = none,
+  evidence: Evidence = :pending,
+  following: Following = Following.new(),
+  pub readonly cause: Cause? = none,  // From those two.
   pub group: GroupId? = none,
   // How many half cycles the loop has waited for a trial. It's negative while the loop rests.
   pub readonly waited: Int = 0,
@@ -61,7 +64,7 @@ pub spec fn is_faithful(event: Event, before: Monitor, after: Monitor) -> Bool {
     :lower(_, _, _) => false
     :keep(name, gain) => name == before.name and identical(gain, after.gain.kept)
     :restore(name, to, _) => name == before.name and identical(to, before.gain.kept)
-    :swinging(_, _) | :stopped(_) | :diagnosed(_, _) => true
+    :swinging(_, _) | :stopped(_) | :follows(_, _) | :diagnosed(_, _) => true
   }
 }
 
@@ -145,12 +148,12 @@ pub fn Monitor.observe(
   @announce_swing(was_swinging, edit events)
   @diagnosis.pass_time(interval.length(), @detector.swing is none and not @gain.is_under_trial())
 
-  if half is not none { @review(interval, options, edit events) }
+  if half is not none { @review(interval, options) }
   if @gain.follow(interval, half, options) is some(verdict) {
     @conclude(verdict, edit events)
     @diagnosis.learn(verdict, @gain.floor / @gain.kept, options)
     if verdict is :keep and @detector.swing is some(remnant) { @diagnosis.note_remnant(remnant) }
-    @report(@diagnosis.proven_cause(), edit events)
+    @evidence = @diagnosis.trial_evidence()
   }
 
   if @gain.stage is :proposed(_) and not @is_suspect(options) { @abandon(:withdrawn, edit events) }
@@ -161,7 +164,9 @@ fn Monitor.announce_swing(edit self, was_swinging: Bool, edit events: List<Event
   match (was_swinging, @detector.swing) {
     (false, some(swing)) => {
       @diagnosis.note_new_swing()
-      @cause = if @gain.is_under_trial() { @diagnosis.proven_cause() } else { none }
+      @evidence = if @gain.is_under_trial() { @diagnosis.trial_evidence() } else { :pending }
+      @following = Following.new()
+      @cause = @evidence.cause(is_follower: false)
       @swinging_since = @latest?.time
       events.push(:swinging(@name, swing.period))
     }
@@ -171,13 +176,13 @@ fn Monitor.announce_swing(edit self, was_swinging: Bool, edit events: List<Event
 }
 
 // Brings the diagnosis and the wait up to date, at the end of a half cycle.
-fn Monitor.review(edit self, interval: Interval, options: Options, edit events: List<Event>) {
+fn Monitor.review(edit self, interval: Interval, options: Options) {
   if @gain.is_under_trial() { return }
   if @detector.swing is some(swing) {
     // Until the loop has rested, a swing may only look different because of the last trial.
     if @waited >= 0 { @diagnosis.reconsider(swing, options) }
     if @diagnosis.can_judge(swing, options) {
-      @report(@diagnosis.cause(swing, @has_room(options)), edit events)
+      @evidence = @diagnosis.evidence(swing, @has_room(options))
     }
   }
 
@@ -196,17 +201,22 @@ fn Monitor.review(edit self, interval: Interval, options: Options, edit events: 
   }
 }
 
-fn Monitor.report(edit self, cause: Cause?, edit events: List<Event>) {
+// Tells of any new cause. That depends on the loop's sources, so this comes after they're noted.
+pub fn Monitor.report(edit self, edit events: List<Event>) {
+  cause = @evidence.cause(@following.is_blaming)
   if cause is some(known) and cause != @cause { events.push(:diagnosed(@name, known)) }
   @cause = cause
 }
 
 // Takes the loop's sources, as they are after its latest sample. A follower isn't ready, but its
 // rest goes on.
-pub fn Monitor.note_sources(edit self, sources: [Text]) {
+pub fn Monitor.note_sources(edit self, sources: [Text], edit events: List<Event>) {
+  swing = @detector.swing else return
+  now = @latest?.time else return
+  if @following.update(sources, now, swing.period) { events.push(:follows(@name, sources)) }
   if not sources.is_empty() {
     @waited = min(@waited, 0)
-    @unready_at = @latest?.time
+    @unready_at = now
   }
 }
 

@@ -102,7 +102,7 @@ fn go_to_manual(delay: Int, output: F64) -> List<Event> {
           manual_at = second + delay
         }
         :keep(_, _) | :restore(_, _, _) | :diagnosed(_, _) => outcome.push(event)
-        :swinging(_, _) | :stopped(_) => {}
+        :swinging(_, _) | :stopped(_) | :follows(_, _) => {}
       }
     }
   }

@@ -83,7 +83,7 @@ fn Crowd.step(edit self) -> Text? {
 fn Crowd.record(edit self, event: Event) {
   match event {
     :swinging(name, _) => @members[name].recognized_at = @second
-    :stopped(_) => {}
+    :stopped(_) | :follows(_, _) => {}
     :diagnosed(name, _) => @members[name].has_cause = true
     :lower(name, _, _) => @on_trial.add(name)
     :keep(name, _) | :restore(name, _, _) => {

@@ -31,7 +31,7 @@ fn Logbook.record(edit self, event: Event, bench: Bench) {
       expect to == @before_trial[name]
       @to_apply[name] = (to, true)
     }
-    :swinging(_, _) | :stopped(_) | :diagnosed(_, _) => {}
+    :swinging(_, _) | :stopped(_) | :follows(_, _) | :diagnosed(_, _) => {}
   }
 }
 
