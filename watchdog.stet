@@ -268,7 +268,7 @@ pub fn Watchdog.observe(edit self, name: Str, sample: Sample) -> List<Event> fai
 
   @tracer.move(name, swung_in, monitor.swinging_group())
   if monitor.swinging_group() is some(id) {
-    monitor.note_sources(@tracer.trace(name, id), edit news)
+    monitor.note_sources(@tracer.refresh(name, id), edit news)
   }
 
   monitor.report(edit news)
@@ -435,7 +435,7 @@ fn seek_turn(
   if turns.is_blocked(id, period, options) { monitor.start_resting() }
 
   bid = monitor.bid() else return grouping.withdraw(id, name)
-  if not grouping.bid(id, name, bid, rival => not tracer.trace(rival, id).is_empty()) { return }
+  if not grouping.bid(id, name, bid, rival => tracer.is_follower(rival, id)) { return }
 
   turns.begin(id, name, period)
   monitor.propose(options, edit news)

@@ -1,7 +1,7 @@
 // Keeps a swing's sources from one sample to the next, and says when a change in them is news.
 
 pub type Following {
-  sources: List<Text> = [],
+  pub readonly sources: List<Text> = [],
   has_news: Bool = false,
   told_until: Moment? = none,  // The latest sample that left nothing untold.
   // Whether the swing is put down to its sources. That lasts until their going has settled, so a
@@ -11,9 +11,9 @@ pub type Following {
 
 pub fn Following.new() -> Following { Following {} }
 
-// Takes the sources as they are at a sample, and returns true if it's time to name them.
-pub fn Following.update(edit self, sources: [Text], now: Moment, period: Duration) -> Bool {
-  if sources != @sources {
+// Takes any fresh sources at a sample, and returns true if it's time to name the present ones.
+pub fn Following.update(edit self, take fresh: List<Text>?, now: Moment, period: Duration) -> Bool {
+  if fresh is some(sources) and sources != @sources {
     @sources = sources
     @has_news = true
   }
@@ -23,6 +23,6 @@ pub fn Following.update(edit self, sources: [Text], now: Moment, period: Duratio
   since = @told_until else now
   is_settling = @has_news and now - since < period / 2
   @told_until = if is_settling { since } else { now }
-  @is_blaming = not sources.is_empty() or (@is_blaming and is_settling)
+  @is_blaming = not @sources.is_empty() or (@is_blaming and is_settling)
   not is_settling and replace(edit @has_news, false) and @is_blaming
 }

@@ -208,13 +208,16 @@ pub fn Monitor.report(edit self, edit events: List<Event>) {
   @cause = cause
 }
 
-// Takes the loop's sources, as they are after its latest sample. A follower isn't ready, but its
-// rest goes on.
-pub fn Monitor.note_sources(edit self, sources: [Text], edit events: List<Event>) {
+// Takes the loop's sources as they are after its latest sample, or none if they haven't changed. A
+// follower isn't ready, but its rest goes on.
+pub fn Monitor.note_sources(edit self, take sources: List<Text>?, edit events: List<Event>) {
   swing = @detector.swing else return
   now = @latest?.time else return
-  if @following.update(sources, now, swing.period) { events.push(:follows(@name, sources)) }
-  if not sources.is_empty() {
+  if @following.update(sources, now, swing.period) {
+    events.push(:follows(@name, @following.sources))
+  }
+
+  if not @following.sources.is_empty() {
     @waited = min(@waited, 0)
     @unready_at = now
   }

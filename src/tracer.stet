@@ -46,22 +46,41 @@ fn Spread.sources_through(self, feeders: [Text], found: Traces) -> List<Text> {
   sources
 }
 
-// Forgets the traces of this loop and those downstream of it.
-fn Spread.forget(edit self, links: Links, name: Str) {
+fn Spread.trace(edit self, links: Links, name: Str) {
+  if @traces.has(name) { return }
+  for (found, sources) in @search(links, name).into_list() { @traces[found] = sources }
+}
+
+// Forgets the traces of this loop and those downstream of it, and marks those that swing as stale.
+fn Spread.forget(edit self, links: Links, name: Str, edit stale: Set<Text>) {
   var pending: List<Text> = [name]
   while pending.pop() is some(next) {
-    if @traces.swap_remove(next) is not none { pending.append(links.fed(next)) }
+    if @traces.swap_remove(next) is none { continue }
+    if @swinging.has(next) { stale.add(next) }
+    pending.append(links.fed(next))
   }
 }
 
-fn Spread.set_swinging(edit self, links: Links, name: Str, is_swinging: Bool) {
+fn Spread.set_swinging(
+  edit self,
+  links: Links,
+  name: Str,
+  is_swinging: Bool,
+  edit stale: Set<Text>,
+) {
   if is_swinging { @swinging.add(name) } else { @swinging.swap_remove(name) }
 
   // A loop that has sources passes them on either way.
-  if @traces.get(name)?.is_empty() == true { @forget(links, name) }
+  if @traces.get(name)?.is_empty() == true { @forget(links, name, edit stale) }
 }
 
-pub type Tracer { pub readonly links: Links = Links.new(), by_group: Map<GroupId, Spread> = Map() }
+pub type Tracer {
+  pub readonly links: Links = Links.new(),
+  by_group: Map<GroupId, Spread> = Map(),
+  // The swinging loops whose sources may have changed since they last asked. There are usually
+  // none, which saves looking up a loop's trace for each of its samples.
+  stale: Set<Text> = Set(),
+}
 
 pub fn Tracer.new() -> Tracer { Tracer {} }
 
@@ -69,19 +88,19 @@ pub fn Tracer.new() -> Tracer { Tracer {} }
 pub fn Tracer.link(edit self, from: Str, to: Str) -> Bool {
   if @links.feeds(from, to) { return true }
   if not @links.add(from, to) { return false }
-  for _, edit spread in @by_group { spread.forget(@links, to) }
+  for _, edit spread in @by_group { spread.forget(@links, to, edit @stale) }
   true
 }
 
 pub fn Tracer.unlink(edit self, from: Str, to: Str) {
   if not @links.feeds(from, to) { return }
-  for _, edit spread in @by_group { spread.forget(@links, to) }
+  for _, edit spread in @by_group { spread.forget(@links, to, edit @stale) }
   @links.remove(from, to)
 }
 
 // Removes every link to or from a loop.
 pub fn Tracer.isolate(edit self, name: Str) {
-  for _, edit spread in @by_group { spread.forget(@links, name) }
+  for _, edit spread in @by_group { spread.forget(@links, name, edit @stale) }
   @links.isolate(name)
 }
 
@@ -90,12 +109,14 @@ pub fn Tracer.move(edit self, name: Str, from: GroupId?, to: GroupId?) {
   if from == to { return }
   if from is some(id) {
     edit spread = @by_group[id]
-    spread.set_swinging(@links, name, false)
+    spread.set_swinging(@links, name, false, edit @stale)
     if spread.swinging.is_empty() { @by_group.swap_remove(id) }
+    @stale.swap_remove(name)
   }
 
   if to is some(id) {
-    @by_group.get_or_insert(id, Spread {}).set_swinging(@links, name, true)
+    @by_group.get_or_insert(id, Spread {}).set_swinging(@links, name, true, edit @stale)
+    @stale.add(name)
   }
 }
 
@@ -106,14 +127,18 @@ pub fn Tracer.sources(self, name: Str, group: GroupId) -> List<Text> {
   spread.traces.get(name) else spread.search(@links, name)[name]
 }
 
-// The same, but it remembers what it had to search for.
-pub fn Tracer.trace(edit self, name: Str, group: GroupId) -> List<Text> {
-  if @links.is_empty() { return [] }
+// Returns a swinging loop's sources, or none if they're the same as when it last asked.
+pub fn Tracer.refresh(edit self, name: Str, group: GroupId) -> List<Text>? {
+  if @stale.is_empty() or not @stale.swap_remove(name) { return none }
   edit spread = @by_group[group]
-  if spread.traces.get(name) is some(sources) { return sources }
-  for (loop_name, sources) in spread.search(@links, name).into_list() {
-    spread.traces[loop_name] = sources
-  }
-
+  spread.trace(@links, name)
   spread.traces[name]
+}
+
+// Whether a loop that's swinging in this group follows another.
+pub fn Tracer.is_follower(edit self, name: Str, group: GroupId) -> Bool {
+  if @links.is_empty() { return false }
+  edit spread = @by_group[group]
+  spread.trace(@links, name)
+  not spread.traces[name].is_empty()
 }

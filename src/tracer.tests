@@ -19,6 +19,7 @@ fn Model.sources(self, name: Str) -> List<Text> {
 
 test "links and sources agree with a plain model, whichever loops have been traced" {
   var rng = random.new(each(0..100)), tracer = Tracer.new(), model = Model {}
+  var told = Map<Text, List<Text>>()
   for _ in 0..200 {
     (name, other) = (names[rng.below(names.size)], names[rng.below(names.size)])
     match rng.below(20) {
@@ -40,8 +41,12 @@ test "links and sources agree with a plain model, whichever loops have been trac
         tracer.move(name, model.groups.swap_remove(name), group)
         if group is some(id) { model.groups[name] = id }
       }
+      14 => if model.groups.get(name) is some(id) {
+        expect tracer.is_follower(name, id) == not model.followed(name).is_empty()
+      }
       else => if model.groups.get(name) is some(id) {
-        expect tracer.trace(name, id) == model.sources(name)
+        if tracer.refresh(name, id) is some(sources) { told[name] = sources }
+        expect told[name] == model.sources(name)
       }
     }
 
@@ -51,6 +56,9 @@ test "links and sources agree with a plain model, whichever loops have been trac
 
     expect tracer.links.feeders(name).sorted()
       == names.filter(from => model.links.has((from, name)))
+
+    // Nothing is kept for a group or a loop that no longer swings.
+    expect tracer.stale.all(stale => model.groups.has(stale))
     expect tracer.by_group.size == Set.of(model.groups.values()).size
   }
 }
@@ -67,7 +75,7 @@ test "a ladder with 2^500 paths is linked, traced and refused a circle" {
 
   expect not tracer.link("left 500", "right 0")
   expect tracer.sources("left 500", 1) == ["left 0", "right 0"]
-  expect tracer.trace("left 500", 1) == ["left 0", "right 0"]
+  expect tracer.refresh("left 500", 1)?.join(", ") == "left 0, right 0"
   tracer.move("left 0", 1, none)
-  expect tracer.trace("left 500", 1) == ["right 0"]
+  expect tracer.refresh("left 500", 1)?.join(", ") == "right 0"
 }
