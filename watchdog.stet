@@ -174,7 +174,10 @@ pub fn Watchdog.unwatch(edit self, name: Str) fails Refusal {
 // Says that one loop feeds another, so that a swing in the first may be passed on to the second.
 pub fn Watchdog.link(edit self, from: Str, to: Str) fails Refusal {
   if not (@monitors.has(from) and @monitors.has(to)) { fail :unknown_loop }
+  was_active = @tracer.is_active
   if not @tracer.link(from, to) { fail :circular_link }
+  if was_active { return }
+  for name, monitor in @monitors { @tracer.move(name, none, monitor.swinging_group()) }
 }
 
 // Takes back a link, if there is one.
@@ -259,19 +262,21 @@ pub fn Watchdog.observe(edit self, name: Str, sample: Sample) -> List<Event> fai
   if monitor.latest is some(latest) and sample.time <= latest.time { fail :out_of_order }
 
   var news = List<Event>()
-  swung_in = monitor.swinging_group()
+  (previous, swung_in) = (monitor.latest?.time, monitor.swinging_group())
   has_turned = monitor.observe(sample, @options, edit news)
   release_turn(name, monitor, edit @turns)
   if has_turned or monitor.detector.swing is none {
     regroup(edit monitor, edit @grouping, @turns, @options)
+    @tracer.move(name, swung_in, monitor.swinging_group())
   }
 
-  @tracer.move(name, swung_in, monitor.swinging_group())
-  if monitor.swinging_group() is some(id) {
-    monitor.note_sources(@tracer.refresh(name, id), edit news)
+  if @tracer.has_changes()
+      and monitor.swinging_group() is some(id)
+      and @tracer.refresh(name, id) is some(sources) {
+    monitor.note_sources(sources, previous else sample.time)
   }
 
-  monitor.report(edit news)
+  if has_turned or monitor.following is not none { monitor.follow_sources(edit news) }
 
   prove if monitor.gain.is_under_trial() { monitor.group is some(id) and @turns.holder(id) == name }
   prove others_keep_turns(old @turns, @turns, name)

@@ -24,8 +24,6 @@ fn Ends.remove(edit self, name: Str, other: Str) {
 
 pub fn Links.new() -> Links { Links {} }
 
-pub fn Links.is_empty(self) -> Bool { @by_fed.by_name.is_empty() }
-
 pub fn Links.feeds(self, from: Str, to: Str) -> Bool { @by_feeder.has(from, to) }
 
 // The loops that feed this one directly, in no particular order.

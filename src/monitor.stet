@@ -39,7 +39,9 @@ pub type Monitor {
   pub readonly latest: Sample? = none,
   pub readonly swinging_since: Moment? = none,  // The time of the latest `swinging` event.
   evidence: Evidence = :pending,
-  following: Following = Following.new(),
+  // From a swing's first source until the going of its last has settled, so a swing that stops with
+  // its sources keeps their blame. It's boxed, since a larger Monitor slows every sample.
+  pub readonly following: Box<Following>? = none,
   pub readonly cause: Cause? = none,  // From those two.
   pub group: GroupId? = none,
   // How many half cycles the loop has waited for a trial. It's negative while the loop rests.
@@ -154,6 +156,7 @@ pub fn Monitor.observe(
     @diagnosis.learn(verdict, @gain.floor / @gain.kept, options)
     if verdict is :keep and @detector.swing is some(remnant) { @diagnosis.note_remnant(remnant) }
     @evidence = @diagnosis.trial_evidence()
+    @report(edit events)
   }
 
   if @gain.stage is :proposed(_) and not @is_suspect(options) { @abandon(:withdrawn, edit events) }
@@ -165,7 +168,7 @@ fn Monitor.announce_swing(edit self, was_swinging: Bool, edit events: List<Event
     (false, some(swing)) => {
       @diagnosis.note_new_swing()
       @evidence = if @gain.is_under_trial() { @diagnosis.trial_evidence() } else { :pending }
-      @following = Following.new()
+      @following = none
       @cause = @evidence.cause(is_follower: false)
       @swinging_since = @latest?.time
       events.push(:swinging(@name, swing.period))
@@ -175,7 +178,9 @@ fn Monitor.announce_swing(edit self, was_swinging: Bool, edit events: List<Event
   }
 }
 
-// Brings the diagnosis and the wait up to date, at the end of a half cycle.
+// Brings the diagnosis and the wait up to date, at the end of a half cycle. The cause isn't
+// reported until `follow_sources`, since a loop's sources depend on the group that it's then put
+// in.
 fn Monitor.review(edit self, interval: Interval, options: Options) {
   if @gain.is_under_trial() { return }
   if @detector.swing is some(swing) {
@@ -201,26 +206,34 @@ fn Monitor.review(edit self, interval: Interval, options: Options) {
   }
 }
 
-// Tells of any new cause. That depends on the loop's sources, so this comes after they're noted.
-pub fn Monitor.report(edit self, edit events: List<Event>) {
-  cause = @evidence.cause(@following.is_blaming)
+fn Monitor.report(edit self, edit events: List<Event>) {
+  cause = @evidence.cause(is_follower: @following is not none)
   if cause is some(known) and cause != @cause { events.push(:diagnosed(@name, known)) }
   @cause = cause
 }
 
-// Takes the loop's sources as they are after its latest sample, or none if they haven't changed. A
-// follower isn't ready, but its rest goes on.
-pub fn Monitor.note_sources(edit self, take sources: List<Text>?, edit events: List<Event>) {
-  swing = @detector.swing else return
+// `previous` is the time of the sample before the latest.
+pub fn Monitor.note_sources(edit self, take sources: List<Text>, previous: Moment) {
+  if @following is none and not sources.is_empty() { @following = Box.of(Following.new()) }
+  if edit @following is some(following) { following.update(sources, previous) }
+}
+
+// Acts on the loop's sources after a sample. A follower isn't ready, but its rest goes on.
+pub fn Monitor.follow_sources(edit self, edit events: List<Event>) {
+  period = @detector.swing?.period else return
   now = @latest?.time else return
-  if @following.update(sources, now, swing.period) {
-    events.push(:follows(@name, @following.sources))
+  if edit @following is some(following) {
+    has_settled = following.settle(now, period)
+    if not following.sources.is_empty() {
+      @waited = min(@waited, 0)
+      @unready_at = now
+      if has_settled { events.push(:follows(@name, following.sources)) }
+    } else if has_settled {
+      @following = none
+    }
   }
 
-  if not @following.sources.is_empty() {
-    @waited = min(@waited, 0)
-    @unready_at = now
-  }
+  @report(edit events)
 }
 
 // Whether a lower gain is worth a try.

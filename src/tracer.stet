@@ -76,6 +76,9 @@ fn Spread.set_swinging(
 
 pub type Tracer {
   pub readonly links: Links = Links.new(),
+  // Until the first link it ignores swings, so that it costs nothing. The caller then has to `move`
+  // each swinging loop in.
+  pub readonly is_active: Bool = false,
   by_group: Map<GroupId, Spread> = Map(),
   // The swinging loops whose sources may have changed since they last asked. There are usually
   // none, which saves looking up a loop's trace for each of its samples.
@@ -88,6 +91,7 @@ pub fn Tracer.new() -> Tracer { Tracer {} }
 pub fn Tracer.link(edit self, from: Str, to: Str) -> Bool {
   if @links.feeds(from, to) { return true }
   if not @links.add(from, to) { return false }
+  @is_active = true
   for _, edit spread in @by_group { spread.forget(@links, to, edit @stale) }
   true
 }
@@ -106,7 +110,7 @@ pub fn Tracer.isolate(edit self, name: Str) {
 
 // Notes which group a loop was swinging in, and which it's swinging in now.
 pub fn Tracer.move(edit self, name: Str, from: GroupId?, to: GroupId?) {
-  if from == to { return }
+  if not @is_active or from == to { return }
   if from is some(id) {
     edit spread = @by_group[id]
     spread.set_swinging(@links, name, false, edit @stale)
@@ -122,14 +126,17 @@ pub fn Tracer.move(edit self, name: Str, from: GroupId?, to: GroupId?) {
 
 // The sources of a loop that's swinging in this group, sorted by name.
 pub fn Tracer.sources(self, name: Str, group: GroupId) -> List<Text> {
-  if @links.is_empty() { return [] }
+  if not @is_active { return [] }
   spread = @by_group[group]
   spread.traces.get(name) else spread.search(@links, name)[name]
 }
 
+// Whether `refresh` may have something to say about any loop.
+pub fn Tracer.has_changes(self) -> Bool { not @stale.is_empty() }
+
 // Returns a swinging loop's sources, or none if they're the same as when it last asked.
 pub fn Tracer.refresh(edit self, name: Str, group: GroupId) -> List<Text>? {
-  if @stale.is_empty() or not @stale.swap_remove(name) { return none }
+  if not @stale.swap_remove(name) { return none }
   edit spread = @by_group[group]
   spread.trace(@links, name)
   spread.traces[name]
@@ -137,7 +144,7 @@ pub fn Tracer.refresh(edit self, name: Str, group: GroupId) -> List<Text>? {
 
 // Whether a loop that's swinging in this group follows another.
 pub fn Tracer.is_follower(edit self, name: Str, group: GroupId) -> Bool {
-  if @links.is_empty() { return false }
+  if not @is_active { return false }
   edit spread = @by_group[group]
   spread.trace(@links, name)
   not spread.traces[name].is_empty()

@@ -20,6 +20,8 @@ fn Model.sources(self, name: Str) -> List<Text> {
 test "links and sources agree with a plain model, whichever loops have been traced" {
   var rng = random.new(each(0..100)), tracer = Tracer.new(), model = Model {}
   var told = Map<Text, List<Text>>()
+  expect tracer.link("a", "b")  // It ignores swings until there has been a link.
+  model.links.add(("a", "b"))
   for _ in 0..200 {
     (name, other) = (names[rng.below(names.size)], names[rng.below(names.size)])
     match rng.below(20) {
@@ -65,14 +67,13 @@ test "links and sources agree with a plain model, whichever loops have been trac
 
 test "a ladder with 2^500 paths is linked, traced and refused a circle" {
   var tracer = Tracer.new()
-  for rung in 0..=500 {
+  for rung in 1..=500 {
     for side in ["left", "right"] {
-      if rung == 0 or rung == 500 { tracer.move("{side} {rung}", none, 1) }
-      if rung == 0 { continue }
       for above in ["left", "right"] { expect tracer.link("{above} {rung - 1}", "{side} {rung}") }
     }
   }
 
+  for name in ["left 0", "right 0", "left 500"] { tracer.move(name, none, 1) }
   expect not tracer.link("left 500", "right 0")
   expect tracer.sources("left 500", 1) == ["left 0", "right 0"]
   expect tracer.refresh("left 500", 1)?.join(", ") == "left 0, right 0"

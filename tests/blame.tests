@@ -26,7 +26,7 @@ test "each follower names its source once, and its cause is a disturbance" {
   expect train.rig.status("b").cause == :disturbance and train.rig.status("c").cause == :disturbance
   train.swing_until(24 * 3600)
   expect named(train.rig)
-    == ["364 b: the swing seems to come from a", "364 c: the swing seems to come from a"]
+    == ["363 b: the swing seems to come from a", "363 c: the swing seems to come from a"]
   for name in ["a", "b", "c"] { expect diagnoses(train.rig, name) == [:disturbance] }
 }
 
@@ -55,7 +55,7 @@ test "each change of sources is told within a period, if there are any" {
   train.rig.dog.unlink("a", "b")
   train.swing_until(1200)
   expect named(train.rig) == [
-    "364 c: the swing seems to come from a, b",
+    "363 c: the swing seems to come from a, b",
     "1030 b: the swing seems to come from a",
     "1030 c: the swing seems to come from a",
     "1130 c: the swing seems to come from a, b",
