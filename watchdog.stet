@@ -13,9 +13,9 @@ import ./src/groups { GroupId, Groups }
 import ./src/monitor { Monitor, has_same_settings, has_time_left, is_grounded, is_wait_sound }
 import ./src/options
 import ./src/rules {
-  announces, counts_readiness, counts_sample, forgets_nothing, has_lasted, is_due, is_established,
-  is_lost, is_lowered, may_be_idle, may_keep, measures_nothing, ready_for, remembers, restores,
-  starts_if_advised, swings_outside,
+  adds_remarks, is_only_held_back, announces, counts_readiness, counts_sample, forgets_nothing,
+  has_lasted, is_due, is_established, is_lost, is_lowered, may_be_idle, may_keep, measures_nothing,
+  ready_for, remembers, restores, starts_if_advised, swings_outside,
 }
 import ./src/tally
 import ./src/tracer { Tracer }
@@ -126,8 +126,8 @@ pub fn Watchdog.new(options: Options = Options {}) -> Watchdog {
 }
 
 pub fn Watchdog.watch(edit self, name: Str, settings: Settings) fails Refusal {
-  claim succeeds == (is_valid(settings) and (old self).status(name) is none)
-  claim if succeeds { starts_from(@status(name), settings) } else { identical(self, old self) }
+  claim succeeds == (is_valid(settings) and (old self).standing(name) is none)
+  claim if succeeds { starts_from(@standing(name), settings) } else { identical(self, old self) }
   claim if succeeds { @monitors[name].gain.keeps == 0 }
   claim others_are_untouched(old self, self, name)
 
@@ -138,8 +138,8 @@ pub fn Watchdog.watch(edit self, name: Str, settings: Settings) fails Refusal {
 // Starts a loop afresh, after its gain, floor or noise band was changed by hand. This drops any
 // trial without restoring anything, since the new gain is the one that's wanted.
 pub fn Watchdog.retune(edit self, name: Str, settings: Settings) fails Refusal {
-  claim succeeds == (is_valid(settings) and (old self).status(name) is not none)
-  claim if succeeds { starts_from(@status(name), settings) } else { identical(self, old self) }
+  claim succeeds == (is_valid(settings) and (old self).standing(name) is not none)
+  claim if succeeds { starts_from(@standing(name), settings) } else { identical(self, old self) }
   claim if succeeds { @monitors[name].gain.keeps == 0 }
   claim others_are_untouched(old self, self, name)
 
@@ -159,8 +159,8 @@ fn new_monitor(name: Str, settings: Settings) -> Monitor fails Refusal {
 }
 
 pub fn Watchdog.unwatch(edit self, name: Str) fails Refusal {
-  claim succeeds == ((old self).status(name)?.is_under_trial == false)
-  claim if succeeds { @status(name) is none } else { identical(self, old self) }
+  claim succeeds == ((old self).standing(name)?.is_under_trial == false)
+  claim if succeeds { @standing(name) is none } else { identical(self, old self) }
   claim others_are_untouched(old self, self, name)
 
   monitor = @monitors.get(name) else fail :unknown_loop
@@ -188,14 +188,14 @@ pub fn Watchdog.unlink(edit self, from: Str, to: Str) fails Refusal {
 
 // Takes a loop's next sample, and returns what has changed for that loop. That's usually nothing.
 pub fn Watchdog.observe(edit self, name: Str, sample: Sample) -> List<Event> fails Refusal {
-  spec was = (old self).status(name)
+  spec was = (old self).standing(name)
 
   claim succeeds == (is_measurable(sample) and (old self).comes_next(name, sample.time))
   claim if fails { identical(self, old self) }
   claim others_are_untouched(old self, self, name)
   claim if succeeds {
     was is some(before)
-      and @status(name) is some(after)
+      and @standing(name) is some(after)
       and is_fair_step(name, before, after, result)
   }
 
@@ -204,7 +204,7 @@ pub fn Watchdog.observe(edit self, name: Str, sample: Sample) -> List<Event> fai
       and was is some(before)
       and (sample.target - sample.measurement).abs() <= before.noise_band {
     (every event in result { event is not :lower(_, _, _) })
-      and (before.is_under_trial or @status(name)?.is_under_trial == false)
+      and (before.is_under_trial or @standing(name)?.is_under_trial == false)
   }
 
   // Nor does a swing inside it. Advice is only given, and only stands, while the swing is outside.
@@ -270,14 +270,7 @@ pub fn Watchdog.observe(edit self, name: Str, sample: Sample) -> List<Event> fai
     @tracer.move(name, swung_in, monitor.swinging_group())
   }
 
-  if @tracer.has_changes()
-      and monitor.swinging_group() is some(id)
-      and @tracer.refresh(name, id) is some(sources) {
-    monitor.note_sources(sources, previous else sample.time)
-  }
-
-  if has_turned or monitor.following is not none { monitor.follow_sources(edit news) }
-
+  heed_links(name, edit monitor, edit @tracer, has_turned, previous else sample.time, edit news)
   prove if monitor.gain.is_under_trial() { monitor.group is some(id) and @turns.holder(id) == name }
   prove others_keep_turns(old @turns, @turns, name)
   if has_turned or monitor.is_eager(sample) {
@@ -293,22 +286,22 @@ pub fn Watchdog.observe(edit self, name: Str, sample: Sample) -> List<Event> fai
 pub fn Watchdog.confirm(edit self, name: Str, gain: F64) fails Refusal {
   claim if fails { identical(self, old self) }
   claim others_are_untouched(old self, self, name)
-  claim keeps_gain((old self).status(name), @status(name))
-  claim identical(@status(name)?.gain, (old self).status(name)?.gain)
+  claim keeps_gain((old self).standing(name), @standing(name))
+  claim identical(@standing(name)?.gain, (old self).standing(name)?.gain)
   claim if succeeds {
     starts_if_advised((old @monitors)[name], @monitors[name], gain)
   }
 
   // A trial that wasn't kept only ends when the controller has its previous gain again.
-  claim if (old self).status(name) is some(before)
+  claim if (old self).standing(name) is some(before)
       and before.is_under_trial
       and gain != before.kept_gain {
-    @status(name)?.is_under_trial == true
+    @standing(name)?.is_under_trial == true
   }
 
   // The gain that's asked for can always be confirmed, and confirming a `restore` ends the trial.
-  claim if (old self).status(name) is some(before) and gain == before.gain {
-    succeeds and @status(name)?.is_under_trial == (gain != before.kept_gain)
+  claim if (old self).standing(name) is some(before) and gain == before.gain {
+    succeeds and @standing(name)?.is_under_trial == (gain != before.kept_gain)
   }
 
   edit monitor = @monitors.get(name) else fail :unknown_loop
@@ -321,12 +314,12 @@ pub fn Watchdog.confirm(edit self, name: Str, gain: F64) fails Refusal {
 pub fn Watchdog.cancel(edit self, name: Str) -> List<Event> fails Refusal {
   claim if fails { identical(self, old self) }
   claim others_are_untouched(old self, self, name)
-  claim keeps_gain((old self).status(name), @status(name))
+  claim keeps_gain((old self).standing(name), @standing(name))
   claim if succeeds {
     every event in result { restores_exactly(event, old self) }
   }
 
-  claim if @status(name) is some(after) { identical(after.gain, after.kept_gain) }
+  claim if @standing(name) is some(after) { identical(after.gain, after.kept_gain) }
   claim if succeeds { measures_nothing((old @monitors)[name], @monitors[name]) }
 
   // Any loop can be canceled, and if its gain was lowered, the caller gets a `restore`.
@@ -343,7 +336,7 @@ pub fn Watchdog.cancel(edit self, name: Str) -> List<Event> fails Refusal {
 // Ends the swings and trials of loops that have gone silent. Call it now and then, with a time up
 // to which you've passed on every sample that you have.
 pub fn Watchdog.expire(edit self, now: Moment) -> List<Event> {
-  claim every name: Text { keeps_gain((old self).status(name), @status(name)) }
+  claim every name: Text { keeps_gain((old self).standing(name), @standing(name)) }
   claim every event in result { event is :stopped(_) or restores_exactly(event, old self) }
   claim every name, before in old @monitors {
     @monitors.get(name) is some(after) and measures_nothing(before, after)
@@ -385,6 +378,26 @@ fn regroup(edit monitor: Monitor, edit grouping: Groups, turns: Turns, options: 
   if monitor.group is some(id) and turns.holder(id) is not none { return monitor.note_trial() }
   monitor.group =
     grouping.place(monitor.name, monitor.group, monitor.detector.swing?.period, options)
+}
+
+// `previous` is the time of the loop's sample before its latest.
+inline fn heed_links(
+  name: Str,
+  edit monitor: Monitor,
+  edit tracer: Tracer,
+  has_turned: Bool,
+  previous: Moment,
+  edit news: List<Event>,
+) {
+  claim is_only_held_back(old monitor, monitor) and adds_remarks(old news, news)
+
+  if tracer.has_changes()
+      and monitor.swinging_group() is some(id)
+      and tracer.refresh(name, id) is some(sources) {
+    monitor.note_sources(sources, previous)
+  }
+
+  if has_turned or monitor.following is not none { monitor.follow_sources(edit news) }
 }
 
 fn seek_turn(
@@ -452,6 +465,13 @@ fn is_in_range(sample: Sample) -> Bool {
 
 // Returns none if the loop isn't being watched.
 pub fn Watchdog.status(self, name: Str) -> Status? {
+  claim (result is none) == (@standing(name) is none)
+  claim if result is some(status) and @standing(name) is some(standing) {
+    identical((status.gain, status.kept_gain), (standing.gain, standing.kept_gain))
+      and identical((status.floor, status.noise_band), (standing.floor, standing.noise_band))
+      and status.is_under_trial == standing.is_under_trial
+  }
+
   claim if result is some(status) {
     status.floor <= status.gain <= status.kept_gain
       and (status.is_under_trial or identical(status.gain, status.kept_gain))
@@ -487,6 +507,20 @@ pub fn Watchdog.groups(self) -> List<Group> {
 
 // The claims above are written in these terms.
 
+// The part of a loop's status that's about its gain. Unlike `status`, it needs no search.
+spec data Standing { gain: F64, kept_gain: F64, floor: F64, noise_band: F64, is_under_trial: Bool }
+
+spec fn Watchdog.standing(self, name: Str) -> Standing? {
+  monitor = try @monitors.get(name)
+  Standing {
+    gain: monitor.gain.recommended(),
+    kept_gain: monitor.gain.kept,
+    floor: monitor.gain.floor,
+    noise_band: monitor.detector.noise_band,
+    is_under_trial: monitor.gain.is_under_trial(),
+  }
+}
+
 spec fn Watchdog.comes_next(self, name: Str, time: Moment) -> Bool {
   monitor = @monitors.get(name) else return false
   if monitor.latest is some(latest) { time > latest.time } else { true }
@@ -515,15 +549,15 @@ spec fn is_valid(settings: Settings) -> Bool {
     and 0.0 <= settings.noise_band < F64.infinity()
 }
 
-spec fn starts_from(status: Status?, settings: Settings) -> Bool {
-  status is some(now)
+spec fn starts_from(standing: Standing?, settings: Settings) -> Bool {
+  standing is some(now)
     and identical(now.kept_gain, settings.gain)
     and identical((now.floor, now.noise_band), (settings.floor, settings.noise_band))
     and not now.is_under_trial
 }
 
 // The loop has the same gain to go back to and the same limits, and hasn't begun a trial.
-spec fn keeps_gain(before: Status?, after: Status?) -> Bool {
+spec fn keeps_gain(before: Standing?, after: Standing?) -> Bool {
   was = before else return after is none
   after is some(now)
     and identical(now.kept_gain, was.kept_gain)
@@ -532,11 +566,11 @@ spec fn keeps_gain(before: Status?, after: Status?) -> Bool {
 }
 
 spec fn restores_exactly(event: Event, before: Watchdog) -> Bool {
-  event is :restore(name, to, _) and identical(some(to), before.status(name)?.kept_gain)
+  event is :restore(name, to, _) and identical(some(to), before.standing(name)?.kept_gain)
 }
 
 // What one sample may do to its loop's gain, and say about it.
-spec fn is_fair_step(name: Str, before: Status, after: Status, news: [Event]) -> Bool {
+spec fn is_fair_step(name: Str, before: Standing, after: Standing, news: [Event]) -> Bool {
   is_kept = any event in news { event is :keep(_, _) }
   identical((after.floor, after.noise_band), (before.floor, before.noise_band))
     and (is_kept or identical(after.kept_gain, before.kept_gain))

@@ -164,6 +164,26 @@ pub spec fn forgets_nothing(before: Monitor, after: Monitor) -> Bool {
   after.gain.keeps == before.gain.keeps and after.swinging_since == before.swinging_since
 }
 
+// The loop is as it was, but for its sources and its cause, and perhaps for no longer being ready.
+pub spec fn is_only_held_back(before: Monitor, after: Monitor) -> Bool {
+  is_same_wait = after.waited == before.waited and after.unready_at == before.unready_at
+  is_unready = after.waited == min(before.waited, 0) and after.unready_at == after.latest?.time
+  identical((after.name, after.group), (before.name, before.group))
+    and identical(after.gain, before.gain)
+    and identical(after.detector, before.detector)
+    and identical(after.latest, before.latest)
+    and after.swinging_since == before.swinging_since
+    and (is_same_wait or is_unready)
+}
+
+// Any further events only name a loop's sources or its cause.
+pub spec fn adds_remarks(before: [Event], after: [Event]) -> Bool {
+  before.size <= after.size
+    and (every at, event in before { identical(after[at], event) })
+    and (every at in before.size..after.size { after[at] is :follows(_, _) | :diagnosed(_, _) })
+    and identical(advice_in(after), advice_in(before))
+}
+
 // No trial has been set running, and one that goes on is as it was.
 pub spec fn measures_nothing(before: Monitor, after: Monitor) -> Bool {
   identical(after.latest, before.latest)
