@@ -10,6 +10,7 @@ import ./src/diagnosis
 import ./src/events
 import ./src/gain { Gain }
 import ./src/groups { GroupId, Groups }
+import ./src/links { adds_link, isolates, removes_link }
 import ./src/monitor { Monitor, has_same_settings, has_time_left, is_grounded, is_wait_sound }
 import ./src/options
 import ./src/rules {
@@ -111,6 +112,10 @@ pub type Watchdog {
       time <= swing.period * 10
     }
   }
+  // The links name only watched loops. Links claims that they never form a circle.
+  claim every from: Text, to: Text {
+    if @tracer.links.feeds(from, to) { @monitors.has(from) and @monitors.has(to) }
+  }
   claim every pub method { identical(@options, old @options) }
 
 pub fn Watchdog.new(options: Options = Options {}) -> Watchdog {
@@ -142,6 +147,7 @@ pub fn Watchdog.retune(edit self, name: Str, settings: Settings) fails Refusal {
   claim if succeeds { starts_from(@standing(name), settings) } else { identical(self, old self) }
   claim if succeeds { @monitors[name].gain.keeps == 0 }
   claim others_are_untouched(old self, self, name)
+  claim identical(@tracer.links, old @tracer.links)
 
   edit monitor = @monitors.get(name) else fail :unknown_loop
   previous = replace(edit monitor, new_monitor(name, settings))
@@ -162,6 +168,7 @@ pub fn Watchdog.unwatch(edit self, name: Str) fails Refusal {
   claim succeeds == ((old self).standing(name)?.is_under_trial == false)
   claim if succeeds { @standing(name) is none } else { identical(self, old self) }
   claim others_are_untouched(old self, self, name)
+  claim if succeeds { isolates((old @tracer).links, @tracer.links, name) }
 
   monitor = @monitors.get(name) else fail :unknown_loop
   if monitor.gain.is_under_trial() { fail :under_trial }
@@ -173,6 +180,23 @@ pub fn Watchdog.unwatch(edit self, name: Str) fails Refusal {
 
 // Says that one loop feeds another, so that a swing in the first may be passed on to the second.
 pub fn Watchdog.link(edit self, from: Str, to: Str) fails Refusal {
+  spec is_known = (old @monitors).has(from) and (old @monitors).has(to)
+  spec is_circle = from == to or (old @tracer).links.is_upstream(to, from)
+
+  claim if not is_known {
+    fails :unknown_loop
+  } else if is_circle {
+    fails :circular_link
+  } else {
+    succeeds
+  }
+
+  claim if fails or (old @tracer).links.feeds(from, to) { identical(self, old self) }
+  claim if succeeds { adds_link((old @tracer).links, @tracer.links, from, to) }
+
+  // Links never end a trial, or withdraw advice.
+  claim identical(@monitors, old @monitors)
+
   if not (@monitors.has(from) and @monitors.has(to)) { fail :unknown_loop }
   was_active = @tracer.is_active
   if not @tracer.link(from, to) { fail :circular_link }
@@ -182,6 +206,11 @@ pub fn Watchdog.link(edit self, from: Str, to: Str) fails Refusal {
 
 // Takes back a link, if there is one.
 pub fn Watchdog.unlink(edit self, from: Str, to: Str) fails Refusal {
+  claim succeeds == ((old @monitors).has(from) and (old @monitors).has(to))
+  claim if not (old @tracer).links.feeds(from, to) { identical(self, old self) }
+  claim removes_link((old @tracer).links, @tracer.links, from, to)
+  claim identical(@monitors, old @monitors)
+
   if not (@monitors.has(from) and @monitors.has(to)) { fail :unknown_loop }
   @tracer.unlink(from, to)
 }

@@ -5,7 +5,7 @@
 // traced again when it's next needed. So no link is walked twice between two changes.
 
 import ./groups { GroupId }
-import ./links { Links }
+import ./links { Links, adds_link, isolates, removes_link }
 
 // For each loop, the sources that it has in one group, or would have if it swung there. They're
 // sorted by name.
@@ -84,11 +84,17 @@ pub type Tracer {
   // none, which saves looking up a loop's trace for each of its samples.
   stale: Set<Text> = Set(),
 }
+  claim @is_active or every from: Text, to: Text { not @links.feeds(from, to) }
 
 pub fn Tracer.new() -> Tracer { Tracer {} }
 
 // Returns false, and changes nothing, if the link would close a circle.
 pub fn Tracer.link(edit self, from: Str, to: Str) -> Bool {
+  claim result == (from != to and not (old @links).is_upstream(to, from))
+  claim if not result or (old @links).feeds(from, to) { identical(self, old self) }
+  claim if result { adds_link(old @links, @links, from, to) }
+
+  proof @links.has_no_way_back(from, to)
   if @links.feeds(from, to) { return true }
   if not @links.add(from, to) { return false }
   @is_active = true
@@ -97,6 +103,9 @@ pub fn Tracer.link(edit self, from: Str, to: Str) -> Bool {
 }
 
 pub fn Tracer.unlink(edit self, from: Str, to: Str) {
+  claim if not (old @links).feeds(from, to) { identical(self, old self) }
+  claim removes_link(old @links, @links, from, to)
+
   if not @links.feeds(from, to) { return }
   for _, edit spread in @by_group { spread.forget(@links, to, edit @stale) }
   @links.remove(from, to)
@@ -104,6 +113,8 @@ pub fn Tracer.unlink(edit self, from: Str, to: Str) {
 
 // Removes every link to or from a loop.
 pub fn Tracer.isolate(edit self, name: Str) {
+  claim isolates(old @links, @links, name)
+
   for _, edit spread in @by_group { spread.forget(@links, name, edit @stale) }
   @links.isolate(name)
 }
