@@ -11,7 +11,9 @@ import ./src/events
 import ./src/gain { Gain }
 import ./src/groups { GroupId, Groups }
 import ./src/links { adds_link, isolates, removes_link }
-import ./src/monitor { Monitor, has_same_settings, has_time_left, is_grounded, is_wait_sound }
+import ./src/monitor {
+  Monitor, has_same_settings, has_sources, has_time_left, is_grounded, is_wait_sound,
+}
 import ./src/options
 import ./src/rules {
   adds_remarks, is_only_held_back, announces, counts_readiness, counts_sample, forgets_nothing,
@@ -19,7 +21,7 @@ import ./src/rules {
   ready_for, remembers, restores, starts_if_advised, swings_outside,
 }
 import ./src/tally
-import ./src/tracer { Tracer }
+import ./src/tracer { Tracer, is_calm_upstream, keeps_track, keeps_track_of_others }
 import ./src/trial
 import ./src/turns { Turns }
 
@@ -116,6 +118,7 @@ pub type Watchdog {
   claim every from: Text, to: Text {
     if @tracer.links.feeds(from, to) { @monitors.has(from) and @monitors.has(to) }
   }
+  claim every name, monitor in @monitors { is_tracked(name, monitor, @tracer) }
   claim every pub method { identical(@options, old @options) }
 
 pub fn Watchdog.new(options: Options = Options {}) -> Watchdog {
@@ -241,6 +244,13 @@ pub fn Watchdog.observe(edit self, name: Str, sample: Sample) -> List<Event> fai
     swings_outside(after.detector.recent, after.detector.noise_band)
   }
 
+  // No loop is advised to lower its gain while a loop upstream of it is swinging in its group.
+  claim if succeeds {
+    every event in result {
+      if event is :lower(_, _, _) { not @is_led(name) }
+    }
+  }
+
   // Each gain that a loop has kept makes its swing wait for advice.
   claim if succeeds {
     remembers(result, (old @monitors)[name], @monitors[name], sample.time)
@@ -299,9 +309,11 @@ pub fn Watchdog.observe(edit self, name: Str, sample: Sample) -> List<Event> fai
     @tracer.move(name, swung_in, monitor.swinging_group())
   }
 
+  prove is_tracked(name, monitor, @tracer)
   heed_links(name, edit monitor, edit @tracer, has_turned, previous else sample.time, edit news)
   prove if monitor.gain.is_under_trial() { monitor.group is some(id) and @turns.holder(id) == name }
   prove others_keep_turns(old @turns, @turns, name)
+  prove is_tracked(name, monitor, @tracer) and keeps_track_of_others(old @tracer, @tracer, name)
   if has_turned or monitor.is_eager(sample) {
     seek_turn(name, edit monitor, edit @grouping, edit @turns, edit @tracer, @options, edit news)
   }
@@ -419,6 +431,15 @@ inline fn heed_links(
   edit news: List<Event>,
 ) {
   claim is_only_held_back(old monitor, monitor) and adds_remarks(old news, news)
+  claim keeps_track_of_others(old tracer, tracer, name)
+  claim if is_tracked(name, old monitor, old tracer) { is_tracked(name, monitor, tracer) }
+
+  // A loop is only left ready if nothing swings upstream.
+  claim if is_tracked(name, old monitor, old tracer)
+      and is_grounded(monitor)
+      and monitor.waited > 0 {
+    if monitor.swinging_group() is some(id) { is_calm_upstream(old tracer, name, id) }
+  }
 
   if tracer.has_changes()
       and monitor.swinging_group() is some(id)
@@ -427,6 +448,9 @@ inline fn heed_links(
   }
 
   if has_turned or monitor.following is not none { monitor.follow_sources(edit news) }
+  if monitor.group is some(id) {
+    proof tracer.has_calm_upstream(name, id)
+  }
 }
 
 fn seek_turn(
@@ -464,6 +488,9 @@ fn seek_turn(
       turns.holder(id) == (old turns).holder(id)
     }
   }
+
+  claim keeps_track(old tracer, tracer) and has_sources(monitor) == has_sources(old monitor)
+  claim identical(tracer.links, old tracer.links) and tracer.is_active == old tracer.is_active
 
   // A loop that's left ready has lost none of its wait.
   claim ready_for(monitor) is none or ready_for(monitor) == ready_for(old monitor)
@@ -547,6 +574,21 @@ spec fn Watchdog.standing(self, name: Str) -> Standing? {
     floor: monitor.gain.floor,
     noise_band: monitor.detector.noise_band,
     is_under_trial: monitor.gain.is_under_trial(),
+  }
+}
+
+spec fn Watchdog.is_led(self, name: Str) -> Bool {
+  any other, upstream in @monitors {
+    @tracer.links.is_upstream(other, name)
+      and upstream.detector.swing is not none
+      and upstream.group == @monitors.get(name)?.group
+  }
+}
+
+// The tracer knows of the loop's swing, and the loop won't wrongly think that it has no sources.
+spec fn is_tracked(name: Str, monitor: Monitor, tracer: Tracer) -> Bool {
+  if tracer.is_active and monitor.swinging_group() is some(id) {
+    tracer.is_swinging(name, id) and (has_sources(monitor) or tracer.is_clear_or_stale(name, id))
   }
 }
 

@@ -89,10 +89,18 @@ pub fn Links.new() -> Links {
 pub fn Links.feeds(self, from: Str, to: Str) -> Bool { @by_feeder.has(from, to) }
 
 // The loops that feed this one directly, in no particular order.
-pub fn Links.feeders(self, name: Str) -> List<Text> { @by_fed.of(name) }
+pub fn Links.feeders(self, name: Str) -> List<Text> {
+  claim every from: Text { result.has(from) == @feeds(from, name) }
+
+  @by_fed.of(name)
+}
 
 // The loops that this one feeds directly, in no particular order.
-pub fn Links.fed(self, name: Str) -> List<Text> { @by_feeder.of(name) }
+pub fn Links.fed(self, name: Str) -> List<Text> {
+  claim every to: Text { result.has(to) == @feeds(name, to) }
+
+  @by_feeder.of(name)
+}
 
 // Returns false, and changes nothing, if the link would close a circle.
 pub fn Links.add(edit self, from: Str, to: Str) -> Bool {

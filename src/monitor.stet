@@ -60,6 +60,11 @@ pub fn Monitor.swinging_group(self) -> GroupId? {
   if @detector.swing is none { none } else { @group }
 }
 
+// The loop had sources at its latest sample.
+pub spec fn has_sources(monitor: Monitor) -> Bool {
+  monitor.following is some(following) and not following.sources.is_empty()
+}
+
 // What any event but `lower` may say about a gain, given the monitor before and after.
 pub spec fn is_faithful(event: Event, before: Monitor, after: Monitor) -> Bool {
   match event {
@@ -139,6 +144,13 @@ pub fn Monitor.observe(
   claim if result and ready_for(self) is not none { has_lasted(self, sample.time) }
   claim if result { @detector.since_half_cycle == 0s }
   claim if is_due(old self, sample) { not is_lowered(self) }
+  claim if @detector.swing is not none {
+    if (old self).detector.swing is none {
+      result
+    } else {
+      has_sources(self) == has_sources(old self)
+    }
+  }
 
   // A loop rests after a `keep`, so the sample that ends one trial can't start the next.
   claim if (old self).gain.is_under_trial() and not @gain.is_under_trial() { @waited < 0 }

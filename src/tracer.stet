@@ -4,6 +4,8 @@
 // remembered, whether or not it swings. A change only forgets what's downstream of it, and that's
 // traced again when it's next needed. So no link is walked twice between two changes.
 
+part proofs/tracer
+
 import ./groups { GroupId }
 import ./links { Links, adds_link, isolates, removes_link }
 
@@ -16,8 +18,12 @@ type Spread { swinging: Set<Text> = Set(), traces: Traces = Map() }
 
 // Returns the traces that are missing, for this loop and those upstream of it.
 fn Spread.search(self, links: Links, name: Str) -> Traces {
+  claim @accepts(links, result)
+
   var found: Traces = Map(), pending: List<Text> = [name]
   while pending.pop() is some(next) {
+    invariant @accepts(links, found)
+
     if @traces.has(next) or found.has(next) { continue }
     feeders = links.feeders(next)
     missing = feeders.filter(feeder => not @traces.has(feeder) and not found.has(feeder))
@@ -34,8 +40,16 @@ fn Spread.search(self, links: Links, name: Str) -> Traces {
 
 // A feeder passes on its own sources. If it has none, and swings, it's a source itself.
 fn Spread.sources_through(self, feeders: [Text], found: Traces) -> List<Text> {
+  claim if result.is_empty() {
+    every feeder in feeders { @passes_nothing(feeder, found) }
+  }
+
   var sources = List<Text>()
-  for feeder in feeders {
+  for at, feeder in feeders {
+    invariant if sources.is_empty() {
+      every done in 0..at { @passes_nothing(feeders[done], found) }
+    }
+
     above = found.get(feeder) else @traces[feeder]
     if above.is_empty() and @swinging.has(feeder) { sources.push(feeder) }
     sources.extend(above)
@@ -47,14 +61,41 @@ fn Spread.sources_through(self, feeders: [Text], found: Traces) -> List<Text> {
 }
 
 fn Spread.trace(edit self, links: Links, name: Str) {
+  proved require @is_sound(links)
+  claim @is_sound(links) and identical(@swinging, old @swinging)
+  claim every other: Text {
+    if (old self).is_clear(other) { @is_clear(other) }
+  }
+
   if @traces.has(name) { return }
-  for (found, sources) in @search(links, name).into_list() { @traces[found] = sources }
+  found = @search(links, name)
+  for other, sources in found {
+    invariant every any_name: Text {
+      identical(
+        @traces.get(any_name),
+        if found.has(any_name) and not _rest.has(any_name) {
+          found.get(any_name)
+        } else {
+          (old @traces).get(any_name)
+        },
+      )
+    }
+
+    @traces[other] = sources
+  }
 }
 
 // Forgets the traces of this loop and those downstream of it, and marks those that swing as stale.
 fn Spread.forget(edit self, links: Links, name: Str, edit stale: Set<Text>) {
+  proved require @is_sound_but_for(links, [name])
+  claim @is_sound(links) and identical(@swinging, old @swinging) and not @traces.has(name)
+  claim marks_changes(old self, self, old stale, stale)
+
   var pending: List<Text> = [name]
   while pending.pop() is some(next) {
+    invariant @is_sound_but_for(links, pending), pending.has(name) or not @traces.has(name)
+    invariant marks_changes(old self, self, old stale, stale)
+
     if @traces.swap_remove(next) is none { continue }
     if @swinging.has(next) { stale.add(next) }
     pending.append(links.fed(next))
@@ -68,6 +109,12 @@ fn Spread.set_swinging(
   is_swinging: Bool,
   edit stale: Set<Text>,
 ) {
+  proved require @is_sound(links)
+  claim @is_sound(links) and marks_changes(old self, self, old stale, stale)
+  claim every other: Text {
+    @swinging.has(other) == if other == name { is_swinging } else { (old @swinging).has(other) }
+  }
+
   if is_swinging { @swinging.add(name) } else { @swinging.swap_remove(name) }
 
   // A loop that has sources passes them on either way.
@@ -85,6 +132,44 @@ pub type Tracer {
   stale: Set<Text> = Set(),
 }
   claim @is_active or every from: Text, to: Text { not @links.feeds(from, to) }
+  claim every _, spread in @by_group { spread.is_sound(@links) }
+
+pub spec fn Tracer.is_swinging(self, name: Str, group: GroupId) -> Bool {
+  @by_group.get(group) is some(spread) and spread.swinging.has(name)
+}
+
+// The loop is known to have no sources in this group.
+pub spec fn Tracer.is_clear(self, name: Str, group: GroupId) -> Bool {
+  @by_group.get(group) is some(spread) and spread.is_clear(name)
+}
+
+// A loop that thinks that it has no sources is right, or else `refresh` will tell it.
+pub spec fn Tracer.is_clear_or_stale(self, name: Str, group: GroupId) -> Bool {
+  @is_clear(name, group) or @stale.has(name)
+}
+
+pub spec fn keeps_track_of(before: Tracer, after: Tracer, name: Str, group: GroupId) -> Bool {
+  if before.is_swinging(name, group) {
+    after.is_swinging(name, group)
+      and if before.is_clear_or_stale(name, group) { after.is_clear_or_stale(name, group) }
+  }
+}
+
+pub spec fn keeps_track(before: Tracer, after: Tracer) -> Bool {
+  every name: Text, group: GroupId { keeps_track_of(before, after, name, group) }
+}
+
+pub spec fn keeps_track_of_others(before: Tracer, after: Tracer, name: Str) -> Bool {
+  every other: Text, group: GroupId { other == name or keeps_track_of(before, after, other, group) }
+}
+
+pub spec fn is_calm_upstream(tracer: Tracer, name: Str, group: GroupId) -> Bool {
+  every other: Text {
+    if tracer.links.is_upstream(other, name) {
+      other != name and tracer.is_active and not tracer.is_swinging(other, group)
+    }
+  }
+}
 
 pub fn Tracer.new() -> Tracer { Tracer {} }
 
@@ -92,7 +177,8 @@ pub fn Tracer.new() -> Tracer { Tracer {} }
 pub fn Tracer.link(edit self, from: Str, to: Str) -> Bool {
   claim result == (from != to and not (old @links).is_upstream(to, from))
   claim if not result or (old @links).feeds(from, to) { identical(self, old self) }
-  claim if result { adds_link(old @links, @links, from, to) }
+  claim if result { adds_link(old @links, @links, from, to) and @is_active }
+  claim keeps_track(old self, self)
 
   proof @links.has_no_way_back(from, to)
   if @links.feeds(from, to) { return true }
@@ -105,6 +191,7 @@ pub fn Tracer.link(edit self, from: Str, to: Str) -> Bool {
 pub fn Tracer.unlink(edit self, from: Str, to: Str) {
   claim if not (old @links).feeds(from, to) { identical(self, old self) }
   claim removes_link(old @links, @links, from, to)
+  claim keeps_track(old self, self)
 
   if not @links.feeds(from, to) { return }
   for _, edit spread in @by_group { spread.forget(@links, to, edit @stale) }
@@ -114,6 +201,7 @@ pub fn Tracer.unlink(edit self, from: Str, to: Str) {
 // Removes every link to or from a loop.
 pub fn Tracer.isolate(edit self, name: Str) {
   claim isolates(old @links, @links, name)
+  claim keeps_track(old self, self)
 
   for _, edit spread in @by_group { spread.forget(@links, name, edit @stale) }
   @links.isolate(name)
@@ -121,6 +209,13 @@ pub fn Tracer.isolate(edit self, name: Str) {
 
 // Notes which group a loop was swinging in, and which it's swinging in now.
 pub fn Tracer.move(edit self, name: Str, from: GroupId?, to: GroupId?) {
+  claim keeps_track_of_others(old self, self, name)
+  claim if not @is_active or from == to {
+    identical(self, old self)
+  } else if to is some(id) {
+    @is_swinging(name, id) and @is_clear_or_stale(name, id)
+  }
+
   if not @is_active or from == to { return }
   if from is some(id) {
     edit spread = @by_group[id]
@@ -147,6 +242,14 @@ pub fn Tracer.has_changes(self) -> Bool { not @stale.is_empty() }
 
 // Returns a swinging loop's sources, or none if they're the same as when it last asked.
 pub fn Tracer.refresh(edit self, name: Str, group: GroupId) -> List<Text>? {
+  claim keeps_track_of_others(old self, self, name)
+  claim @is_swinging(name, group) == (old self).is_swinging(name, group)
+  claim if result is some(sources) {
+    @is_clear(name, group) or not sources.is_empty()
+  } else {
+    @is_clear(name, group) == (old self).is_clear_or_stale(name, group)
+  }
+
   if not @stale.swap_remove(name) { return none }
   edit spread = @by_group[group]
   spread.trace(@links, name)
@@ -155,6 +258,8 @@ pub fn Tracer.refresh(edit self, name: Str, group: GroupId) -> List<Text>? {
 
 // Whether a loop that's swinging in this group follows another.
 pub fn Tracer.is_follower(edit self, name: Str, group: GroupId) -> Bool {
+  claim keeps_track(old self, self)
+
   if not @is_active { return false }
   edit spread = @by_group[group]
   spread.trace(@links, name)

@@ -189,3 +189,37 @@ pub proof fn Links.has_no_way_back(self, from: Str, to: Str) {
 
   if @feeds(from, to) and reaches(@by_feeder, to, from) { extends(@by_feeder, to, from, to) }
 }
+
+proof fn holds_along(ends: Ends, holds: fn(Str) -> Bool, from: Str, to: Str, steps: Int) {
+  require every a: Text, b: Text {
+    if ends.has(a, b) and holds(b) { holds(a) }
+  }
+
+  require holds(to), leads(ends, from, to, steps)
+  claim holds(from)
+  decreases steps
+
+  prove every feeder: Text {
+    if ends.has(feeder, to) and leads(ends, from, feeder, steps - 1) { holds(from) }
+  } by {
+    holds_along(ends, holds, from, feeder, steps - 1)
+  }
+}
+
+// What's true of a loop, and passes from each loop to its feeders, is true of all that's upstream.
+pub proof fn Links.holds_upstream(self, name: Str, holds: fn(Str) -> Bool) {
+  require every a: Text, b: Text {
+    if @feeds(a, b) and holds(b) { holds(a) }
+  }
+
+  require holds(name)
+  claim every from: Text {
+    if @is_upstream(from, name) { from != name and holds(from) }
+  }
+
+  prove every from: Text, steps: Steps {
+    if leads(@by_feeder, from, name, steps.count) { holds(from) }
+  } by {
+    holds_along(@by_feeder, holds, from, name, steps.count)
+  }
+}
