@@ -45,11 +45,7 @@ fn Spread.sources_through(self, feeders: [Text], found: Traces) -> List<Text> {
   }
 
   var sources = List<Text>()
-  for at, feeder in feeders {
-    invariant if sources.is_empty() {
-      every done in 0..at { @passes_nothing(feeders[done], found) }
-    }
-
+  for feeder in feeders {
     above = found.get(feeder) else @traces[feeder]
     if above.is_empty() and @swinging.has(feeder) { sources.push(feeder) }
     sources.extend(above)

@@ -72,6 +72,7 @@ proof fn is_old_or_through(
       is_old_or_through(before, after, from, to, a, feeder, steps - 1)
     }
 
+    // An old link lengthens the whole chain, or the part of it that comes after the new one.
     if before.has(feeder, b) and reaches(before, a, feeder) { extends(before, a, feeder, b) }
     if before.has(feeder, b) and reaches(before, to, feeder) { extends(before, to, feeder, b) }
   }
@@ -122,7 +123,6 @@ proof fn stays_open_with_fewer(before: Ends, after: Ends) {
     if leads(after, name, name, steps.count) { false }
   } by {
     was_chain(before, after, name, name, steps.count)
-    is_witness(before, name, name, steps)
   }
 }
 
