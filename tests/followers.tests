@@ -2,6 +2,7 @@
 
 import watchdog { Settings }
 import ../src/signals { at }
+import ./bench { Bench, Wave }
 import ./rig { Rig }
 import ./train { Train }
 
@@ -135,4 +136,13 @@ test "a source's wait after a keep frees no follower, and a follower's time coun
   expect train.trials()[4..] is [(advised, :lower(who, _, _))]
     and who == name
     and 0 <= advised - (recognized + 1200 + 120) <= 1
+}
+
+test "a link doesn't withdraw advice that's waiting to be confirmed" {
+  var bench = Bench.of([("a", Wave {}), ("c", Wave { size: 3.0 })])
+  expect bench.next_advice() == :lower("c", 4.0, 2.0)
+  bench.dog.link("a", "c")
+  expect bench.next_advice() is none and bench.status("c").sources == ["a"]
+  bench.apply("c", 2.0)
+  expect bench.next_advice() == :restore("c", 4.0, :no_better)
 }
