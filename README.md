@@ -39,7 +39,8 @@ For four simulated loops with three different causes, build the demo with `stet 
 |-|-|
 | `Watchdog.new(options)` | The `Options` may be left out. They are `gain_ratio` (0.5), `easing` (0.25) and `period_tolerance` (0.15). |
 | `watch(name, settings)`, `unwatch(name)` | Adds or removes a loop. |
-| `observe(name, sample)` | Takes a loop's next sample, and returns events: `swinging`, `stopped`, `diagnosed`, `lower`, `keep` and `restore`. |
+| `link(from, to)`, `unlink(from, to)` | Says that one loop feeds another, or takes that back. |
+| `observe(name, sample)` | Takes a loop's next sample, and returns events: `swinging`, `stopped`, `follows`, `diagnosed`, `lower`, `keep` and `restore`. |
 | `confirm(name, gain)` | Says that the controller has the gain that a `lower` or a `restore` asked for. The loop's group waits for this. |
 | `cancel(name)` | Declines or stops a trial. You must call it if the loop is put in manual. |
 | `retune(name, settings)` | Starts a loop afresh, after you've changed it by hand. |
@@ -48,10 +49,46 @@ For four simulated loops with three different causes, build the demo with `stet 
 
 Bad input fails with a `Refusal`. Keep sending samples while a loop is calm, at least three to a period, since two can both land on the crossings and hide a swing. Leave any feedforward out of `output`, or the controller will seem to be at its limits, and get up to five ever deeper cuts. The watchdog saves nothing, so store each gain that it keeps, and after a restart put the controller back to that gain before you watch it again.
 
+## Linking loops
+A swing is passed on to the loops downstream, and may be larger there. Say which loop feeds which, and the watchdog tries the source and leaves the rest alone. Without the link, this would try the dryer first:
+
+```stet
+import control/watchdog { Sample, Settings, Watchdog }
+import math { tau }
+
+fn main() {
+  loops = [("boiler", 1.0), ("dryer", 3.0)]
+  var dog = Watchdog.new()
+  for (name, _) in loops { dog.watch(name, Settings { gain: 4.0, floor: 0.1, noise_band: 0.3 }) }
+  dog.link("boiler", "dryer")
+
+  for second in 0..460 {
+    time = Moment.epoch() + 1s * second
+    for (name, size) in loops {
+      error = size * (tau * F64(second) / 60.0).sin_full_range()
+      sample = Sample { time, target: 0.0, measurement: -error, output: 4.0 * error }
+      for event in dog.observe(name, sample) { Console.print("{event}") }
+    }
+  }
+}
+```
+```text
+boiler: swinging every 60s
+dryer: swinging every 60s
+dryer: the cause looks like an outside disturbance
+dryer: the swing seems to come from boiler
+boiler: try lowering the gain from 4 to 2
+```
+A swinging loop **follows** each loop upstream that's swinging in its own group, even if those between are calm or in other groups. Its **sources** are the ones that follow none themselves. A follower gets no advice and holds up no other loop, though a trial or advice that it already has goes on. Its status gives its `sources`, and the loops that it's directly `fed_by`. A `follows` event names its sources within a period of any change.
+
+You can link and unlink watched loops at any time, but a link that would close a circle is refused, as `circular_link`. `retune` keeps a loop's links. `unwatch` removes them, and doesn't join its neighbors.
+
+**Links are trusted, so a badly tuned follower isn't tried until its sources stop or it's unlinked.** That's so even if a source is at its floor or was tried without help, and a silent source counts until `expire` ends its swing. Loops that upset each other both ways, as in a cascade or a recycle, are best left unlinked.
+
 ## How it decides
 1. It adds up the error between target crossings. A loop is **swinging** after five cycles that are about equally long, leave the noise band on both sides, and aren't dying out.
 2. Loops whose periods are within 15% form a **group**. The one that's furthest outside its noise band is tried first. But a loop gets no advice until its swing has lasted 20 periods for each gain that it has kept since it was watched or retuned. That counts from its latest `swinging` event, in its present period, and the other loops don't wait for it.
-3. A loop is **ready** when only its turn is missing: its swing calls for a trial, its floor leaves room, it has rested and done any waiting for its keeps, and no trial in its group or at a nearby period blocks it. **By the time a loop that keeps sending samples has been ready for ten periods, some loop in its group has been advised.** No loop is advised until two periods after its swing is recognized, and the others wait for a larger newcomer. But once one of them has been ready for eight periods, the largest that can be tried goes. If none has gone by eight and a half, that loop goes itself, which leaves time for a swing to pause inside its band.
+3. A loop is **ready** when only its turn is missing: its swing calls for a trial, its floor leaves room, it follows no loop, it has rested and done any waiting for its keeps, and no trial in its group or at a nearby period blocks it. **By the time a loop that keeps sending samples has been ready for ten periods, some loop in its group has been advised.** No loop is advised until two periods after its swing is recognized, and the others wait for a larger newcomer. But once one of them has been ready for eight periods, the largest that can be tried goes. If none has gone by eight and a half, that loop goes itself, which leaves time for a swing to pause inside its band.
 4. A **trial** halves the gain, or takes it to its floor. It waits three periods and measures five. The gain is kept if the swing shrank by over a quarter, beyond any fading that had already begun, is still a quarter smaller in the last period, and the mean error didn't grow. It's restored early if the error triples.
 5. A still output is **at rest** while the error is exactly 0. Once the output has moved in the trial, not counting the first sample, it's also at rest anywhere in the noise band, edge included. Any other sample with an unchanged output makes that standstill **suspect** until the output next moves. The verdict then waits, and once the standstill has lasted a period, the trial is void and the gain is restored.
 6. A trial that reaches its verdict is void, for `missing_samples`, if its feed **slowed**: its measured periods averaged fewer than three samples each, and that's under three quarters of the rate in the five cycles before the trial. So a feed that slows that much once it's calm loses its cure. One that was always that slow, as in the example, is judged as usual.
@@ -60,7 +97,7 @@ Bad input fails with a `Refusal`. Keep sending samples while a loop is calm, at 
 |-|-|
 | `tuning` | A lower gain eased the swing, even if it was restored for a larger mean error, or it changed the period. A sticking valve can look like this too. A keep doesn't explain a swing that's recognized after it. |
 | `moving_target` | The target swings with the same period. If that explains the error, there's no trial. A target that dwarfs the error can look like this at a nearby or shorter period too. |
-| `disturbance` | A lower gain didn't help, or the output isn't moving at all. The source may be another loop. |
+| `disturbance` | A lower gain didn't help, or the output isn't moving at all. The source may be another loop. A follower has this cause too, even at its floor, unless its own signals or trials show one. It loses it if it swings on without a source. |
 | `unclear` | The floor leaves too little room to find out, a lower gain made things much worse, or five trials of the swing ended `saturated`. |
 
 A trial is `saturated` if the swing didn't ease and the output worked as hard as before. The next one cuts deeper, but after five the swing isn't tried again. Void trials don't count toward the five. **A gain that's still too high at the fifth cut needs retuning by hand.** By default, that cut is to a 32nd of the gain.
@@ -83,6 +120,12 @@ These hold for every input and every order of calls, for the calls that return.
 - No loop is advised until two of its present periods have passed since its latest `swinging` event.
 - No loop is advised to lower its gain until 20 of its present periods have passed since its latest `swinging` event, for each `keep` that it has had since it was watched or retuned. Measuring the period is only tested.
 
+**Links**
+- No loop is advised to lower its gain while a loop upstream of it is swinging in its group.
+- The links never form a circle, and name only watched loops.
+- `link` refuses exactly an unknown loop, or a link that would close a circle, and `unlink` only an unknown loop. Each changes just the link that it names, and ends no trial or advice. Linking again, or unlinking loops that aren't linked, changes nothing.
+- `retune` keeps every link, and `unwatch` removes just those of its loop.
+
 **Keeping a gain**
 - A `keep` only names a gain that was advised and that you confirmed. Its trial has counted each sample since then once, left out three periods and measured at least five.
 - The measured swing is smaller, by more than `easing`, than the median of the last five cycles that were seen before your confirmation, and than its trend would have left it. The last period's swing is smaller than it was by that much too. The measured mean error is no larger. The arithmetic that gives a size, a trend, a mean error or a length of time is only tested.
@@ -104,9 +147,10 @@ These hold for every input and every order of calls, for the calls that return.
 
 ## What's only tested
 - Recognizing swings, grouping by period, the order of trials, the rest between them, the limit of five saturated trials, and naming the cause.
-- That a loop which is waiting after a keep holds up no other.
+- That a loop which is waiting after a keep, or following, holds up no other.
+- The `sources` and `fed_by` in a status, the `follows` event, and that a loop is tried once it no longer follows.
 - That a trial is ever proposed or kept, and that it's void if its target moves or a suspect standstill lasts a period.
 - That noise doesn't carry a swing out of the band. This is a matter of odds: a square wave within about 10% of the band's edge, with heavy noise or only a few samples to a cycle, can still measure outside it.
 - That no call panics. Indexes and counts are checked at run time.
 
-The tests use made-up signals, a simulated PI loop, long random runs, drawn crowds of loops that come and go, and 20,000 loops at once, but no recordings from a real plant.
+The tests use made-up signals, a simulated PI loop, long random runs, drawn crowds of loops that come and go, links that change at random, and 20,000 loops at once, with and without links, but no recordings from a real plant.

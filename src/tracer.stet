@@ -2,7 +2,7 @@
 //
 // A loop's sources come from those of its feeders, so each loop that's passed on the way is
 // remembered, whether or not it swings. A change only forgets what's downstream of it, and that's
-// traced again when it's next needed. So no link is walked twice between two changes.
+// traced again when it's next needed. So the work goes by the links, and not by the paths.
 
 part proofs/tracer
 
