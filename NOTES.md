@@ -1,7 +1,8 @@
 # Notes
 
 ## Open questions
-- **Has a trial that ended `unclear` shown a cause?** It's taken to have, so a follower keeps that `unclear`, and doesn't borrow `disturbance`. Only the `unclear` of a floor that leaves no room for a trial gives way.
+- **What if a floor doesn't fit its loop's decimals?** Rounding down would pass it, and no gain may. So cuts stop at the first gain that fits at or above the floor: 0.6, for a floor of 0.55 and one decimal.
+- **Should a deeper cut skip a gain that was just tried?** Each cut is worked out as usual and then rounded, so with a gain ratio over 0.5, two in a row can round to the same gain. It's tried again, and counts toward the five saturated trials.
 - **Who changes a gain?** SPEC.md says both "tries" and "recommends". The watchdog only recommends, and starts measuring when the caller confirms that the controller has the lower gain.
 - **Which gain?** Each loop declares one, which is meant to be the controller's overall gain.
 - **What is "really eases"?** The swing has to shrink by a quarter more than it was already fading, and still be a quarter smaller in the trial's last period. The mean error mustn't grow.
@@ -24,6 +25,8 @@
 12. No loop gets advice sooner than two periods after its swing is recognized, or before its rest is over.
 13. No loop is advised to lower its gain while a loop upstream of it is swinging in its group.
 14. The links never form a circle, and name only watched loops.
+15. Every lower gain that's advised for a loop with decimals fits them, and is above 0.
+16. A loop without decimals has nothing rounded, and no smallest step.
 
 ## Other rules
 - The noise band is a distance to either side of the target, and its edge is inside it.
@@ -31,6 +34,11 @@
 - A swing is outside the noise band if each of its last ten half cycles either averages outside it, or stays outside for over a quarter of its length without a break. Each also has to accumulate more error than a sine that just fills the band.
 - A swing has stopped when its cycles become uneven, or after one and a half periods without a crossing.
 - A sample's values have to be within 1e100 of 0, so that their squares can be summed. Each loop's times have to rise. After a clock is set back, `retune` starts the loop afresh.
+- A loop's own gain needn't fit its decimals, and is restored exactly even so. At or below the smallest step, it has no room for a trial.
+- Nor is there room if a cut is so slight that it counts as fitting at the gain that the loop already has.
+- The millionth of a step never takes a gain below its floor. With one decimal, a floor of 0.30000001 stops cuts at 0.4.
+- With decimals, the lowest gain that can be advised stands for the floor when a cause is named. A `saturated` trial there is the swing's last, and a failed cut that it stopped less than halfway is `unclear`.
+- Settings with a bad noise band or gain are refused for that, even if their decimals are bad too.
 - A loop has to be ready for two cycles before it's advised, so that the rest of its group can become ready too. They come after any rest, any wait after a keep, and any time as a follower.
 - A loop is still ready while its error pauses inside the band, until its swing counts as stopped.
 - The two periods and the ten are a loop's own present period, by its own clock. It keeps its time spent ready if it changes groups, but not across a gap in its samples of over one and a half periods.
@@ -55,3 +63,4 @@
 - A loop only notices its sources at its own samples. A change that's undone between two of them brings no event, and doesn't start its two cycles again. Its status is right all the while, and as a follower it holds up no other loop.
 - Sources are named half a period after they change, as they are by then, so that loops which start or stop together bring one event.
 - A follower borrows `disturbance` from its first sample as one, even under trial. It loses that half a period after its last source, but keeps it if its own swing has stopped by then.
+- A follower whose own trial ended `unclear` keeps that cause. Only the `unclear` of having no room for a trial gives way to `disturbance`.
