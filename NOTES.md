@@ -38,7 +38,7 @@
 - Nor is there room if a cut is so slight that it counts as fitting at the gain that the loop already has.
 - The millionth of a step never takes a gain below its floor. With one decimal, a floor of 0.30000001 stops cuts at 0.4.
 - With decimals, the lowest gain that can be advised stands for the floor when a cause is named. A `saturated` trial there is the swing's last, and a failed cut that it stopped less than halfway is `unclear`.
-- Settings with a bad noise band or gain are refused for that, even if their decimals are bad too.
+- Settings that are bad in several ways are refused for their noise band first, then their decimals, and then their gain.
 - A loop has to be ready for two cycles before it's advised, so that the rest of its group can become ready too. They come after any rest, any wait after a keep, and any time as a follower.
 - A loop is still ready while its error pauses inside the band, until its swing counts as stopped.
 - The two periods and the ten are a loop's own present period, by its own clock. It keeps its time spent ready if it changes groups, but not across a gap in its samples of over one and a half periods.

@@ -6,6 +6,7 @@
 
 pub module
 
+import ./src/decimals { Decimals }
 import ./src/diagnosis
 import ./src/events
 import ./src/gain { Gain }
@@ -41,6 +42,8 @@ pub data Settings {
   floor: F64,  // To watch a loop without ever trying it, make this the same as `gain`.
   // How far the measurement may be from its target, to either side, and still count as noise.
   noise_band: F64,
+  // How many decimals the controller takes, from 0 to 6. Lower gains are rounded down to fit.
+  decimals: Int? = none,
 }
 
 // Why a call was refused. A refused call changes nothing.
@@ -54,6 +57,7 @@ pub type Refusal =
   | not_recommended
   | under_trial
   | circular_link
+  | bad_decimals
 
 Refusal is Shown {
   fn text(self) -> Text {
@@ -67,6 +71,7 @@ Refusal is Shown {
       :not_recommended => "that isn't the gain that was recommended"
       :under_trial => "the loop is under trial, so its gain has to be kept or restored first"
       :circular_link => "a loop can't feed itself, directly or through other loops"
+      :bad_decimals => "the decimals must be from 0 to 6, or left out"
     }
   }
 }
@@ -163,7 +168,8 @@ pub fn Watchdog.retune(edit self, name: Str, settings: Settings) fails Refusal {
 
 fn new_monitor(name: Str, settings: Settings) -> Monitor fails Refusal {
   if not (settings.noise_band.is_finite() and settings.noise_band >= 0.0) { fail :bad_noise_band }
-  gain = Gain.of(settings.gain, settings.floor) else fail :bad_gain
+  decimals = settings.decimals.map(count => Decimals.of(count) else fail Refusal.bad_decimals)
+  gain = Gain.of(settings.gain, settings.floor, decimals) else fail :bad_gain
   Monitor.new(name, gain, settings.noise_band)
 }
 
@@ -618,6 +624,7 @@ spec fn is_measurable(sample: Sample) -> Bool {
 spec fn is_valid(settings: Settings) -> Bool {
   0.0 <= settings.floor <= settings.gain < F64.infinity()
     and 0.0 <= settings.noise_band < F64.infinity()
+    and settings.decimals is none | some(0..=6)
 }
 
 spec fn starts_from(standing: Standing?, settings: Settings) -> Bool {

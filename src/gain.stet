@@ -1,6 +1,7 @@
 // A loop's gain, and the stages of a trial. Nothing outside this module can change a gain.
 
 import ./crossings { HalfCycle }
+import ./decimals { Decimals, round_down, round_up, smallest_step }
 import ./options { Options }
 import ./swing { Swing }
 import ./tally { Interval }
@@ -15,6 +16,7 @@ pub type Stage =
 
 pub type Gain {
   pub readonly floor: F64,
+  pub readonly decimals: Decimals?,
   // A trial doesn't touch this unless it succeeds, so restoring a gain takes no arithmetic.
   pub readonly kept: F64,
   pub readonly keeps: Int = 0,  // How many lower gains have been kept.
@@ -24,8 +26,12 @@ pub type Gain {
   claim if @on_trial() is some(lower) { @floor <= lower < @kept }
 
 // Returns none unless both are finite, and 0 <= floor <= value.
-pub fn Gain.of(value: F64, floor: F64) -> Gain? {
-  if value.is_finite() and 0.0 <= floor <= value { Gain { floor, kept: value } } else { none }
+pub fn Gain.of(value: F64, floor: F64, decimals: Decimals? = none) -> Gain? {
+  if value.is_finite() and 0.0 <= floor <= value {
+    Gain { floor, decimals, kept: value }
+  } else {
+    none
+  }
 }
 
 // The lower gain, from when it's proposed until it's kept or the caller has undone it.
@@ -46,10 +52,19 @@ pub fn Gain.recommended(self) -> F64 {
   }
 }
 
+// Where cuts stop. With decimals, that's the first gain that fits, is above 0 and isn't below the
+// floor.
+pub fn Gain.lowest(self) -> F64 {
+  decimals = @decimals else return @floor
+  max(round_up(@floor, decimals), smallest_step(decimals))
+}
+
 // Returns the gain that a cut would lead to, or none if there's no room for one.
 pub fn Gain.after_cut(self, ratio: F64) -> F64? {
-  wanted = @kept * ratio
-  lower = if wanted > @floor { wanted } else { @floor }
+  exact = @kept * ratio
+  wanted = if @decimals is some(decimals) { round_down(exact, decimals) } else { exact }
+  lowest = @lowest()
+  lower = if wanted > lowest { wanted } else { lowest }
   if lower < @kept { lower } else { none }
 }
 
@@ -82,7 +97,7 @@ pub fn Gain.follow(edit self, interval: Interval, half: HalfCycle?, options: Opt
   lower = gain
   verdict = try trial.follow(interval, half, options)
   match verdict {
-    :keep => self = Gain { floor: @floor, kept: lower, keeps: @keeps + 1 }
+    :keep => self = Gain { floor: @floor, decimals: @decimals, kept: lower, keeps: @keeps + 1 }
     :restore(_) => @stage = :restoring(lower)
   }
 
