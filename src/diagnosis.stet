@@ -1,5 +1,6 @@
 // Works out why a loop is swinging, from its signals and from what its trials have shown.
 
+import ./gain { Gain }
 import ./options { Options }
 import ./swing { Swing }
 import ./trial { Verdict }
@@ -18,7 +19,7 @@ pub type Cause =
 pub type Evidence =
   | shows(Cause)
   | pending  // Nothing yet, but a trial might.
-  | no_room  // Nothing, and the floor leaves no room for a trial.
+  | no_room  // Nothing, and the gain has no room for one.
 
 pub fn Evidence.cause(self, is_follower: Bool) -> Cause? {
   match self {
@@ -108,8 +109,7 @@ pub fn Diagnosis.next_gain_ratio(self, options: Options) -> F64 {
 
 pub fn Diagnosis.note_trial(edit self, before: Swing) { @tried = before }
 
-// `floor_ratio` is the floor, as a share of the gain before the trial.
-pub fn Diagnosis.learn(edit self, verdict: Verdict, floor_ratio: F64, options: Options) {
+pub fn Diagnosis.learn(edit self, verdict: Verdict, gain: Gain, options: Options) {
   :restore(reason) = verdict else {
     @finding = :helped
     @has_repeated = false
@@ -125,15 +125,15 @@ pub fn Diagnosis.learn(edit self, verdict: Verdict, floor_ratio: F64, options: O
   if reason is :saturated { @saturated_trials += 1 }
   ratio = @next_gain_ratio(options)
   @finding = match reason {
-    // If the floor stopped the cut less than halfway, too little was tried to rule tuning out.
-    :no_better | :uneven if floor_ratio > (1.0 + ratio) / 2.0 => :closed(:unclear)
+    // If the cut was stopped less than halfway, too little was tried to rule tuning out.
+    :no_better | :uneven if gain.lowest() / gain.kept > (1.0 + ratio) / 2.0 => :closed(:unclear)
     :no_better | :uneven =>
       :closed(outside_cause(@tried else panic("a trial is noted as it begins")))
     // An outside disturbance keeps its own period, whatever the gain.
     :period_shifted => :closed(:tuning)
     :off_target => :closed(:tuning)  // The swing did ease, though not at a price worth paying.
     // A gain that's far too high still drives the output from limit to limit after one cut.
-    :saturated if floor_ratio < ratio and @saturated_trials < most_saturated_trials =>
+    :saturated if gain.has_room_below(ratio) and @saturated_trials < most_saturated_trials =>
       :cut_deeper(ratio * options.gain_ratio)
     :saturated | :worse => :closed(:unclear)
     :target_moved | :output_idle | :missing_samples | :withdrawn | :canceled => return

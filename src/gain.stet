@@ -68,6 +68,14 @@ pub fn Gain.after_cut(self, ratio: F64) -> F64? {
   if lower < @kept { lower } else { none }
 }
 
+// Whether a deeper cut than this one could reach a lower gain.
+pub fn Gain.has_room_below(self, ratio: F64) -> Bool {
+  if @decimals is none { return @floor / @kept < ratio }
+
+  // Rounding may take a cut all the way down, though its ratio alone wouldn't.
+  @after_cut(ratio) is some(lower) and lower > @lowest()
+}
+
 // Returns the lower gain, or none if there's no room or a trial is already on.
 pub fn Gain.propose(edit self, ratio: F64) -> F64? {
   if @is_under_trial() { return none }

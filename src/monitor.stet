@@ -165,7 +165,7 @@ pub fn Monitor.observe(
   if half is not none { @review(interval, options) }
   if @gain.follow(interval, half, options) is some(verdict) {
     @conclude(verdict, edit events)
-    @diagnosis.learn(verdict, @gain.floor / @gain.kept, options)
+    @diagnosis.learn(verdict, @gain, options)
     if verdict is :keep and @detector.swing is some(remnant) { @diagnosis.note_remnant(remnant) }
     @evidence = @diagnosis.trial_evidence()
     @report(edit events)

@@ -1,6 +1,6 @@
 // Loops whose controllers only take a few decimals.
 
-import watchdog { Event, Options, Settings, Watchdog }
+import watchdog { Cause, Event, Options, Settings, Watchdog }
 import ../src/signals { with_error }
 import ./rig { Rig, swing_if }
 
@@ -129,4 +129,58 @@ test "retuning takes the new settings' decimals, or none" {
   )
   rig.dog.retune("x", retuned)
   expect first_advice(rig) == lower
+}
+
+// Four hours of an output that ignores the gain.
+fn saturate(edit rig: Rig) { run(edit rig, 0, 4 * hour, fixed_gain: 2.5) }
+
+test "a saturated trial at the smallest step is the swing's last" {
+  var rig = watching(2.5, floor: 0.0, decimals: 1)
+  saturate(edit rig)
+  trials = [1.2, 0.6, 0.3, 0.1].flat_map(to => [
+    Event.lower("x", 2.5, to),
+    Event.restore("x", 2.5, :saturated),
+  ])
+  news = rig.news()
+  expect news.map(((_, event)) => event) == trials + [Event.diagnosed("x", :unclear)]
+  expect news[7].0 == 4264 and news[8].0 == 4264
+}
+
+test "so is one that rounding took as low as its floor allows" {
+  var rig = watching(1.1, floor: each(0.5, 0.45), decimals: 1)
+  saturate(edit rig)
+  expect advised(rig) == [0.5]
+  expect rig.news().last() == (934, :diagnosed("x", :unclear))
+}
+
+test "deeper cuts are worked out from the restored gain, and still end with the fifth" {
+  var rig = watching(0.5, floor: 0.0, decimals: 1, gain_ratio: 0.9)
+  saturate(edit rig)
+  expect advised(rig) == [0.4, 0.4, 0.3, 0.3, 0.2] and rig.status("x").cause == :unclear
+}
+
+test "a cut that the decimals stopped less than halfway doesn't rule tuning out" {
+  (gain, floor, lower, cause) = each(
+    (0.7, 0.51, 0.6, Cause.unclear),
+    (0.12, 0.0, 0.1, Cause.unclear),
+    (0.15, 0.0, 0.1, Cause.disturbance),
+  )
+  var rig = watching(gain, floor, decimals: 1)
+  run(edit rig, 0, hour)
+  expect rig.news() == [
+    (454, :lower("x", gain, lower)),
+    (934, :restore("x", gain, :no_better)),
+    (934, :diagnosed("x", cause)),
+  ]
+}
+
+test "a follower at the smallest step borrows a cause, as one at its floor does" {
+  var rig = Rig.of(["source"])
+  rig.dog.watch("x", settings(0.1, floor: 0.0, decimals: 1))
+  rig.dog.link("source", "x")
+  for second in 0..500 {
+    for name in ["source", "x"] { rig.feed(name, second, swing_if(true, second)) }
+  }
+
+  expect rig.status("x").cause == :disturbance
 }
