@@ -6,7 +6,7 @@
 
 pub module
 
-import ./src/decimals { Decimals }
+import ./src/decimals { Decimals, is_usable }
 import ./src/diagnosis
 import ./src/events
 import ./src/gain { Gain }
@@ -569,8 +569,15 @@ pub fn Watchdog.groups(self) -> List<Group> {
 
 // The claims above are written in these terms.
 
-// The part of a loop's status that's about its gain. Unlike `status`, it needs no search.
-spec data Standing { gain: F64, kept_gain: F64, floor: F64, noise_band: F64, is_under_trial: Bool }
+// How a loop's gain stands, and its limits. Unlike `status`, it needs no search.
+spec data Standing {
+  gain: F64,
+  kept_gain: F64,
+  floor: F64,
+  noise_band: F64,
+  decimals: Decimals?,
+  is_under_trial: Bool,
+}
 
 spec fn Watchdog.standing(self, name: Str) -> Standing? {
   monitor = try @monitors.get(name)
@@ -579,6 +586,7 @@ spec fn Watchdog.standing(self, name: Str) -> Standing? {
     kept_gain: monitor.gain.kept,
     floor: monitor.gain.floor,
     noise_band: monitor.detector.noise_band,
+    decimals: monitor.gain.decimals,
     is_under_trial: monitor.gain.is_under_trial(),
   }
 }
@@ -631,6 +639,7 @@ spec fn starts_from(standing: Standing?, settings: Settings) -> Bool {
   standing is some(now)
     and identical(now.kept_gain, settings.gain)
     and identical((now.floor, now.noise_band), (settings.floor, settings.noise_band))
+    and now.decimals == settings.decimals
     and not now.is_under_trial
 }
 
@@ -640,6 +649,7 @@ spec fn keeps_gain(before: Standing?, after: Standing?) -> Bool {
   after is some(now)
     and identical(now.kept_gain, was.kept_gain)
     and identical((now.floor, now.noise_band), (was.floor, was.noise_band))
+    and now.decimals == was.decimals
     and (was.is_under_trial or not now.is_under_trial)
 }
 
@@ -651,6 +661,7 @@ spec fn restores_exactly(event: Event, before: Watchdog) -> Bool {
 spec fn is_fair_step(name: Str, before: Standing, after: Standing, news: [Event]) -> Bool {
   is_kept = any event in news { event is :keep(_, _) }
   identical((after.floor, after.noise_band), (before.floor, before.noise_band))
+    and after.decimals == before.decimals
     and (is_kept or identical(after.kept_gain, before.kept_gain))
     and (is_kept or after.is_under_trial or not before.is_under_trial)
     and every event in news {
@@ -659,6 +670,7 @@ spec fn is_fair_step(name: Str, before: Standing, after: Standing, news: [Event]
           and after.is_under_trial
           and identical(from, after.kept_gain)
           and after.floor <= to < from
+          and is_usable(to, after.decimals)
         :keep(who, gain) => who == name and identical(gain, after.kept_gain)
         :restore(who, to, _) => who == name and identical(to, before.kept_gain)
         :swinging(_, _) | :stopped(_) | :follows(_, _) | :diagnosed(_, _) => true

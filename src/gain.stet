@@ -1,7 +1,7 @@
 // A loop's gain, and the stages of a trial. Nothing outside this module can change a gain.
 
 import ./crossings { HalfCycle }
-import ./decimals { Decimals, round_down, round_up, smallest_step }
+import ./decimals { Decimals, is_usable, round_down, round_up, smallest_step }
 import ./options { Options }
 import ./swing { Swing }
 import ./tally { Interval }
@@ -24,6 +24,7 @@ pub type Gain {
 }
   claim @floor <= @kept
   claim if @on_trial() is some(lower) { @floor <= lower < @kept }
+  claim if @on_trial() is some(lower) { is_usable(lower, @decimals) }
 
 // Returns none unless both are finite, and 0 <= floor <= value.
 pub fn Gain.of(value: F64, floor: F64, decimals: Decimals? = none) -> Gain? {
@@ -55,12 +56,22 @@ pub fn Gain.recommended(self) -> F64 {
 // Where cuts stop. With decimals, that's the first gain that fits, is above 0 and isn't below the
 // floor.
 pub fn Gain.lowest(self) -> F64 {
+  claim result >= @floor and is_usable(result, @decimals)
+
   decimals = @decimals else return @floor
   max(round_up(@floor, decimals), smallest_step(decimals))
 }
 
 // Returns the gain that a cut would lead to, or none if there's no room for one.
 pub fn Gain.after_cut(self, ratio: F64) -> F64? {
+  claim if result is some(cut) { @floor <= cut < @kept and is_usable(cut, @decimals) }
+
+  // Without decimals, nothing is rounded, and only the floor stops a cut.
+  spec plain = if @kept * ratio > @floor { @kept * ratio } else { @floor }
+  claim if @decimals is none {
+    identical(result, if plain < @kept { some(plain) } else { none })
+  }
+
   exact = @kept * ratio
   wanted = if @decimals is some(decimals) { round_down(exact, decimals) } else { exact }
   lowest = @lowest()
@@ -93,7 +104,7 @@ pub fn Gain.begin_trial(edit self, before: Swing, noise_band: F64) {
 
 // Passes an interval to the running trial, if there is one, and acts on its verdict.
 pub fn Gain.follow(edit self, interval: Interval, half: HalfCycle?, options: Options) -> Verdict? {
-  claim identical(@floor, old @floor)
+  claim identical(@floor, old @floor) and @decimals == old @decimals
   claim if result is not none { (old self).stage is :trying(_, _) }
   claim if result == :keep {
     identical(some(@kept), (old self).on_trial()) and not @is_under_trial()

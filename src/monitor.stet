@@ -78,6 +78,7 @@ pub spec fn is_faithful(event: Event, before: Monitor, after: Monitor) -> Bool {
 pub spec fn has_same_settings(a: Monitor, b: Monitor) -> Bool {
   a.name == b.name
     and identical(a.gain.floor, b.gain.floor)
+    and a.gain.decimals == b.gain.decimals
     and identical(a.detector.noise_band, b.detector.noise_band)
 }
 
