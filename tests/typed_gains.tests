@@ -1,5 +1,6 @@
 // Loops whose controllers only take a few decimals.
 
+import random
 import watchdog { Cause, Event, Options, Settings, Watchdog }
 import ../src/signals { with_error }
 import ./rig { Rig, swing_if }
@@ -184,3 +185,35 @@ test "a follower at the smallest step borrows a cause, as one at its floor does"
 
   expect rig.status("x").cause == :disturbance
 }
+
+// The trials of a saturated loop, worked out exactly. The gains are in tenths of a step.
+fn plain_cuts(gain: Int, floor: Int, ratio_tenths: Int) -> List<Int> {
+  lowest = max(floor.round_up(10), 10)
+  var cuts = List<Int>()
+  for depth in 1..=5 {
+    cut = gain * ratio_tenths.pow(depth) / 10.pow(depth)
+    cuts.push(max(cut - cut % 10, lowest))
+    if cuts.last() == lowest { break }
+  }
+
+  cuts.filter(cut => cut < gain)
+}
+
+test "drawn settings get the cuts that whole numbers give" {
+  var rng = random.new(each(0..300))
+  (decimals, ratio_tenths) = (rng.below(7), 1 + rng.below(9))
+  gain = rng.below(30) * 10 + if rng.chance(0.5) { rng.below(10) } else { 0 }
+  floor = if rng.chance(0.5) { rng.below(gain + 1) } else { 0 }
+  var rig = watching(
+    from_tenths(gain, decimals),
+    from_tenths(floor, decimals),
+    decimals,
+    from_tenths(ratio_tenths, 0),
+  )
+  saturate(edit rig)
+  expect advised(rig)
+    == plain_cuts(gain, floor, ratio_tenths).map(cut => from_tenths(cut, decimals))
+  expect rig.status("x").cause == :unclear
+}
+
+fn from_tenths(tenths: Int, decimals: Int) -> F64 { F64.from_decimal(tenths, -decimals - 1) }
