@@ -49,6 +49,13 @@ For four simulated loops with three different causes, build the demo with `stet 
 
 Bad input fails with a `Refusal`. Keep sending samples while a loop is calm, at least three to a period, since two can both land on the crossings and hide a swing. Leave any feedforward out of `output`, or the controller will seem to be at its limits, and get up to five ever deeper cuts. The watchdog saves nothing, so store each gain that it keeps, and after a restart put the controller back to that gain before you watch it again.
 
+## Gains that you can type
+If a controller only takes a few decimals, give them in its loop's settings, as in `Settings { gain: 1.25, floor: 0.1, noise_band: 0.3, decimals: 2 }`. That loop is advised to try 0.62, and not 0.625. Decimals run from 0 to 6, and any other number is refused, as `bad_decimals`. If you leave them out, nothing is rounded. `retune` takes the new settings' decimals, so give them again.
+
+Each lower gain is worked out as usual and rounded down, but one within a millionth of a step of fitting counts as fitting. The result is exactly the number that you'd get by typing it. It's the gain to confirm, and once it's kept, later cuts start from it. The gain that you began with is never rounded.
+
+Cuts stop at the smallest step, such as 0.1 for one decimal, since 0 would switch the controller off. **A floor that doesn't fit stops them at the next gain up,** such as 0.6 for a floor of 0.55. Wherever they stop acts as the floor does below: a loop there has no room for a trial, and a `saturated` trial there is the swing's last, with the cause `unclear`.
+
 ## Linking loops
 A swing is passed on to the loops downstream, and may be larger there. Say which loop feeds which, and the watchdog tries the source and leaves the rest alone. Without the link, this would try the dryer first:
 
@@ -89,7 +96,7 @@ You can link and unlink watched loops at any time, but a link that would close a
 1. It adds up the error between target crossings. A loop is **swinging** after five cycles that are about equally long, leave the noise band on both sides, and aren't dying out.
 2. Loops whose periods are within 15% form a **group**. The one that's furthest outside its noise band is tried first. But a loop gets no advice until its swing has lasted 20 periods for each gain that it has kept since it was watched or retuned. That counts from its latest `swinging` event, in its present period, and the other loops don't wait for it.
 3. A loop is **ready** when only its turn is missing: its swing calls for a trial, its floor leaves room, it follows no loop, it has rested and done any waiting for its keeps, and no trial in its group or at a nearby period blocks it. **By the time a loop that keeps sending samples has been ready for ten periods, some loop in its group has been advised.** No loop is advised until two periods after its swing is recognized, and the others wait for a larger newcomer. But once one of them has been ready for eight periods, the largest that can be tried goes. If none has gone by eight and a half, that loop goes itself, which leaves time for a swing to pause inside its band.
-4. A **trial** halves the gain, or takes it to its floor. It waits three periods and measures five. The gain is kept if the swing shrank by over a quarter, beyond any fading that had already begun, is still a quarter smaller in the last period, and the mean error didn't grow. It's restored early if the error triples.
+4. A **trial** halves the gain, or takes it to its floor, and rounds it to any decimals. It waits three periods and measures five. The gain is kept if the swing shrank by over a quarter, beyond any fading that had already begun, is still a quarter smaller in the last period, and the mean error didn't grow. It's restored early if the error triples.
 5. A still output is **at rest** while the error is exactly 0. Once the output has moved in the trial, not counting the first sample, it's also at rest anywhere in the noise band, edge included. Any other sample with an unchanged output makes that standstill **suspect** until the output next moves. The verdict then waits, and once the standstill has lasted a period, the trial is void and the gain is restored.
 6. A trial that reaches its verdict is void, for `missing_samples`, if its feed **slowed**: its measured periods averaged fewer than three samples each, and that's under three quarters of the rate in the five cycles before the trial. So a feed that slows that much once it's calm loses its cure. One that was always that slow, as in the example, is judged as usual.
 
@@ -98,9 +105,9 @@ You can link and unlink watched loops at any time, but a link that would close a
 | `tuning` | A lower gain eased the swing, even if it was restored for a larger mean error, or it changed the period. A sticking valve can look like this too. A keep doesn't explain a swing that's recognized after it. |
 | `moving_target` | The target swings with the same period. If that explains the error, there's no trial. A target that dwarfs the error can look like this at a nearby or shorter period too. |
 | `disturbance` | A lower gain didn't help, or the output isn't moving at all. The source may be another loop. A follower has this cause too, even at its floor, unless its own signals or trials show one. It loses it if it swings on without a source. |
-| `unclear` | The floor leaves too little room to find out, a lower gain made things much worse, or five trials of the swing ended `saturated`. |
+| `unclear` | The floor or the smallest step leaves too little room to find out, a lower gain made things much worse, or five trials of the swing ended `saturated`. |
 
-A trial is `saturated` if the swing didn't ease and the output worked as hard as before. The next one cuts deeper, but after five the swing isn't tried again. Void trials don't count toward the five. **A gain that's still too high at the fifth cut needs retuning by hand.** By default, that cut is to a 32nd of the gain.
+A trial is `saturated` if the swing didn't ease and the output worked as hard as before. The next one cuts deeper, unless it rounds to the same gain, but after five the swing isn't tried again. Void trials don't count toward the five. **A gain that's still too high at the fifth cut needs retuning by hand.** By default, that cut is to a 32nd of the gain.
 
 If a disturbance, or a target's swing, happens to end during a trial or just before it, the lower gain gets the credit. A kept gain is never raised, so the first burst of a disturbance may cost one cut. Longer bursts may cost more, up to about one for each further 20 cycles, so choose a floor that you can run at. The price of that limit is that a real second fault waits longer for its cure: 20 periods after one keep, 40 after two, and so on. Calm doesn't clear the count of keeps, but `retune` does.
 
@@ -126,6 +133,10 @@ These hold for every input and every order of calls, for the calls that return.
 - `link` refuses exactly an unknown loop, or a link that would close a circle, and `unlink` only an unknown loop. Each changes just the link that it names, and ends no trial or advice. Linking again, or unlinking loops that aren't linked, changes nothing.
 - `retune` keeps every link, and `unwatch` removes just those of its loop.
 
+**Decimals**
+- Every lower gain that's advised for a loop with decimals fits them, and is above 0. To fit is to be the float nearest to a whole number of steps. A gain of 9e15 steps or more is taken to fit, since floats that large have no finer digits.
+- A loop has the decimals that it was watched with, and only `retune` changes them. Both calls refuse any outside 0 to 6.
+
 **Keeping a gain**
 - A `keep` only names a gain that was advised and that you confirmed. Its trial has counted each sample since then once, left out three periods and measured at least five.
 - The measured swing is smaller, by more than `easing`, than the median of the last five cycles that were seen before your confirmation, and than its trend would have left it. The last period's swing is smaller than it was by that much too. The measured mean error is no larger. The arithmetic that gives a size, a trend, a mean error or a length of time is only tested.
@@ -147,6 +158,7 @@ These hold for every input and every order of calls, for the calls that return.
 
 ## What's only tested
 - Recognizing swings, grouping by period, the order of trials, the rest between them, the limit of five saturated trials, and naming the cause.
+- That rounding picks the right step, that trials end at the smallest one, and that loops without decimals get the same answers as they always did.
 - That a loop which is waiting after a keep, or following, holds up no other.
 - The `sources` and `fed_by` in a status, the `follows` event, and that a loop is tried once it no longer follows.
 - That a trial is ever proposed or kept, and that it's void if its target moves or a suspect standstill lasts a period.
