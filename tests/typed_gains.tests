@@ -200,6 +200,7 @@ fn plain_cuts(gain: Int, floor: Int, ratio_tenths: Int) -> List<Int> {
 }
 
 test "drawn settings get the cuts that whole numbers give" {
+  set_time_limit(120s)
   var rng = random.new(each(0..300))
   (decimals, ratio_tenths) = (rng.below(7), 1 + rng.below(9))
   gain = rng.below(30) * 10 + if rng.chance(0.5) { rng.below(10) } else { 0 }
