@@ -116,22 +116,24 @@ The lower gain also gets the credit if the feed freezes inside the noise band, s
 Samples can't tell a rest from manual, so a loop that goes to manual and stays inside its noise band may earn a `keep`. **You must `cancel` the trial when a loop goes to manual.** And a deadband that's wider than the noise band can void trials, since the output then stands still outside the band.
 
 ## What's proved
-These hold for every input and every order of calls, for the calls that return.
+These hold for every input and every order of calls, for the calls that return. They share two limits, and [REVIEWS.md](REVIEWS.md) has a bug in each:
+- They go by the periods and groups that the watchdog finds, and finding those is only tested. A swing that crosses its target only briefly can get five times its real period, and so the wrong group.
+- "Inside the band" goes by `target - measurement` in floating point. So a reading on the very edge can count as outside, as 20.1 does with a target of 20 and a band of 0.1. Set the band a little wider than the readings that it should cover.
 
 **The noise band**
 - A sample inside it never starts a trial or brings advice to lower a gain.
 - Advice is only given, and only waits for your confirmation, while each of the loop's last ten half cycles measured outside the band, on average or for over a quarter of its length without a break. Cutting the stream into half cycles, and measuring those, are only tested.
 
 **When advice comes**
-- No call leaves a loop that has been ready for over ten of its present periods, as of its latest sample. While it stays ready, only a gap in its samples of over one and a half periods starts that count again. Deciding when a loop is ready is only tested.
+- No loop stays ready for over ten of its present periods, counted up to its latest sample. A gap in its samples of over one and a half periods may start that count again. Deciding when a loop is ready is only tested.
 - No loop is advised until two of its present periods have passed since its latest `swinging` event.
-- No loop is advised to lower its gain until 20 of its present periods have passed since its latest `swinging` event, for each `keep` that it has had since it was watched or retuned. Measuring the period is only tested.
+- No loop is advised to lower its gain until 20 of its present periods have passed since its latest `swinging` event, for each `keep` that it has had since it was watched or retuned.
 
 **Links**
 - No loop is advised to lower its gain while a loop upstream of it is swinging in its group.
 - The links never form a circle, and name only watched loops.
 - `link` refuses exactly an unknown loop, or a link that would close a circle, and `unlink` only an unknown loop. Each changes just the link that it names, and ends no trial or advice. Linking again, or unlinking loops that aren't linked, changes nothing.
-- `retune` keeps every link, and `unwatch` removes just those of its loop.
+- `retune` keeps every link, and `unwatch` removes just those of its loop. That the remaining calls, such as `observe`, leave the links alone is only tested.
 
 **Decimals**
 - Every lower gain that's advised for a loop with decimals fits them, and is above 0. To fit is to be the float nearest to a whole number of steps. A gain of 9e15 steps or more is taken to fit, since floats that large have no finer digits.
@@ -139,7 +141,7 @@ These hold for every input and every order of calls, for the calls that return.
 
 **Keeping a gain**
 - A `keep` only names a gain that was advised and that you confirmed. Its trial has counted each sample since then once, left out three periods and measured at least five.
-- The measured swing is smaller, by more than `easing`, than the median of the last five cycles that were seen before your confirmation, and than its trend would have left it. The last period's swing is smaller than it was by that much too. The measured mean error is no larger. The arithmetic that gives a size, a trend, a mean error or a length of time is only tested.
+- The measured swing is smaller than the old one by more than `easing`, both over the measured periods and in the last of them. Over those periods, it also beats by that much what the old swing's trend would have left, and the mean error is no larger. The old swing is the median of the five cycles before your confirmation. Working out a size, a trend, a mean error or a length of time is only tested.
 - A gain is never kept during a suspect standstill, whichever of its samples made it suspect.
 - A gain is never kept on a feed that slowed. Working out the two rates is only tested.
 
@@ -147,7 +149,7 @@ These hold for every input and every order of calls, for the calls that return.
 - Every `restore` names exactly the gain from before the trial. That gain only changes with a `keep` event or a `retune`.
 - A trial whose swing shrank by enough is never judged `no_better`, `period_shifted` or `saturated`. Passing that reason on to you is only tested.
 - No trial ends without a `keep` or a `restore`, unless you retune the loop.
-- A running trial gets one or the other as soon as it has measured five periods and isn't in a suspect standstill, or a sample comes after a gap of over three quarters of a period.
+- A running trial gets a `keep` or a `restore` as soon as it has measured five periods and isn't in a suspect standstill. It also gets one if a sample comes after a gap of over three quarters of a period.
 - `observe` only voids a trial for a still output during a suspect standstill. So it never does if the output moved after the trial's first sample, and the error has been inside the band throughout the standstill. Timing a standstill is only tested.
 - `cancel` returns a `restore` for any trial that's advised or running. `expire` does for each such loop that has been silent for over three quarters of a period, and for no other.
 
