@@ -36,3 +36,73 @@ These follow README.md or NOTES.md, but each was seen and could hurt. The band i
 - 1,500 random runs of six loops with decimals, which link, unlink, retune, unwatch, cancel, confirm late and go silent. They had swings from 1e-160 to 1e99, samples from a microsecond to a day apart, and extreme options. Nothing panicked, and all 40,155 pieces of advice could be typed, respected the floor and went to no follower.
 - A linked pair whose period is on the edge of another group of up to 20 loops, in 160 runs. The follower was never advised.
 - 20,000 loops as a hub, a fan-in, a train and a ladder linked in random order, and 4,000 with hundreds of sources to a follower. The slowest part was 8 s to link the ladder.
+
+## 2027-01-08, at 9824999
+Seven more bugs. The review above looked at decimals, links and the band's edge. This one looked at sticking valves, targets and loads that drift, errors that grow in a trial, coarse sensors and neighboring groups. The code is the same, so its two bugs stand too.
+
+Unless a case says otherwise, it has the default options, gain 4, floor 0.1, a band of 0.3, a target of 0, a sample each second from 0 s, and an output of gain × error. Advice is applied and confirmed at once. "The sine" is sin(2π × time / 60 s).
+
+### Bug 3: a gain is kept though the swing only slowed, and is as large as ever
+**Input.** A PI loop has a sticking valve, with gain 0.2, floor 0.01 and a target of 50. The measurement is the valve's position, which starts at 48.5, and the integral starts at 50. Each second, add gain × error / 5 to the integral, and send the sample with an output of integral + gain × error. Then, if the output is 3 or more from the valve, the valve jumps to it. The error is a square wave of ±1.5, every 80 s.
+
+**Right answer.** No `keep`, and the gain ends at 0.2. SPEC.md keeps a change "only if the swinging really eases", and a lower gain only makes this swing slower. README.md says that a sticking valve can look like `tuning`, but not that it can lose its gain.
+
+**What it did.** It restored 0.1 and 0.05 as `saturated`. At 4,162 s it said "the swing eased, so keep the gain at 0.025", though the error never came within 1.47 of 0 in that trial. At 7,387 s it reported the swing again, every 772 s. A day later the error is still ±1.5, and the controller has an eighth of its gain for good.
+
+Of 32 such loops, with gains from 0.2 to 0.5 and with or without a lag, 13 kept a lower gain within six hours. Another nine ended as `disturbance`, though nothing outside drives them. The loop above does that at 1,055 s if its gain is 0.5.
+
+### Bug 4: a target on a steady ramp is blamed for a lopsided swing, which is never tried
+**Input.** The target is 0.3 × time in seconds. The error is 0.2 + the sine, and is 0 whenever the gain is 2 or less. A loop that follows a ramp usually has such an offset.
+
+**Right answer.** Advice at 456 s, and a `keep` with the cause `tuning` at 936 s, as with a still target. README.md gives `moving_target` for a target that "swings with the same period", and a ramp doesn't swing. Without the offset, the same ramp is tried and cured.
+
+**What it did.** It said `moving_target` at 336 s, and gave no advice in a day. So does an offset of 0.5 on a slope of 0.12, or of 0.1 on a slope of 1, each run for an hour. On a slope of 10, Gaussian noise of 0.08 does it with no offset.
+
+### Bug 5: a drifting output is called `saturated`, and a healthy loop is cut to a 32nd of its gain
+**Input.** The error is the sine, whatever the gain. The output is gain × error + 0.02 × time in seconds, as when a controller's integral follows a slowly rising load. It has no limits and no feedforward.
+
+**Right answer.** One trial, restored as `no_better` at 934 s, with the cause `disturbance`, as with a drift of 0.01 or none. By README.md, a trial is `saturated` if "the output worked as hard as before". Here the output's swing halves with the gain.
+
+**What it did.** It tried 2, 1, 0.5, 0.25 and 0.125. Each time it said that "the output is still swinging as hard as it can", and it ended `unclear` at 5,374 s. A simulated PI loop under a swinging and rising load was cut the same way, until its fourth trial ended `worse`.
+
+### Bug 6: one loop's void trials keep a loop in the next group from ever being tried
+**Input.** Three loops have sine errors, whatever their gains. Loop c has a period of 54 s, a size of 1 and a floor of 4. Loop a has 60 s and a size of 1, and b has 68 s and a size of 3. So c and a form one group, and b another. Each of a's trials is canceled after 100 s, and its restore is confirmed.
+
+**Right answer.** Loop b gets a trial, at the latest after a's first or second. NOTES.md says that after a void or canceled trial, "others that are waiting go first". Without c, the two share a group, and b is advised at 514 s.
+
+**What it did.** In a day, a was advised 120 times, and b never. Loop b has the largest swing, and never gets a cause either. It's the same with no `cancel`, if a's output stands still in each trial, so that they end as `output_idle`.
+
+### Bug 7: an error that grows to over five times its size isn't stopped, and is called a disturbance
+**Input.** The error is the sine. At the lower gain it grows by a quarter in each period, as in a loop that the cut has made unstable.
+
+**Right answer.** An early `restore` as `worse`, with the cause `unclear`. README.md says that the gain is "restored early if the error triples", and gives `unclear` if "a lower gain made things much worse". The error has tripled by about 750 s.
+
+**What it did.** The trial ran its full length, to 934 s, and the error reached 5.55. It ended as `no_better`, with the cause `disturbance`. So does an error that's 3.5 times as large from 120 s into the trial, and so for six whole periods. One that's 3.1 times as large from the start is stopped after 54 s.
+
+### Bug 8: with a coarse sensor, a swing is seen or missed by which way up it is
+**Input.** The target is 20 and the band is 0.5. The sensor reads whole numbers: 19.8 + 0.8 × the sine, rounded. In each minute it reads 19 for 23 s, 21 for 9 s, and 20 for the rest.
+
+**Right answer.** The same as for its mirror image, which is 20.2 + 0.8 × the sine, rounded, and reads 21 for 23 s and 19 for 9 s. NOTES.md says that the band is a distance to either side, and no rule favors a side.
+
+**What it did.** The mirror image is `swinging` at 341 s, and advised at 461 s. This one has no event in four hours.
+
+### Bug 9: with a noise band of 0, the largest swing doesn't go first
+**Input.** Loops a and b both have a band of 0. Loop a's error is the sine, and b's is ten times that. Loop a's sample is sent first.
+
+**Right answer.** Loop b is advised first, since README.md says that "the one that's furthest outside its noise band is tried first". With bands of 1e-9, it is.
+
+**What it did.** It advised a at 454 s, and b only at 1,534 s.
+
+### For the owner to decide
+These follow README.md or NOTES.md, but each was seen and could hurt.
+- **One wrong timestamp ends a loop's watch.** A sample at 600 s is stamped a year ahead, and is taken. The trial is restored, and every later sample is refused as `out_of_order`. NOTES.md's way out is `retune`, which README.md doesn't mention for this.
+- **A loop that dies under trial holds up its group until someone confirms its restore.** Loops a and b swing together, and a goes silent at 600 s. `expire` asks once for its gain back, and nobody can confirm that. A day later b has had no advice, and a can't be unwatched.
+- **A feed that slows when it's calm has its cure taken back again and again.** The loop is calm at gain 2, and then sends a sample every 30 s, as one that reports by exception does. It was advised and restored 13 times in four hours. Should void trials have a limit?
+- **A large swing that barely crosses its target is never reported.** An error of 3.8 + 4 × the sine brings no event in four hours, since it only leaves the band on one side. A simulated P loop that's unstable on a ramp swung from -0.2 to 7.7 for two hours, and had no advice.
+- **A glitch every five cycles can keep a plain swing from being tried.** The error is the sine, with 5 added to one reading every 290 s. It's reported as `swinging` and `stopped` by turns, and had no advice in three hours.
+
+### Also tried, with nothing found
+- 60 drawn noisy swings, each also mirrored, moved to a present-day time, and scaled by 1,024 at a time before 1970. The events were the same.
+- Sines with 3 to 5.3 samples to a cycle. All got the right period, one trial and `disturbance`.
+- 150 drawn PI loops, at 1.03 to 6 times the gain that makes them unstable, some close to an output limit. Of those, 135 ended at a stable gain. The other 15 had no advice, and errors of under 1.7 at the end. I didn't follow those up.
+- Unstable PI loops on gentle ramps, which were all cured.
