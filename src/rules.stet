@@ -43,8 +43,11 @@ pub spec fn shrank(before: Swing, after: Tally, options: Options) -> Bool {
     and after.error_swing() < before.size * (1.0 - options.easing) * before.growth.powi(8)
 }
 
-spec fn really_eased(before: Swing, after: Tally, options: Options) -> Bool {
-  shrank(before, after, options) and after.mean_error() <= before.mean_error
+// The mean error shrank by more than `easing`, or is inside the band and no larger than before.
+pub spec fn came_closer(before: Swing, after: Tally, noise_band: F64, options: Options) -> Bool {
+  after.mean_error() <= before.mean_error
+    and (after.mean_error() < before.mean_error * (1.0 - options.easing)
+      or after.mean_error() <= noise_band)
 }
 
 // The measured samples came at least three to a period, or at three quarters of their earlier rate.
@@ -87,7 +90,8 @@ pub spec fn earns_keep(trial: Trial, last: Interval, options: Options) -> Bool {
   after = measured(trial, last)
   is_long_enough(after, trial.before)
     and kept_pace(trial.before, after)
-    and really_eased(trial.before, after, options)
+    and shrank(trial.before, after, options)
+    and came_closer(trial.before, after, trial.stillness.noise_band, options)
     and measured_last(trial, last).error_swing() < trial.before.size * (1.0 - options.easing)
     and not is_suspect_after(trial, last)
 }

@@ -2,7 +2,7 @@
 
 import ./crossings { HalfCycle }
 import ./options { Options }
-import ./rules { earns_keep, is_suspect_after, kept_pace, measured, measured_last, records, shrank }
+import ./rules { came_closer, earns_keep, is_suspect_after, kept_pace, measured, measured_last, records, shrank }
 import ./stillness { Stillness }
 import ./swing { Swing, regular_period }
 import ./tally { Interval, Tally }
@@ -74,6 +74,10 @@ pub fn Trial.follow(edit self, interval: Interval, half: HalfCycle?, options: Op
   claim if result == :restore(:output_idle) { is_suspect_after(old self, interval) }
   claim if result is some(:restore(:no_better | :period_shifted | :saturated)) {
     not shrank(@before, measured(old self, interval), options)
+  }
+
+  claim if result == :restore(:off_target) {
+    not came_closer(@before, measured(old self, interval), @stillness.noise_band, options)
   }
 
   // A feed that slowed is no ground for blame either, and one that didn't is only void for a gap.
