@@ -1,11 +1,9 @@
 # Notes
 
 ## Open questions
-- **What if a floor doesn't fit its loop's decimals?** Rounding down would pass it, and no gain may. So cuts stop at the first gain that fits at or above the floor: 0.6, for a floor of 0.55 and one decimal.
-- **Should a deeper cut skip a gain that was just tried?** Each cut is worked out as usual and then rounded, so with a gain ratio over 0.5, two in a row can round to the same gain. It's tried again, and counts toward the five saturated trials.
 - **Who changes a gain?** SPEC.md says both "tries" and "recommends". The watchdog only recommends, and starts measuring when the caller confirms that the controller has the lower gain.
 - **Which gain?** Each loop declares one, which is meant to be the controller's overall gain.
-- **What is "really eases"?** The swing has to shrink by a quarter more than it was already fading, and still be a quarter smaller in the trial's last period. The mean error mustn't grow.
+- **What is "really eases"?** The swing has to shrink by a quarter more than it was already fading, and still be a quarter smaller in the trial's last period. The mean error has to shrink by a quarter too, or else be inside the noise band and no larger than before.
 - **When is a noisy swing inside the band?** Noise can take a swing's peaks out of the band, so the watchdog asks for more than peaks (see below), and leans toward leaving a loop alone. A clean sine with eight or more samples to a cycle is seen from about 1.1 times the band, and a very noisy one from about 1.7 times.
 - **Is a still output in manual?** A sample can't tell, and the owner wants no mode or quality flag. So a loop in manual, or a feed that freezes, can earn a `keep` while it's inside the noise band.
 - **What if none of the three causes can be shown?** The watchdog reports a fourth, `unclear`, and doesn't guess.
@@ -27,6 +25,7 @@
 14. The links never form a circle, and name only watched loops.
 15. Every lower gain that's advised for a loop with decimals fits them, and is above 0.
 16. A loop without decimals has nothing rounded, and no smallest step.
+17. A gain is kept only if the mean error shrank by more than `easing`, or is inside the noise band and no larger than before.
 
 ## Other rules
 - The noise band is a distance to either side of the target, and its edge is inside it.

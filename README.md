@@ -96,13 +96,13 @@ You can link and unlink watched loops at any time, but a link that would close a
 1. It adds up the error between target crossings. A loop is **swinging** after five cycles that are about equally long, leave the noise band on both sides, and aren't dying out.
 2. Loops whose periods are within 15% form a **group**. The one that's furthest outside its noise band is tried first. But a loop gets no advice until its swing has lasted 20 periods for each gain that it has kept since it was watched or retuned. That counts from its latest `swinging` event, in its present period, and the other loops don't wait for it.
 3. A loop is **ready** when only its turn is missing: its swing calls for a trial, its floor leaves room, it follows no loop, it has rested and done any waiting for its keeps, and no trial in its group or at a nearby period blocks it. **By the time a loop that keeps sending samples has been ready for ten periods, some loop in its group has been advised.** No loop is advised until two periods after its swing is recognized, and the others wait for a larger newcomer. But once one of them has been ready for eight periods, the largest that can be tried goes. If none has gone by eight and a half, that loop goes itself, which leaves time for a swing to pause inside its band.
-4. A **trial** halves the gain, or takes it to its floor, and rounds it to any decimals. It waits three periods and measures five. The gain is kept if the swing shrank by over a quarter, beyond any fading that had already begun, is still a quarter smaller in the last period, and the mean error didn't grow. It's restored early if the error triples.
+4. A **trial** halves the gain, or takes it to its floor, and rounds it to any decimals. It waits three periods and measures five. The gain is kept if the swing shrank by over a quarter, beyond any fading that had already begun, and is still a quarter smaller in the last period. The mean error also has to shrink by over a quarter, or else be inside the noise band and no larger than before. A trial that fails only for that is `off_target`, and is repeated once. An error that's stuck can't be told from a cure with an offset, so **a cure that leaves a large offset is lost.** It's restored early if the error triples.
 5. A still output is **at rest** while the error is exactly 0. Once the output has moved in the trial, not counting the first sample, it's also at rest anywhere in the noise band, edge included. Any other sample with an unchanged output makes that standstill **suspect** until the output next moves. The verdict then waits, and once the standstill has lasted a period, the trial is void and the gain is restored.
 6. A trial that reaches its verdict is void, for `missing_samples`, if its feed **slowed**: its measured periods averaged fewer than three samples each, and that's under three quarters of the rate in the five cycles before the trial. So a feed that slows that much once it's calm loses its cure. One that was always that slow, as in the example, is judged as usual.
 
 | Cause | What showed it |
 |-|-|
-| `tuning` | A lower gain eased the swing, even if it was restored for a larger mean error, or it changed the period. A sticking valve can look like this too. A keep doesn't explain a swing that's recognized after it. |
+| `tuning` | A lower gain eased the swing, even if it was restored as `off_target`, or it changed the period. A sticking valve can look like this too. A keep doesn't explain a swing that's recognized after it. |
 | `moving_target` | The target swings with the same period. If that explains the error, there's no trial. A target that dwarfs the error can look like this at a nearby or shorter period too. |
 | `disturbance` | A lower gain didn't help, or the output isn't moving at all. The source may be another loop. A follower has this cause too, even at its floor, unless its own signals or trials show one. It loses it if it swings on without a source. |
 | `unclear` | The floor or the smallest step leaves too little room to find out, a lower gain made things much worse, or five trials of the swing ended `saturated`. |
@@ -141,13 +141,14 @@ These hold for every input and every order of calls, for the calls that return. 
 
 **Keeping a gain**
 - A `keep` only names a gain that was advised and that you confirmed. Its trial has counted each sample since then once, left out three periods and measured at least five.
-- The measured swing is smaller than the old one by more than `easing`, both over the measured periods and in the last of them. Over those periods, it also beats by that much what the old swing's trend would have left, and the mean error is no larger. The old swing is the median of the five cycles before your confirmation. Working out a size, a trend, a mean error or a length of time is only tested.
+- The measured swing is smaller than the old one by more than `easing`, both over the measured periods and in the last of them. Over those periods, it also beats by that much what the old swing's trend would have left. The old swing is the median of the five cycles before your confirmation. Working out a size, a trend, a mean error or a length of time is only tested.
+- The mean error over the measured periods shrank by more than `easing`, or is inside the noise band and no larger than before.
 - A gain is never kept during a suspect standstill, whichever of its samples made it suspect.
 - A gain is never kept on a feed that slowed. Working out the two rates is only tested.
 
 **Restoring a gain**
 - Every `restore` names exactly the gain from before the trial. That gain only changes with a `keep` event or a `retune`.
-- A trial whose swing shrank by enough is never judged `no_better`, `period_shifted` or `saturated`. Passing that reason on to you is only tested.
+- A trial whose swing shrank by enough is never judged `no_better`, `period_shifted` or `saturated`, and one whose mean error was small enough is never judged `off_target`. Passing that reason on to you is only tested.
 - No trial ends without a `keep` or a `restore`, unless you retune the loop.
 - A running trial gets a `keep` or a `restore` as soon as it has measured five periods and isn't in a suspect standstill. It also gets one if a sample comes after a gap of over three quarters of a period.
 - `observe` only voids a trial for a still output during a suspect standstill. So it never does if the output moved after the trial's first sample, and the error has been inside the band throughout the standstill. Timing a standstill is only tested.

@@ -45,7 +45,7 @@ table because(reason: Reason) -> Str {
   :period_shifted  => "the swing only changed its period"
   :saturated       => "the output is still swinging as hard as it can"
   :uneven          => "the swing came and went"
-  :off_target      => "the loop ended up further from its target"
+  :off_target      => "the loop ended up too far from its target"
   :worse           => "the error grew much worse"
   :target_moved    => "the target moved during the trial"
   :output_idle     => "the output stood still during the trial"

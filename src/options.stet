@@ -7,7 +7,8 @@ pub data Options {
   period_tolerance: Fraction = 0.15,
   // A trial multiplies the gain by this, unless that would take it below its floor.
   gain_ratio: Fraction = 0.5,
-  // A lower gain is kept only if the swing shrinks by more than this share.
+  // A lower gain is kept only if the swing shrinks by more than this share. So must the mean error,
+  // unless it ends inside the noise band.
   easing: Fraction = 0.25,
 }
 

@@ -2,7 +2,9 @@
 
 import ./crossings { HalfCycle }
 import ./options { Options }
-import ./rules { came_closer, earns_keep, is_suspect_after, kept_pace, measured, measured_last, records, shrank }
+import ./rules {
+  came_closer, earns_keep, is_suspect_after, kept_pace, measured, measured_last, records, shrank,
+}
 import ./stillness { Stillness }
 import ./swing { Swing, regular_period }
 import ./tally { Interval, Tally }
@@ -29,7 +31,7 @@ pub type Reason =
   | saturated
   // It eased and came back, or it neither eased enough nor went on regularly.
   | uneven
-  // The swing eased, but the loop ended up further from its target.
+  // The swing eased, but the mean error grew, or it stayed outside the band and shrank too little.
   | off_target
   // The error grew so much that the trial was cut short.
   | worse
@@ -124,7 +126,7 @@ pub fn Trial.follow(edit self, interval: Interval, half: HalfCycle?, options: Op
   if not has_eased(@before, @after, options) { return :restore(@explain_failure(options)) }
   has_lasted = @ending.error_swing() < easing_goal(@before, options)
   if not has_lasted { return :restore(:uneven) }
-  if @after.mean_error() <= @before.mean_error { :keep } else { :restore(:off_target) }
+  if @has_come_closer(options) { :keep } else { :restore(:off_target) }
 }
 
 fn easing_goal(before: Swing, options: Options) -> F64 { before.size * (1.0 - options.easing) }
@@ -135,6 +137,13 @@ fn has_eased(before: Swing, after: Tally, options: Options) -> Bool {
   trend = before.growth.powi(settling_cycles + measured_cycles)
   goal = easing_goal(before, options)
   after.error_swing() < goal and after.error_swing() < goal * trend
+}
+
+// An error that's stuck has no swing, and may be as large as ever.
+fn Trial.has_come_closer(self, options: Options) -> Bool {
+  error = @after.mean_error()
+  error <= @before.mean_error
+    and (error < @before.mean_error * (1.0 - options.easing) or error <= @stillness.noise_band)
 }
 
 // A trial is longer than the cycles before it, so a steady ramp covers up to twice as much.

@@ -64,10 +64,19 @@ test "a fading swing has to shrink by a quarter more than its trend" {
   ).0 == verdict
 }
 
-test "the mean error may not grow at all" {
+test "the mean error has to shrink by over a quarter" {
   // It was 2 / pi, or 0.637.
+  offset = each(0.47, 0.48, 0.63, 0.64)
+  expect judge(steady, t => with_error(t, offset + 0.1 * steady(F64(t)), 0.5)).0
+    == if offset == 0.47 { Verdict.keep } else { :restore(:off_target) }
+}
+
+test "the mean error may not grow at all, even inside the band" {
   (offset, verdict) = each((0.63, Verdict.keep), (0.64, Verdict.restore(:off_target)))
-  expect judge(steady, t => with_error(t, offset + 0.1 * steady(F64(t)), 0.5)).0 == verdict
+  expect judge(
+    t => 0.014 * steady(t),
+    t => with_error(t, 0.014 * (offset + 0.1 * steady(F64(t))), 0.5),
+  ).0 == verdict
 }
 
 test "one upset before the trial doesn't make the usual swing look eased" {
