@@ -9,7 +9,7 @@
 - **What if none of the three causes can be shown?** The watchdog reports a fourth, `unclear`, and doesn't guess.
 
 ## What must always hold
-1. Swings inside my noise band never trigger an intervention.
+1. Swings and readings inside my noise band, edge included, never trigger an intervention, whatever the target.
 2. Only one loop in a group is under trial at a time.
 3. A trial that doesn't help gives me back the exact previous gain.
 4. No gain ever drops below its floor.
@@ -29,6 +29,7 @@
 
 ## Other rules
 - The noise band is a distance to either side of the target, and its edge is inside it.
+- A mean error on the edge is inside too. It gets the same allowance for rounding as its readings, and a little more for each one that was summed. No allowance is wider than the band itself, so a band of 0 is exact.
 - A swing that never crosses its target isn't seen, and nor is one smaller than 1e-150.
 - A swing is outside the noise band if each of its last ten half cycles either averages outside it, or stays outside for over a quarter of its length without a break. Each also has to accumulate more error than a sine that just fills the band.
 - A swing has stopped when its cycles become uneven, or after one and a half periods without a crossing.

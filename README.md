@@ -116,9 +116,9 @@ The lower gain also gets the credit if the feed freezes inside the noise band, s
 Samples can't tell a rest from manual, so a loop that goes to manual and stays inside its noise band may earn a `keep`. **You must `cancel` the trial when a loop goes to manual.** And a deadband that's wider than the noise band can void trials, since the output then stands still outside the band.
 
 ## What's proved
-These hold for every input and every order of calls, for the calls that return. They share two limits, and [REVIEWS.md](REVIEWS.md) has a bug in each:
-- They go by the periods and groups that the watchdog finds, and finding those is only tested. A swing that crosses its target only briefly can get five times its real period, and so the wrong group.
-- "Inside the band" goes by `target - measurement` in floating point. So a reading on the very edge can count as outside, as 20.1 does with a target of 20 and a band of 0.1. Set the band a little wider than the readings that it should cover.
+These hold for every input and every order of calls, for the calls that return. They share two limits:
+- They go by the periods and groups that the watchdog finds, and finding those is only tested. A swing that crosses its target only briefly can get five times its real period, and so the wrong group, as [REVIEWS.md](REVIEWS.md) shows.
+- "Inside the band" allows for the rounding of floats, which is about 2e-16 of the target, the reading and the band added up. It's only tested that this puts a reading on the edge inside, as 20.1 is with a target of 20 and a band of 0.1, and one that's a digit further outside. Those tests use up to 14 digits.
 
 **The noise band**
 - A sample inside it never starts a trial or brings advice to lower a gain.

@@ -19,7 +19,7 @@ import ./src/options
 import ./src/rules {
   adds_remarks, is_only_held_back, announces, counts_readiness, counts_sample, forgets_nothing,
   has_lasted, is_due, is_established, is_lost, is_lowered, may_be_idle, may_keep, measures_nothing,
-  ready_for, remembers, restores, starts_if_advised, swings_outside,
+  reads_outside, ready_for, remembers, restores, starts_if_advised, swings_outside,
 }
 import ./src/tally
 import ./src/tracer { Tracer, is_calm_upstream, keeps_track, keeps_track_of_others }
@@ -238,9 +238,7 @@ pub fn Watchdog.observe(edit self, name: Str, sample: Sample) -> List<Event> fai
   }
 
   // A sample inside the noise band never starts a trial, whatever came before it.
-  claim if succeeds
-      and was is some(before)
-      and (sample.target - sample.measurement).abs() <= before.noise_band {
+  claim if succeeds and was is some(before) and not reads_outside(sample, before.noise_band) {
     (every event in result { event is not :lower(_, _, _) })
       and (before.is_under_trial or @standing(name)?.is_under_trial == false)
   }

@@ -1,5 +1,7 @@
 // Cuts a loop's stream into half cycles, at the points where its measurement crosses its target.
 
+import ./band { excess, is_mean_outside, is_outside }
+import ./rules { reads_outside }
 import ./tally { Interval, Tally }
 
 // The time from one crossing to the next.
@@ -12,9 +14,9 @@ pub data HalfCycle {
 // Unbroken stays outside the noise band, in seconds.
 type Stays { latest: F64 = 0.0, longest: F64 = 0.0 }
 
-// Follows the error along a straight line, which doesn't cross the target.
-fn Stays.follow(edit self, from: F64, to: F64, seconds: F64, noise_band: F64) {
-  (first, last) = (from.abs() - noise_band, to.abs() - noise_band)
+// Follows the error along a straight line, which doesn't cross the target. Each end is given as its
+// distance outside the band.
+fn Stays.follow(edit self, first: F64, last: F64, seconds: F64) {
   match (first > 0.0, last > 0.0) {
     (false, false) => return
     (false, true) => @latest = seconds * last / (last - first)
@@ -51,13 +53,12 @@ pub fn Crossings.new() -> Crossings { Crossings {} }
 
 // Returns the half cycle that this interval shows to be over, if there is one.
 pub fn Crossings.follow(edit self, interval: Interval, noise_band: F64) -> HalfCycle? {
-  claim if interval.to.error().abs() <= noise_band { result is none }
+  claim if not reads_outside(interval.to, noise_band) { result is none }
 
   @accumulate(interval, noise_band)
-  error = interval.to.error()
-  if error.abs() <= noise_band { return none }
+  if not is_outside(interval.to, noise_band) { return none }
 
-  side: Side = if error > 0.0 { :below } else { :above }
+  side: Side = if interval.to.error() > 0.0 { :below } else { :above }
   is_new_visit = replace(edit @last_exit, side) != side
   if @side is none { @side = side }
   if @side == side { return none }
@@ -72,21 +73,21 @@ pub fn Crossings.follow(edit self, interval: Interval, noise_band: F64) -> HalfC
 
 fn Crossings.is_blip(self, noise_band: F64) -> Bool {
   before = @open?.tally else return false
-  before.mean_error() > noise_band  // Nothing is a blip after a calm.
+  is_mean_outside(before, noise_band)  // Nothing is a blip after a calm.
     and @tail.seconds < blip_share * before.seconds
     and @tail.area < blip_share * before.area
 }
 
 fn Crossings.accumulate(edit self, interval: Interval, noise_band: F64) {
-  (from, to) = (interval.from.error(), interval.to.error())
+  (from, to) = (excess(interval.from, noise_band), excess(interval.to, noise_band))
   crossing = interval.crossing() else {
     whole = interval.tally()
-    @stays.follow(from, to, whole.seconds, noise_band)
+    @stays.follow(from, to, whole.seconds)
     return @tail.add(whole)
   }
 
   (before, after) = interval.split(crossing)
-  @stays.follow(from, 0.0, before.seconds, noise_band)
+  @stays.follow(from, -noise_band, before.seconds)
   @open = HalfCycle {
     tally: Tally.total([@open?.tally else Tally.empty(), @tail, before]),
     final_target: interval.target_at(crossing),
@@ -95,5 +96,5 @@ fn Crossings.accumulate(edit self, interval: Interval, noise_band: F64) {
 
   @tail = after
   @stays = Stays {}
-  @stays.follow(0.0, to, after.seconds, noise_band)
+  @stays.follow(-noise_band, to, after.seconds)
 }

@@ -1,7 +1,7 @@
 // Follows one loop's samples, and knows whether it's swinging now.
 
 import ./crossings { Crossings, HalfCycle }
-import ./rules { swings_outside }
+import ./rules { reads_outside, swings_outside }
 import ./swing { Swing, cycles_needed, recognize }
 import ./tally { Interval }
 
@@ -19,7 +19,7 @@ pub fn Detector.new(noise_band: F64) -> Detector { Detector { noise_band } }
 
 // Returns the half cycle that this interval shows to be over, if there is one.
 pub fn Detector.follow(edit self, interval: Interval) -> HalfCycle? {
-  claim if interval.to.error().abs() <= @noise_band { result is none }
+  claim if not reads_outside(interval.to, @noise_band) { result is none }
   claim identical(@noise_band, old @noise_band)
 
   // The half cycles that it goes by are the latest ones.

@@ -1,6 +1,7 @@
 // All that the watchdog keeps about one loop.
 
 import ./auction { Bid, Urgency }
+import ./band { is_outside }
 import ./detector { Detector }
 import ./diagnosis { Cause, Diagnosis, Evidence }
 import ./events { Event }
@@ -10,7 +11,7 @@ import ./groups { GroupId }
 import ./options { Options }
 import ./rules {
   announces, counts_readiness, counts_sample, has_lasted, is_due, is_established, is_lowered,
-  may_be_idle, may_keep, ready_for, remembers,
+  may_be_idle, may_keep, reads_outside, ready_for, remembers,
 }
 import ./swing { Swing, cycles_needed }
 import ./tally { Interval, Sample }
@@ -119,7 +120,7 @@ pub fn Monitor.observe(
   proved require if @latest is some(latest) { latest.time < sample.time }
 
   claim has_same_settings(self, old self) and identical(@group, old @group)
-  claim if sample.error().abs() <= @detector.noise_band { not result }
+  claim if not reads_outside(sample, @detector.noise_band) { not result }
   claim if @gain.is_under_trial() { (old self).gain.is_under_trial() }
   claim every event in events { is_faithful(event, old self, self) }
   claim identical(@gain.kept, old @gain.kept) or any event in events { event is :keep(_, _) }
@@ -299,7 +300,7 @@ fn Monitor.has_bid_enough(self) -> Bool { @waited > 2 * bidding_cycles }
 
 // A loop that may be tried bids with each sample outside its band, so that it misses no last call.
 pub fn Monitor.is_eager(self, sample: Sample) -> Bool {
-  @has_bid_enough() and not @gain.is_under_trial() and sample.error().abs() > @detector.noise_band
+  @has_bid_enough() and not @gain.is_under_trial() and is_outside(sample, @detector.noise_band)
 }
 
 pub fn Monitor.note_trial(edit self) { @trial_seen_at = @latest?.time }

@@ -10,11 +10,26 @@ import ./swing { Swing }
 import ./tally { Interval, Sample, Tally }
 import ./trial { Trial }
 
+// The error is beyond the band by more than numbers of this size can round, or by its whole width.
+spec fn is_beyond(error: F64, noise_band: F64, size: F64) -> Bool {
+  error > noise_band and error - noise_band > min(noise_band, 2.220446049250313e-16 * size)
+}
+
+pub spec fn reads_outside(sample: Sample, noise_band: F64) -> Bool {
+  size = sample.target.abs() + sample.measurement.abs() + noise_band
+  is_beyond((sample.target - sample.measurement).abs(), noise_band, size)
+}
+
+spec fn averages_outside(tally: Tally, noise_band: F64) -> Bool {
+  readings = 2.0 * (tally.mean_target().abs() + tally.target_swing())
+  is_beyond(tally.mean_error(), noise_band, readings + (tally.intervals + 4.0) * noise_band)
+}
+
 // Ten half cycles were each outside the band on average, or else both for an unbroken quarter of
 // their time and by more area than a sine that fills it.
 pub spec fn swings_outside(halves: [HalfCycle], noise_band: F64) -> Bool {
   halves.size == 10 and every half in halves {
-    half.tally.mean_error() > noise_band
+    averages_outside(half.tally, noise_band)
       or (half.longest_stay > 0.25 * half.tally.seconds
         and half.tally.mean_error() > noise_band * 2.0 / pi)
   }
@@ -47,7 +62,7 @@ pub spec fn shrank(before: Swing, after: Tally, options: Options) -> Bool {
 pub spec fn came_closer(before: Swing, after: Tally, noise_band: F64, options: Options) -> Bool {
   after.mean_error() <= before.mean_error
     and (after.mean_error() < before.mean_error * (1.0 - options.easing)
-      or after.mean_error() <= noise_band)
+      or not averages_outside(after, noise_band))
 }
 
 // The measured samples came at least three to a period, or at three quarters of their earlier rate.
@@ -63,14 +78,14 @@ pub spec fn has_moved(history: [Interval], count: Int) -> Bool {
 }
 
 // A still output is at rest exactly on target, and anywhere in the band once it has moved.
-spec fn may_rest(error: F64, has_moved_before: Bool, noise_band: F64) -> Bool {
-  error == 0.0 or (has_moved_before and error.abs() <= noise_band)
+spec fn may_rest(sample: Sample, has_moved_before: Bool, noise_band: F64) -> Bool {
+  sample.error() == 0.0 or (has_moved_before and not reads_outside(sample, noise_band))
 }
 
 // One of a trial's samples found the output still and not at rest, and it hasn't moved since.
 pub spec fn ends_in_suspect_standstill(history: [Interval], noise_band: F64) -> Bool {
   any at in 0..history.size {
-    not may_rest(history[at].to.error(), has_moved(history, at), noise_band)
+    not may_rest(history[at].to, has_moved(history, at), noise_band)
       and every since in at..history.size { is_still(history[since]) }
   }
 }

@@ -1,8 +1,9 @@
 // Notices an output that stands still when a working controller would move it. A loop in manual, or
 // a feed that repeats its last values, looks calm whatever the gain.
 
+import ./band { is_outside }
 import ./rules { ends_in_suspect_standstill, has_moved }
-import ./tally { Interval }
+import ./tally { Interval, Sample }
 
 pub type Stillness {
   pub readonly noise_band: F64,
@@ -20,7 +21,7 @@ pub fn Stillness.new(noise_band: F64) -> Stillness { Stillness { noise_band } }
 pub fn Stillness.follow(edit self, interval: Interval) {
   if interval.to.output == interval.from.output {
     @length += interval.length()
-    if @calls_for_action(interval.to.error()) { @is_suspicious = true }
+    if @calls_for_action(interval.to) { @is_suspicious = true }
   } else {
     @has_acted = @has_begun
     @length = 0s
@@ -33,8 +34,8 @@ pub fn Stillness.follow(edit self, interval: Interval) {
 
 // A controller may ignore small errors, or move in steps. So once it has shown that it's working,
 // it may rest anywhere in the noise band.
-fn Stillness.calls_for_action(self, error: F64) -> Bool {
-  error != 0.0 and not (@has_acted and error.abs() <= @noise_band)
+fn Stillness.calls_for_action(self, sample: Sample) -> Bool {
+  sample.error() != 0.0 and (not @has_acted or is_outside(sample, @noise_band))
 }
 
 // An output at its limits stands still too, but only for a part of each cycle.

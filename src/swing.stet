@@ -1,6 +1,7 @@
 // Decides whether a run of half cycles is a regular swing, and describes it.
 
 import math { pi }
+import ./band { is_mean_outside }
 import ./crossings { HalfCycle }
 import ./rules { swings_outside }
 import ./tally { Tally }
@@ -74,9 +75,9 @@ pub fn recognize(halves: [HalfCycle], noise_band: F64) -> Swing? {
 // accumulate more error than a sine that just fills the band (Hägglund's test). A flatter wave can
 // do that from inside the band, but it can't average outside, and noise only takes it out briefly.
 fn outweighs_noise(half: HalfCycle, noise_band: F64) -> Bool {
-  error = half.tally.mean_error()
-  error > noise_band * 2.0 / pi
-    and (error > noise_band or half.longest_stay > stay_share * half.tally.seconds)
+  tally = half.tally
+  tally.mean_error() > noise_band * 2.0 / pi
+    and (half.longest_stay > stay_share * tally.seconds or is_mean_outside(tally, noise_band))
 }
 
 // Returns the mean length of the cycles, if there are several and they're all about that long.

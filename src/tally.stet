@@ -25,8 +25,8 @@ fn Spread.add(edit self, other: Spread, own_seconds: F64, share: F64) {
 
 pub type Tally {
   pub readonly seconds: F64 = 0.0,
-  pub readonly area: F64 = 0.0,  // The absolute error, summed over time.
-  intervals: F64 = 0.0,          // One that's split at a crossing counts in part on each side.
+  pub readonly area: F64 = 0.0,       // The absolute error, summed over time.
+  pub readonly intervals: F64 = 0.0,  // One that's split at a crossing counts in part on each side.
   error: Spread = Spread {},
   target: Spread = Spread {},
   output: Spread = Spread {},

@@ -1,5 +1,6 @@
 // Measures a loop under a lower gain, and judges whether that helped.
 
+import ./band { is_mean_outside }
 import ./crossings { HalfCycle }
 import ./options { Options }
 import ./rules {
@@ -142,8 +143,8 @@ fn has_eased(before: Swing, after: Tally, options: Options) -> Bool {
 // An error that's stuck has no swing, and may be as large as ever.
 fn Trial.has_come_closer(self, options: Options) -> Bool {
   error = @after.mean_error()
-  error <= @before.mean_error
-    and (error < @before.mean_error * (1.0 - options.easing) or error <= @stillness.noise_band)
+  has_shrunk = error < @before.mean_error * (1.0 - options.easing)
+  error <= @before.mean_error and (has_shrunk or not is_mean_outside(@after, @stillness.noise_band))
 }
 
 // A trial is longer than the cycles before it, so a steady ramp covers up to twice as much.
