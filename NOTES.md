@@ -26,6 +26,7 @@
 15. Every lower gain that's advised for a loop with decimals fits them, and is above 0.
 16. A loop without decimals has nothing rounded, and no smallest step.
 17. A gain is kept only if the mean error shrank by more than `easing`, or is inside the noise band and no larger than before.
+18. A trial never goes on for over two periods with its error tripled.
 
 ## Other rules
 - The noise band is a distance to either side of the target, and its edge is inside it.
@@ -48,6 +49,8 @@
 - A loop may not rest after another's trial that was over within half a cycle, as when advice is declined at once.
 - Advice that isn't confirmed stands for as long as the swing does. Then it's withdrawn by a `restore`, which has to be confirmed like any other.
 - A trial is void, and restored, if the target moves unusually, a suspect standstill has lasted a whole period, or samples are over three quarters of a period apart. A loop whose trial was void, withdrawn or canceled is tried again later, and others that are waiting go first.
+- The error has tripled for two periods if its mean in each of the last two is over three times that of the worst cycle. An upset where they meet doesn't count: one of them has to be tripled without any one reading there, and their far halves have to average over half of that limit.
+- A trial is `worse` as soon as that's so, even at its last sample or while it waits for a standstill. For a large error, that may be little over one period after it tripled.
 - A slowed feed only voids a trial that has no other reason to be void, and whose error hasn't tripled, even at its last sample. The rates are compared as mean times between samples, to the microsecond.
 - A trial isn't void because its target stops swinging, since that would lose the real cure of a cascade's inner loop.
 - A standstill is timed from the output's last move, and not from when it became suspect. So after a period at rest, one sample outside the band voids the trial at once.

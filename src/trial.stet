@@ -6,6 +6,7 @@ import ./options { Options }
 import ./rules {
   came_closer, earns_keep, is_suspect_after, kept_pace, measured, measured_last, records, shrank,
 }
+import ./runaway { Runaway }
 import ./stillness { Stillness }
 import ./swing { Swing, regular_period }
 import ./tally { Interval, Tally }
@@ -14,7 +15,8 @@ import ./tally { Interval, Tally }
 pub const settling_cycles = 3
 const measured_cycles = 5
 
-// A trial ends early if its error is this many times that of the worst cycle before it.
+// A trial ends early if its mean error is this many times that of the worst cycle before it, either
+// since it began or for two periods.
 const alarming_growth = 3.0
 
 // With fewer samples than this to a period, they can all land near the crossings and hide a swing.
@@ -55,6 +57,7 @@ pub type Trial {
   pub readonly before: Swing,
   gain_ratio: F64,  // The trial's gain, as a share of the previous one.
   pub readonly stillness: Stillness,
+  runaway: Runaway,
   pub readonly whole: Tally = Tally.empty(),
   pub readonly after: Tally = Tally.empty(),  // This and the next leave out the settling time.
   halves: List<HalfCycle> = [],
@@ -62,7 +65,8 @@ pub type Trial {
 }
 
 pub fn Trial.new(before: Swing, gain_ratio: F64, noise_band: F64) -> Trial {
-  Trial { before, gain_ratio, stillness: Stillness.new(noise_band) }
+  runaway = Runaway.new(before.period, alarming_growth * before.worst_error)
+  Trial { before, gain_ratio, stillness: Stillness.new(noise_band), runaway }
 }
 
 // Takes the next interval, and any half cycle that it completed. Returns none until it can judge.
@@ -113,8 +117,10 @@ pub fn Trial.follow(edit self, interval: Interval, half: HalfCycle?, options: Op
   if @after.seconds > F64(measured_cycles - 1) * period { @ending.add(tally) }
   @whole.add(tally)
   @stillness.follow(interval)
+  @runaway.follow(@whole)
   is_idle = @stillness.is_idle(@before.period)
   is_alarming = @whole.area > alarming_growth * @before.worst_error * max(@whole.seconds, period)
+    or @runaway.has_lasted()
 
   // The loop may have just gone to manual, so the verdict waits for a still output to move.
   is_due = @after.seconds >= F64(measured_cycles) * period and not @stillness.is_suspicious

@@ -109,12 +109,12 @@ test "a trial that's due within a period of the tripling is judged as usual" {
   expect (seconds, event) == (480, :restore("x", 4.0, :uneven))
 }
 
-// An upset comes on top of a swing of this size, which begins two periods into the trial. That may
-// only stop the trial by tripling the mean error since it began.
+// An upset comes on top of a swing that builds up to this size, and so has no tripled period. That
+// may only stop the trial by tripling the mean error since it began.
 fn expect_no_false_alarm(size: F64, from: Int, seconds: Int, area: F64, gap: Int = 1) {
   var samples = List<Sample>()
   (_, event) = ending(now => {
-    usual = if now.lowered_for < 120 { 0.0 } else { size * Shape.sine.at(now.second + 8) }
+    usual = size * min(1.0, F64(now.lowered_for) / 150.0) * Shape.sine.at(now.second + 8)
     error = if from <= now.lowered_for < from + seconds { area / F64(seconds) } else { usual }
     if samples.is_empty() { samples.push(steady(now.second - gap)) }
     samples.push(now.sample(error))
