@@ -6,6 +6,7 @@
 - **What is "really eases"?** The swing has to shrink by a quarter more than it was already fading, and still be a quarter smaller in the trial's last period. The mean error has to shrink by a quarter too, or else be inside the noise band and no larger than before.
 - **When is a noisy swing inside the band?** Noise can take a swing's peaks out of the band, so the watchdog asks for more than peaks (see below), and leans toward leaving a loop alone. A clean sine with eight or more samples to a cycle is seen from about 1.1 times the band, and a very noisy one from about 1.7 times.
 - **Is a still output in manual?** A sample can't tell, and the owner wants no mode or quality flag. So a loop in manual, or a feed that freezes, can earn a `keep` while it's inside the noise band.
+- **Is an output that only drifts standing still?** A drift isn't work, but it's also how an integral answers a steady error. So it's left out of the output's swing, and still counts as a move that ends a standstill.
 - **What if none of the three causes can be shown?** The watchdog reports a fourth, `unclear`, and doesn't guess.
 
 ## What must always hold
@@ -55,6 +56,8 @@
 - A trial isn't void because its target stops swinging, since that would lose the real cure of a cascade's inner loop.
 - A standstill is timed from the output's last move, and not from when it became suspect. So after a period at rest, one sample outside the band voids the trial at once.
 - If the output worked about as hard as before in a failed trial, as it does at its limits, the next trial cuts deeper, starting from the restored gain.
+- The output's drift is found afresh in each trial. If the swing isn't regular there, the drift from before the trial is taken to have gone on.
+- An output whose swing is under a millionth of its drift has no swing.
 - A trial that fails with a swing that was irregular or came back (`uneven`), or only for its mean error (`off_target`), may have met an upset. It's repeated once before a cause is named.
 - After any other failed trial, the same swing isn't tried again.
 - What a loop's trials showed, including a cure, the need for a deeper cut and the count of saturated trials, is forgotten when its period changes, its swing doubles, a target that was blamed swings less than a tenth as much as the error, it's calm for 100 periods, or it's retuned. A keep doesn't clear the count of saturated trials.

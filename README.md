@@ -104,10 +104,12 @@ You can link and unlink watched loops at any time, but a link that would close a
 |-|-|
 | `tuning` | A lower gain eased the swing, even if it was restored as `off_target`, or it changed the period. A sticking valve can look like this too. A keep doesn't explain a swing that's recognized after it. |
 | `moving_target` | The target swings with the same period. If that explains the error, there's no trial. A target that dwarfs the error can look like this at a nearby or shorter period too. |
-| `disturbance` | A lower gain didn't help, or the output isn't moving at all. The source may be another loop. A follower has this cause too, even at its floor, unless its own signals or trials show one. It loses it if it swings on without a source. |
+| `disturbance` | A lower gain didn't help, or the output isn't moving at all, apart from any steady drift. The source may be another loop. A follower has this cause too, even at its floor, unless its own signals or trials show one. It loses it if it swings on without a source. |
 | `unclear` | The floor or the smallest step leaves too little room to find out, a lower gain made things much worse, or five trials of the swing ended `saturated`. |
 
 A trial is `saturated` if the swing didn't ease and the output worked as hard as before. The next one cuts deeper, unless it rounds to the same gain, but after five the swing isn't tried again. Void trials don't count toward the five. **A gain that's still too high at the fifth cut needs retuning by hand.** By default, that cut is to a 32nd of the gain.
+
+A steady drift in the output isn't work, and is left out. **Only a straight line is,** so an output that curves or steps in a trial can still be called `saturated`.
 
 If a disturbance, or a target's swing, happens to end during a trial or just before it, the lower gain gets the credit. A kept gain is never raised, so the first burst of a disturbance may cost one cut. Longer bursts may cost more, up to about one for each further 20 cycles, so choose a floor that you can run at. The price of that limit is that a real second fault waits longer for its cure: 20 periods after one keep, 40 after two, and so on. Calm doesn't clear the count of keeps, but `retune` does.
 

@@ -47,7 +47,7 @@ fn evident_cause(swing: Swing) -> Cause? {
   if swing.size <= most_amplification * swing.periodic_target {
     :moving_target
   } else if swing.effort == 0.0 {
-    :disturbance  // A controller whose output never moves can't be driving anything.
+    :disturbance  // A controller whose output doesn't swing can't be driving anything.
   } else {
     none
   }

@@ -31,10 +31,11 @@ pub data Swing {
   worst_error: F64,  // The largest mean error of any cycle.
   growth: F64,       // The ratio of each cycle's size to the one before.
   is_sustained: Bool,
-  effort: F64,           // The output's swing, for each unit of the error's.
-  target_swing: F64,     // Over all of the cycles.
-  periodic_target: F64,  // The part of the target's swing that has this period.
-  mean_gap: Duration,    // Between samples, over all of the cycles.
+  output_drift: F64 = 0.0,  // In each second, over all of the cycles.
+  effort: F64,              // The output's swing around that drift, for each unit of the error's.
+  target_swing: F64,        // Over all of the cycles.
+  periodic_target: F64,     // The part of the target's swing that has this period.
+  mean_gap: Duration,       // Between samples, over all of the cycles.
 }
 
 // Whether samples this far apart could miss the swing.
@@ -57,6 +58,7 @@ pub fn recognize(halves: [HalfCycle], noise_band: F64) -> Swing? {
   errors = cycles.map(cycle => cycle.mean_error())
   latest = sizes[cycles_needed - 1]
   whole = Tally.total(cycles)
+  output_drift = drift(halves, tally => tally.mean_output())
   Swing {
     period,
     size: median(sizes),
@@ -64,7 +66,8 @@ pub fn recognize(halves: [HalfCycle], noise_band: F64) -> Swing? {
     worst_error: errors.sorted_by(error => -error)[0],
     growth: (sizes.last_items(2).sum() / sizes[..2].sum()).pow(1.0 / F64(cycles_needed - 2)),
     is_sustained: sizes.all(size => latest >= sustained_share * size),
-    effort: median(cycles.map(cycle => cycle.effort())),
+    output_drift,
+    effort: median(cycles.map(cycle => cycle.effort(output_drift))),
     target_swing: whole.target_swing(),
     periodic_target: periodic_target(halves),
     mean_gap: whole.mean_gap() else panic("a cycle has samples"),
@@ -94,6 +97,25 @@ pub fn regular_period(halves: [HalfCycle]) -> Duration? {
 
 fn cycle_from(halves: [HalfCycle], first: Int) -> Tally {
   Tally.total([halves[first].tally, halves[first + 1].tally])
+}
+
+// How much a signal drifts in a second, given its mean over a tally. Each half cycle is compared
+// with the one a cycle later, so that a regular swing cancels out. A line that was fitted to the
+// samples would take in part of the swing. The median leaves out a step.
+pub fn drift(halves: [HalfCycle], mean: fn(Tally) -> F64) -> F64 {
+  require halves.size >= 4
+
+  // A swing that grows adds to the slopes on one side what it takes from the other, so both sides
+  // get an equal say.
+  pairs = halves.size / 2 - 1
+  var slopes = List.filled_by(2 * pairs, i => {
+    (first, next) = (halves[i].tally, halves[i + 2].tally)
+    apart = first.seconds + halves[i + 1].tally.seconds + next.mean_time() - first.mean_time()
+    (mean(next) - mean(first)) / apart
+  })
+
+  slopes.sort_by(slope => slope)
+  (slopes[pairs - 1] + slopes[pairs]) / 2.0
 }
 
 // The target may be at any phase. What's in step with the error shows in each half cycle's mean,

@@ -8,7 +8,7 @@ import ./rules {
 }
 import ./runaway { Runaway }
 import ./stillness { Stillness }
-import ./swing { Swing, regular_period }
+import ./swing { Swing, drift, regular_period }
 import ./tally { Interval, Tally }
 
 // A trial waits for the change to take effect, and then measures. Both are in periods of the swing.
@@ -165,8 +165,17 @@ fn Trial.has_feed_slowed(self) -> Bool {
 }
 
 fn Trial.explain_failure(self, options: Options) -> Reason {
+  regular = regular_period(@halves)
+
+  // Only a regular swing can be told from a drift. Without one, the drift is taken to have gone on.
+  output_drift = if regular is none {
+    @before.output_drift
+  } else {
+    drift(@halves, half => half.mean_output())
+  }
+
   // A controller that's within its limits eases off in proportion to its gain.
-  if @after.effort() > @before.effort * (1.0 + @gain_ratio) / 2.0 { return :saturated }
-  period = regular_period(@halves) else return :uneven
+  if @after.effort(output_drift) > @before.effort * (1.0 + @gain_ratio) / 2.0 { return :saturated }
+  period = regular else return :uneven
   if options.is_same_period(period, @before.period) { :no_better } else { :period_shifted }
 }

@@ -45,7 +45,8 @@ fn Controller.output(self, now: Now, error: F64) -> F64 {
   match self {
     :proportional => now.gain * error
     :lagging => now.gain * (error + sine(F64(now.second) - 7.0, 60.0))
-    :clipped => (20.0 * now.gain * error).clamp(-4.0, 4.0)
+    // It trembles at its limits, since a verdict would wait for a standstill that a drift hides.
+    :clipped => (20.0 * now.gain * error).clamp(-4.0, 4.0) + 1e-5 * F64(now.second % 2)
     :deaf_to_gain => 4.0 * error
     :stuck => 40.0
   }
