@@ -1,6 +1,8 @@
 // Targets that move along a straight line.
 
+import random
 import watchdog { Event }
+import ../src/signals { sine }
 import ./solo { Solo }
 
 // The error is `offset` plus the sine, until a gain of 2 cures it. The target has the sine too, at
@@ -25,4 +27,25 @@ test "so is one with another slope or offset" {
 
 test "a target that also swings is still blamed" {
   expect on_ramp(0.3, 0.2, swing: 2.0) == [(336, :diagnosed("x", :moving_target))]
+}
+
+type Hundredths = Int where -100_000 <= it <= 100_000
+type Tenths = Int where -6 <= it <= 6
+
+// An offset or noise makes the half cycles unequal. The target swings by `swing`, which is too
+// little to blame, enough to blame after a failed trial, or enough to blame at once.
+test "a ramp changes no event" (rate: Hundredths, offset: Tenths, is_cured: Bool, seed: u8) {
+  (solo, noise) = each((Solo {}, 0.0), (Solo {}, 0.08), (Solo { gap: 7 }, 0.0))
+  swing = each(0.0, 0.35, 2.0)
+  runs = [0.0, F64(rate) / 100.0].map(slope => {
+    var rng = random.new(seed)
+    solo.run(1100, now => {
+      size = if is_cured and now.gain <= 2.0 { 0.1 } else { 1.0 }
+      error =
+        size * (F64(offset) / 10.0 + sine(F64(now.second) + 0.37, 60.0)) + noise * rng.normal()
+      now.sample(error, target: slope * F64(now.second) + swing * sine(F64(now.second) + 9.0, 60.0))
+    })
+  })
+
+  expect runs[1] == runs[0]
 }
