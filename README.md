@@ -103,7 +103,7 @@ You can link and unlink watched loops at any time, but a link that would close a
 | Cause | What showed it |
 |-|-|
 | `tuning` | A lower gain eased the swing, even if it was restored as `off_target`, or it changed the period. A sticking valve can look like this too. A keep doesn't explain a swing that's recognized after it. |
-| `moving_target` | The target swings with the same period. If that explains the error, there's no trial. A target that dwarfs the error can look like this at a nearby or shorter period too. |
+| `moving_target` | The target swings with the same period. If that explains the error, there's no trial. A target that dwarfs the error can look like this at a nearby or shorter period too. A straight ramp never does, but **a target that curves steeply can,** if the error has an offset or noise. |
 | `disturbance` | A lower gain didn't help, or the output isn't moving at all, apart from any steady drift. The source may be another loop. A follower has this cause too, even at its floor, unless its own signals or trials show one. It loses it if it swings on without a source. |
 | `unclear` | The floor or the smallest step leaves too little room to find out, a lower gain made things much worse, or five trials of the swing ended `saturated`. |
 
@@ -163,6 +163,7 @@ These hold for every input and every order of calls, for the calls that return. 
 
 ## What's only tested
 - Recognizing swings, grouping by period, the order of trials, the rest between them, the limit of five saturated trials, and naming the cause.
+- That a steady drift in the output isn't taken for work, or a straight ramp in the target for a swing.
 - That rounding picks the right step, that trials end at the smallest one, and that loops without decimals get the same answers as they always did.
 - That a loop which is waiting after a keep, or following, holds up no other.
 - The `sources` and `fed_by` in a status, the `follows` event, and that a loop is tried once it no longer follows.

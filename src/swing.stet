@@ -121,8 +121,17 @@ pub fn drift(halves: [HalfCycle], mean: fn(Tally) -> F64) -> F64 {
 // The target may be at any phase. What's in step with the error shows in each half cycle's mean,
 // and what's a quarter cycle away shows at the crossings.
 fn periodic_target(halves: [HalfCycle]) -> F64 {
-  in_step = alternation(halves.map(half => half.tally.mean_target())) * pi / 2.0
-  out_of_step = alternation(halves.map(half => half.final_target))
+  // Half cycles may be of unequal lengths, which would make a ramp seem to go up and down.
+  slope = drift(halves, tally => tally.mean_target())
+  var means = List<F64>(), finals = List<F64>(), seconds = 0.0
+  for half in halves {
+    means.push(half.tally.mean_target() - slope * (seconds + half.tally.mean_time()))
+    seconds += half.tally.seconds
+    finals.push(half.final_target - slope * seconds)
+  }
+
+  in_step = alternation(means) * pi / 2.0
+  out_of_step = alternation(finals)
   in_step.hypot(out_of_step) / 2.0.sqrt()
 }
 
