@@ -10,9 +10,9 @@ import ./trial { Trial, Verdict }
 // Each stage but the first holds the lower gain.
 pub type Stage =
   | steady
-  | proposed(F64)  // The caller has yet to confirm the lower gain.
-  | trying(F64, Trial)
-  | restoring(F64)  // The caller has yet to confirm the previous gain.
+  | proposed(F64)            // The caller has yet to confirm the lower gain.
+  | trying(F64, Box<Trial>)  // It's boxed, since a larger Gain slows every loop's samples.
+  | restoring(F64)           // The caller has yet to confirm the previous gain.
 
 pub type Gain {
   pub readonly floor: F64,
@@ -98,7 +98,7 @@ pub fn Gain.propose(edit self, ratio: F64) -> F64? {
 // Starts measuring a proposed gain, now that the controller has it.
 pub fn Gain.begin_trial(edit self, before: Swing, noise_band: F64) {
   if @stage is :proposed(lower) {
-    @stage = :trying(lower, Trial.new(before, lower / @kept, noise_band))
+    @stage = :trying(lower, Box.of(Trial.new(before, lower / @kept, noise_band)))
   }
 }
 
