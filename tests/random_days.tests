@@ -1,7 +1,7 @@
 // Long runs in which swings come and go, feeds drop out, and the operator is slow or unhelpful.
 
 import random
-import watchdog { Event, Sample, Settings, Watchdog }
+import watchdog { Event, Reason, Sample, Settings, Watchdog }
 import ../src/signals { at, sine, stream }
 import ./bench { Bench, Wave }
 
@@ -102,6 +102,29 @@ test "swings of any size and speed get a trial" {
   }
 
   expect lowered == 1
+}
+
+test "a trial is judged alike at any size and speed, with a ramp and a drift" {
+  (size, step) = (each(1e-100, 1.0, 1e97), each(1us, 1s, 24h * 365 * 10))
+  (growth, reason) = each((1.0, Reason.no_better), (3.5, Reason.worse))
+  var dog = Watchdog.new(), gain = 4.0, lowered_for = 0, endings = List<Event>()
+  dog.watch("x", Settings { gain, floor: 0.0, noise_band: 0.3 * size })
+  for i in 0..160 {
+    if gain < 4.0 { lowered_for += 1 }
+    error = size * (0.2 + sine(F64(i) + 0.5, 8.0)) * (if lowered_for > 24 { growth } else { 1.0 })
+    line = size * F64(i)
+    time = Moment.epoch() + step * i
+    sample = Sample { time, target: line, measurement: line - error, output: gain * error - line }
+    for event in dog.observe("x", sample) {
+      if event is :keep(_, _) | :restore(_, _, _) { endings.push(event) }
+      if event is :lower(_, _, to) {
+        gain = to
+        dog.confirm("x", to)
+      }
+    }
+  }
+
+  expect endings == [:restore("x", 4.0, reason)]
 }
 
 test "however small a swing is, a steady target and a working output aren't blamed for it" {

@@ -85,9 +85,10 @@ test "an error of any shape is stopped within two periods of tripling" (
 }
 
 test "so is a swing whose period has changed" (onset: Onset) {
-  period = each(20.0, 45.0, 70.0, 85.0, 120.0)
+  (period, size) =
+    each((20.0, 3.6), (45.0, 3.6), (70.0, 3.6), (85.0, 3.6), (120.0, 3.6), (180.0, 5.0))
   (seconds, event) = ending(now => {
-    if now.lowered_for < onset { 0.0 } else { 3.6 * sine(F64(now.second), period) * pi / 2.0 }
+    if now.lowered_for < onset { 0.0 } else { size * sine(F64(now.second), period) * pi / 2.0 }
   })
 
   expect event == :restore("x", 4.0, :worse) and seconds <= onset + 120
