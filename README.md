@@ -96,7 +96,7 @@ You can link and unlink watched loops at any time, but a link that would close a
 1. It adds up the error between target crossings. A loop is **swinging** after five cycles that are about equally long, leave the noise band on both sides, and aren't dying out.
 2. Loops whose periods are within 15% form a **group**. The one that's furthest outside its noise band is tried first. But a loop gets no advice until its swing has lasted 20 periods for each gain that it has kept since it was watched or retuned. That counts from its latest `swinging` event, in its present period, and the other loops don't wait for it.
 3. A loop is **ready** when only its turn is missing: its swing calls for a trial, its floor leaves room, it follows no loop, it has rested and done any waiting for its keeps, and no trial in its group or at a nearby period blocks it. **By the time a loop that keeps sending samples has been ready for ten periods, some loop in its group has been advised.** No loop is advised until two periods after its swing is recognized, and the others wait for a larger newcomer. But once one of them has been ready for eight periods, the largest that can be tried goes. If none has gone by eight and a half, that loop goes itself, which leaves time for a swing to pause inside its band.
-4. A **trial** halves the gain, or takes it to its floor, and rounds it to any decimals. It waits three periods and measures five. The gain is kept if the swing shrank by over a quarter, beyond any fading that had already begun, and is still a quarter smaller in the last period. The mean error also has to shrink by over a quarter, or else be inside the noise band and no larger than before. A trial that fails only for that is `off_target`, and is repeated once. An error that's stuck can't be told from a cure with an offset, so **a cure that leaves a large offset is lost.** The gain is restored early, as `worse`, if the mean error is over three times that of the worst cycle before the trial. That can be its mean since the trial began, or in each of the last two periods, so **an error that stays tripled is stopped within two periods,** unless the trial is due sooner. One wild reading only stops a trial if it triples the mean since the start.
+4. A **trial** halves the gain, or takes it to its floor, and rounds it to any decimals. It waits three periods and measures five. The gain is kept if the swing shrank by over a quarter, beyond any fading that had already begun, and is still a quarter smaller in the last period. The mean error also has to shrink by over a quarter, or else be inside the noise band and no larger than before. A trial that fails only for that is `off_target`, and is repeated once. An error that's stuck can't be told from a cure with an offset, so **a cure that leaves a large offset is lost.** The gain is restored early, as `worse`, if the mean error is over three times that of the worst cycle before the trial. That can be its mean since the trial began, or in each of the last two periods, so **an error that stays tripled is stopped within two periods,** unless the trial is due sooner. One wild reading alone only stops a trial if it triples the mean since the start.
 5. A still output is **at rest** while the error is exactly 0. Once the output has moved in the trial, not counting the first sample, it's also at rest anywhere in the noise band, edge included. Any other sample with an unchanged output makes that standstill **suspect** until the output next moves. The verdict then waits, and once the standstill has lasted a period, the trial is void and the gain is restored.
 6. A trial that reaches its verdict is void, for `missing_samples`, if its feed **slowed**: its measured periods averaged fewer than three samples each, and that's under three quarters of the rate in the five cycles before the trial. So a feed that slows that much once it's calm loses its cure. One that was always that slow, as in the example, is judged as usual.
 
@@ -120,7 +120,7 @@ Samples can't tell a rest from manual, so a loop that goes to manual and stays i
 ## What's proved
 These hold for every input and every order of calls, for the calls that return. They share two limits:
 - They go by the periods and groups that the watchdog finds, and finding those is only tested. A swing that crosses its target only briefly can get five times its real period, and so the wrong group, as [REVIEWS.md](REVIEWS.md) shows.
-- "Inside the band" allows for the rounding of floats, which is about 2e-16 of the target, the reading and the band added up. It's only tested that this puts a reading on the edge inside, as 20.1 is with a target of 20 and a band of 0.1, and one that's a digit further outside. Those tests use up to 14 digits.
+- "Inside the band" allows for the rounding of floats, which is about 2e-16 of the target, the reading and the band added up, and a little more for a mean. It's only tested that this puts a reading on the edge inside, as 20.1 is with a target of 20 and a band of 0.1, and one that's a digit further outside. Those tests use up to 14 digits.
 
 **The noise band**
 - A sample inside it never starts a trial or brings advice to lower a gain.
@@ -167,7 +167,7 @@ These hold for every input and every order of calls, for the calls that return. 
 - That rounding picks the right step, that trials end at the smallest one, and that loops without decimals get the same answers as they always did.
 - That a loop which is waiting after a keep, or following, holds up no other.
 - The `sources` and `fed_by` in a status, the `follows` event, and that a loop is tried once it no longer follows.
-- That a tripled error is stopped within two periods, and that one wild reading isn't taken for one. Periods are those of the old swing, so a slower swing whose mean has only just tripled may be stopped later, or judged as usual.
+- That a tripled error is stopped within two periods, and that one wild reading isn't taken for one. Periods are those of the old swing, so a swing with a new period, whose mean has only just tripled, may be stopped later or judged as usual.
 - That a trial is ever proposed or kept, and that it's void if its target moves or a suspect standstill lasts a period.
 - That noise doesn't carry a swing out of the band. This is a matter of odds: a square wave within about 10% of the band's edge, with heavy noise or only a few samples to a cycle, can still measure outside it.
 - That no call panics. Indexes and counts are checked at run time.

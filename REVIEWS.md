@@ -1,4 +1,5 @@
 # Reviews
+Bugs 1, 3, 4, 5 and 7 have since been fixed. Bugs 2, 6, 8 and 9 are open.
 
 ## 2027-01-08, at 68f5d8a
 Two bugs. Unless a case says otherwise, it has the default options, gain 4, floor 0.1, a sample each second from 0 s, and an output of gain × error. Advice is applied and confirmed at once.
