@@ -405,6 +405,21 @@ pub fn Watchdog.expire(edit self, now: Moment) -> List<Event> {
 
   var news = List<Event>()
   for _, edit monitor in @monitors {
+    invariant every name, before in old @monitors {
+      if is_lost(before, now) and not _rest.has(name) {
+        @monitors.get(name)?.gain.stage is some(:restoring(_))
+          and any event in news { restores(event, before) }
+      } else {
+        identical(@monitors.get(name)?.gain, some(before.gain))
+      }
+    }
+
+    invariant every event in news {
+      if event is :restore(name, _, _) {
+        (old @monitors).get(name) is some(before) and is_lost(before, now)
+      }
+    }
+
     swung_in = monitor.swinging_group()
     monitor.expire(now, edit news)
     if monitor.detector.swing is none { regroup(edit monitor, edit @grouping, @turns, @options) }
