@@ -2,7 +2,7 @@ import random
 
 const names: List<Text> = ["a", "b", "c", "d", "e", "f", "g"]
 
-// The ticket's definitions, with nothing remembered.
+// README.md's definitions of following and of sources, with nothing remembered.
 data Model { links: Set<(Text, Text)> = Set(), groups: Map<Text, GroupId> = Map() }
 
 fn Model.is_upstream(self, from: Str, to: Str) -> Bool {

@@ -1,3 +1,5 @@
+// What each of the options changes.
+
 import watchdog { Event, Options }
 import ../helpers/bench { Bench, Wave }
 

@@ -1,3 +1,5 @@
+// Watching and unwatching loops, refusing bad input, and reporting swings and groups.
+
 import watchdog { Sample, Settings, Watchdog }
 import ../../src/signals { sine, stream, with_error }
 import ../helpers/bench { Bench, Wave }

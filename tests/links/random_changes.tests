@@ -1,5 +1,6 @@
-// Long runs in which links, swings and periods change at random. The ticket's rules are checked
-// against a record that's kept from the calls and the events, and shares no code with the watchdog.
+// Long runs in which links, swings and periods change at random. README.md's rules for links are
+// checked against a record that's kept from the calls and the events, and shares no code with the
+// watchdog.
 
 import random
 import watchdog { Event, Settings }
@@ -19,24 +20,24 @@ data Member {
   followed_at: Int? = none,
 }
 
-data Plant {
+data Network {
   rig: Rig = Rig.of(names.map(name => name[..])),
   members: Map<Text, Member>,
   links: Set<(Text, Text)> = Set(),
   second: Int = 0,
 }
 
-fn Plant.new(edit rng: random.Rng) -> Plant {
-  Plant {
+fn Network.new(edit rng: random.Rng) -> Network {
+  Network {
     members: Map.of(names, name => (name, Member { size: 2.0 + rng.float(), phase: rng.float() })),
   }
 }
 
-fn Plant.is_upstream(self, from: Str, to: Str) -> Bool {
+fn Network.is_upstream(self, from: Str, to: Str) -> Bool {
   @links.any(((first, next)) => first == from and (next == to or @is_upstream(next, to)))
 }
 
-fn Plant.followed(self, name: Str) -> List<Text> {
+fn Network.followed(self, name: Str) -> List<Text> {
   own = @rig.status(name)
   names.filter(other => {
     own.period is not none
@@ -47,7 +48,7 @@ fn Plant.followed(self, name: Str) -> List<Text> {
 }
 
 // Links two loops, or unlinks them if they're linked.
-fn Plant.relink(edit self, edit rng: random.Rng) {
+fn Network.relink(edit self, edit rng: random.Rng) {
   (from, to) = (names[rng.below(names.size)], names[rng.below(names.size)])
   if @links.swap_remove((from, to)) {
     @rig.dog.unlink(from, to)
@@ -60,7 +61,7 @@ fn Plant.relink(edit self, edit rng: random.Rng) {
 }
 
 // Gives a loop its next sample, checks what it's told, and returns the events.
-fn Plant.feed(edit self, name: Str) -> List<Event> {
+fn Network.feed(edit self, name: Str) -> List<Event> {
   @members[name].phase += 1.0 / @members[name].period
   @rig.feed(name, @second, @members[name].size * sine(@members[name].phase, 1.0))
   events = replace(edit @rig.log, []).map(((_, event)) => event)
@@ -90,24 +91,24 @@ fn Plant.feed(edit self, name: Str) -> List<Event> {
 }
 
 test "whatever changes, followers are told their sources in time, and get no advice" {
-  var rng = random.new(each(0..12)), plant = Plant.new(edit rng), trials = 0, tellings = 0
+  var rng = random.new(each(0..12)), network = Network.new(edit rng), trials = 0, tellings = 0
   for second in 0..2000 {
-    plant.second = second
+    network.second = second
     name = names[rng.below(names.size)]
     match rng.below(200) {
-      0..=7 => plant.relink(edit rng)
-      8 => plant.members[name].size = [0.0, 1.0, 3.0, 8.0][rng.below(4)]
-      9 => plant.members[name].period = [12.0, 12.0, 16.0][rng.below(3)]
-      10 => plant.rig.dog.retune(name, settings)
-      11 => if not plant.rig.status(name).is_under_trial {
-        plant.rig.dog.unwatch(name)
-        plant.rig.dog.watch(name, settings)
-        plant.links.retain(((from, to)) => from != name and to != name)
+      0..=7 => network.relink(edit rng)
+      8 => network.members[name].size = [0.0, 1.0, 3.0, 8.0][rng.below(4)]
+      9 => network.members[name].period = [12.0, 12.0, 16.0][rng.below(3)]
+      10 => network.rig.dog.retune(name, settings)
+      11 => if not network.rig.status(name).is_under_trial {
+        network.rig.dog.unwatch(name)
+        network.rig.dog.watch(name, settings)
+        network.links.retain(((from, to)) => from != name and to != name)
       }
       else => {}
     }
 
-    for event in names.flat_map(next => plant.feed(next)) {
+    for event in names.flat_map(next => network.feed(next)) {
       if event is :lower(_, _, _) { trials += 1 }
       if event is :follows(_, _) { tellings += 1 }
     }
@@ -117,13 +118,13 @@ test "whatever changes, followers are told their sources in time, and get no adv
 }
 
 test "however the links change, advice comes within ten periods of a loop's being ready" {
-  var rng = random.new(each(0..12)), plant = Plant.new(edit rng), trials = 0
+  var rng = random.new(each(0..12)), network = Network.new(edit rng), trials = 0
   var tried = Set<Text>(), rested_at = 6 * 12  // All have been recognized by then.
   odds = each(0.05, 0.5)
   for second in 0..1500 {
-    plant.second = second
-    if rng.chance(odds) { plant.relink(edit rng) }
-    for event in names.flat_map(name => plant.feed(name)) {
+    network.second = second
+    if rng.chance(odds) { network.relink(edit rng) }
+    for event in names.flat_map(name => network.feed(name)) {
       if event is :lower(name, _, _) { expect tried.add(name) }
       if event is :restore(_, _, _) {
         trials += 1
@@ -132,7 +133,7 @@ test "however the links change, advice comes within ten periods of a loop's bein
     }
 
     if trials < tried.size { continue }
-    for name, member in plant.members {
+    for name, member in network.members {
       if not tried.has(name) {
         expect second - max(rested_at, member.followed_at else 0) <= 10 * 12
       }

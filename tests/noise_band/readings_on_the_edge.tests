@@ -2,6 +2,7 @@
 
 import watchdog { Event, Sample, Settings }
 import ../../src/signals { at }
+import ../helpers/bench { Bench, Wave }
 import ../helpers/solo { Now, Solo }
 
 fn with_band(noise_band: F64) -> Solo {
@@ -110,4 +111,9 @@ test "a mean error that's beyond the edge earns no keep" {
 test "with no noise band, the nearest floats to the target are outside it" {
   expect square(20.0, 0.0, 20.0.nextafter(21.0), 20.0.nextafter(19.0)).get(1)?.1
     == :lower("x", 4.0, 2.0)
+}
+
+test "a swing inside the noise band is left alone" {
+  var bench = Bench.of([("flow", Wave { size: 0.1 })])
+  expect bench.next_advice() is none and bench.dog.groups().is_empty()
 }

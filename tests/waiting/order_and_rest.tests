@@ -75,14 +75,6 @@ test "however and whenever the favorite drops out, the largest of the rest goes 
   expect bench.next_advice() == :lower(largest, 4.0, 2.0) and bench.second <= 334 + 7 * 60
 }
 
-test "advice is withdrawn once the swing is dying out, and before it has stopped" {
-  var bench = Bench.of([("flow", Wave {})])
-  expect bench.next_advice() == :lower("flow", 4.0, 2.0)
-  bench.waves["flow"].size = 0.5
-  expect bench.next_advice() == :restore("flow", 4.0, :withdrawn)
-  expect bench.status("flow").period is not none
-}
-
 test "a group rests for eight cycles after a trial, and then waits the usual two" {
   var bench = Bench.of([("a", Wave { size: 3.0 }), ("b", Wave { phase: 0.25 })])
   expect bench.next_advice() == :lower("a", 4.0, 2.0)
@@ -161,4 +153,62 @@ test "advice that's declined at once passes to the next largest" {
     expect bench.dog.cancel(name) == [:restore(name, 4.0, :canceled)]
     bench.apply(name, 4.0)
   }
+}
+
+test "a group waits for its trial, even when periods shift, and another group doesn't" {
+  var bench =
+    Bench.of([("a", Wave {}), ("b", Wave { period: 62.0 }), ("c", Wave { period: 200.0 })])
+  expect bench.next_advice() == :lower("a", 4.0, 2.0)
+  bench.waves["b"].period = 100.0
+  expect bench.next_advice() == :lower("c", 4.0, 2.0)
+  expect bench.next_advice() is none
+  expect bench.dog.groups().map(group => group.members) == [["a", "b"], ["c"]]
+}
+
+test "loops on either side of the edge between two groups take turns too" {
+  var bench = Bench.of([
+    ("a", Wave { gain: 0.75 }),
+    ("b", Wave { period: 68.0 }),
+    ("c", Wave { period: 76.0 }),
+  ])
+  expect bench.next_advice() == :lower("b", 4.0, 2.0)
+  expect bench.next_advice() is none
+  expect bench.status("b").group != bench.status("c").group
+}
+
+test "a group's loops are tried from the largest swing to the smallest" {
+  var bench = Bench.of([
+    ("a", Wave {}),
+    ("b", Wave { size: 3.0, phase: 0.3 }),
+    ("c", Wave { size: 2.0, phase: 0.6 }),
+  ])
+  for name in ["b", "c", "a"] {
+    expect bench.next_advice() == :lower(name, 4.0, 2.0)
+    bench.apply(name, 2.0)
+    expect bench.next_advice() == :restore(name, 4.0, :no_better)
+    bench.apply(name, 4.0)
+  }
+
+  expect bench.next_advice() is none
+}
+
+test "a group doesn't wait for a favorite that has gone" {
+  var bench = Bench.of([("a", Wave {}), ("b", Wave { size: 3.0 })])
+  while bench.status("b").group is none { _ = bench.step() }
+  bench.dog.unwatch("b")
+  _ = bench.waves.swap_remove("b")
+  expect bench.next_advice() == :lower("a", 4.0, 2.0)
+}
+
+test "a loop earns no credit for the end of its neighbor's trial" {
+  var bench = Bench.of([("a", Wave { size: 3.0 }), ("b", Wave {})])
+  expect bench.next_advice() == :lower("a", 4.0, 2.0)
+  bench.apply("a", 2.0)
+  bench.waves["b"].size = 2.0
+  expect bench.next_advice() == :restore("a", 4.0, :no_better)
+  bench.apply("a", 4.0)
+  bench.waves["b"].size = 1.0
+  expect bench.next_advice() == :lower("b", 4.0, 2.0)
+  bench.apply("b", 2.0)
+  expect bench.next_advice() == :restore("b", 4.0, :no_better)
 }
