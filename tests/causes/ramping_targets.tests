@@ -3,15 +3,17 @@
 import random
 import watchdog { Event }
 import ../../src/signals { sine }
-import ../helpers/solo { Solo }
+import ../helpers/rig { run_solo }
 
 // The error is `offset` plus the sine, until a gain of 2 cures it. The target has the sine too, at
 // the size `swing`.
 fn on_ramp(slope: F64, offset: F64, swing: F64 = 0.0) -> List<(Int, Event)> {
-  Solo {}.news(3600, now => {
+  rig = run_solo(3600, now => {
     error = if now.gain <= 2.0 { 0.0 } else { offset + now.sine() }
     now.sample(error, target: slope * F64(now.second) + swing * now.sine())
   })
+
+  rig.news()
 }
 
 test "a loop on a ramp is tried and cured, though its error has an offset" {
@@ -35,17 +37,17 @@ type Tenths = Int where -6 <= it <= 6
 // An offset or noise makes the half cycles unequal. The target swings by `swing`, which is too
 // little to blame, enough to blame after a failed trial, or enough to blame at once.
 test "a ramp changes no event" (rate: Hundredths, offset: Tenths, is_cured: Bool, seed: u8) {
-  (solo, noise) = each((Solo {}, 0.0), (Solo {}, 0.08), (Solo { gap: 7 }, 0.0))
+  (gap, noise) = each((1, 0.0), (1, 0.08), (7, 0.0))
   swing = each(0.0, 0.35, 2.0)
   runs = [0.0, F64(rate) / 100.0].map(slope => {
     var rng = random.new(seed)
-    solo.run(1100, now => {
+    run_solo(1100, now => {
       size = if is_cured and now.gain <= 2.0 { 0.1 } else { 1.0 }
       error =
         size * (F64(offset) / 10.0 + sine(F64(now.second) + 0.37, 60.0)) + noise * rng.normal()
       now.sample(error, target: slope * F64(now.second) + swing * sine(F64(now.second) + 9.0, 60.0))
-    })
+    }, gap: gap)
   })
 
-  expect runs[1] == runs[0]
+  expect runs[1].log == runs[0].log
 }

@@ -3,11 +3,9 @@
 import watchdog { Event, Sample, Settings }
 import ../../src/signals { at }
 import ../helpers/bench { Bench, Wave }
-import ../helpers/solo { Now, Solo }
+import ../helpers/rig { Now, run_solo, usual_settings }
 
-fn with_band(noise_band: F64) -> Solo {
-  Solo { settings: Settings { gain: 4.0, floor: 0.1, noise_band } }
-}
+fn with_band(noise_band: F64) -> Settings { Settings { ..usual_settings, noise_band } }
 
 fn reads(now: Now, measurement: F64, target: F64) -> Sample {
   Sample { time: at(now.second), target, measurement, output: now.gain * (target - measurement) }
@@ -15,9 +13,11 @@ fn reads(now: Now, measurement: F64, target: F64) -> Sample {
 
 // An hour of readings that are high for 30 s, and then low for 30 s.
 fn square(target: F64, noise_band: F64, high: F64, low: F64) -> List<(Int, Event)> {
-  with_band(noise_band).run(3600, now => {
+  rig = run_solo(3600, now => {
     reads(now, if now.second % 60 < 30 { high } else { low }, target)
-  })
+  }, with_band(noise_band))
+
+  rig.log
 }
 
 test "a swing on the edge brings no events" { expect square(20.0, 0.1, 20.1, 19.9) == [] }
@@ -28,10 +28,13 @@ test "a swing just beyond the edge is advised" {
 }
 
 test "a cured loop may rest on the edge" {
-  expect with_band(0.1).news(4 * 3600, now => {
+  rig = run_solo(4 * 3600, now => {
     if now.lowered_for < 20 { return reads(now, (20.0 + now.sine()).round_to(1), 20.0) }
     Sample { ..reads(now, 20.1, 20.0), output: 0.0 }
-  }) == [(453, :lower("x", 4.0, 2.0)), (933, :keep("x", 2.0)), (933, :diagnosed("x", :tuning))]
+  }, with_band(0.1))
+
+  expect rig.news()
+    == [(453, :lower("x", 4.0, 2.0)), (933, :keep("x", 2.0)), (933, :diagnosed("x", :tuning))]
 }
 
 test "a swing on the edge brings no events at any whole target" {
@@ -50,12 +53,12 @@ fn Sensor.typed(self, steps: Int) -> F64 { F64.from_decimal(steps, -@places) }
 
 // `offset` gives each reading, in steps from the target.
 fn Sensor.news(self, offset: fn(Now) -> Int, is_resting: fn(Now) -> Bool) -> List<Event> {
-  news = with_band(@typed(@band)).news(1000, now => {
+  rig = run_solo(1000, now => {
     sample = reads(now, @typed(@target + offset(now)), @typed(@target))
     if is_resting(now) { Sample { ..sample, output: 0.0 } } else { sample }
-  })
+  }, with_band(@typed(@band)))
 
-  news.map(((_, event)) => event)
+  rig.news().map(((_, event)) => event)
 }
 
 fn side(now: Now) -> Int {
@@ -100,12 +103,12 @@ test "a mean error on the edge is inside the band, and earns a keep" (sensor: Se
 }
 
 test "a mean error that's beyond the edge earns no keep" {
-  expect with_band(0.1)
-      .news(1000, now => {
-        reading = if now.gain == 4.0 { 20.0 + 0.125 * F64(side(now)) } else { 20.1001 }
-        Sample { ..reads(now, reading, 20.0), output: F64(now.second % 2) }
-      })[1].1
-    == :restore("x", 4.0, :off_target)
+  rig = run_solo(1000, now => {
+    reading = if now.gain == 4.0 { 20.0 + 0.125 * F64(side(now)) } else { 20.1001 }
+    Sample { ..reads(now, reading, 20.0), output: F64(now.second % 2) }
+  }, with_band(0.1))
+
+  expect rig.news()[1].1 == :restore("x", 4.0, :off_target)
 }
 
 test "with no noise band, the nearest floats to the target are outside it" {

@@ -1,7 +1,7 @@
 // Loops whose controllers only take a few decimals.
 
 import random
-import watchdog { Cause, Event, Options, Settings, Watchdog }
+import watchdog { Cause, Event, Options, Settings }
 import ../../src/signals { with_error }
 import ../helpers/rig { Rig, swing_if }
 
@@ -12,9 +12,7 @@ fn settings(gain: F64, floor: F64, decimals: Int?) -> Settings {
 }
 
 fn watching(gain: F64, floor: F64, decimals: Int?, gain_ratio: F64 = 0.5) -> Rig {
-  var rig = Rig { dog: Watchdog.new(Options { gain_ratio }) }
-  rig.dog.watch("x", settings(gain, floor, decimals))
-  rig
+  Rig.solo(settings(gain, floor, decimals), Options { gain_ratio })
 }
 
 // The loop swings while its gain is over `limit`.

@@ -3,11 +3,11 @@
 import random
 import watchdog { Event, Options, Settings }
 import ../helpers/bench { Bench, Wave }
-import ../helpers/rig { Rig, swing_if }
+import ../helpers/rig { Rig, swing_if, usual_settings }
 
 // A day of a loop with no floor, which swings while its gain is over `limit`.
 fn day(limit: F64) -> Rig {
-  var rig = Rig.of(["x"], floor: 0.0)
+  var rig = Rig.solo(Settings { ..usual_settings, floor: 0.0 })
   for second in 0..24 * 3600 {
     rig.feed("x", second, swing_if(rig.status("x").gain > limit, second), fixed_gain: 4.0)
   }

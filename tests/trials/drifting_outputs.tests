@@ -2,13 +2,13 @@
 
 import watchdog { Options, Sample }
 import ../../src/signals { sine }
-import ../helpers/solo { Now, Solo }
+import ../helpers/rig { Now, run_solo }
 
 fn drift(now: Now, slope: F64) -> F64 { slope * F64(now.second) }
 
 test "an output that drifts, and whose swing halves with the gain, isn't saturated" {
   slope = each(0.02, 0.2, -0.2)
-  expect Solo {}.news(7200, now => now.sample(now.sine(), extra: drift(now, slope))) == [
+  expect run_solo(7200, now => now.sample(now.sine(), extra: drift(now, slope))).news() == [
     (454, :lower("x", 4.0, 2.0)),
     (934, :restore("x", 4.0, :no_better)),
     (934, :diagnosed("x", :disturbance)),
@@ -17,9 +17,11 @@ test "an output that drifts, and whose swing halves with the gain, isn't saturat
 
 test "an output that drifts, and swings as hard as before, is saturated" {
   slope = each(0.02, 0.2)
-  expect Solo {}.news(1000, now => {
+  rig = run_solo(1000, now => {
     Sample { ..now.sample(now.sine()), output: 4.0 * now.sine() + drift(now, slope) }
-  })[1] == (934, :restore("x", 4.0, :saturated))
+  })
+
+  expect rig.news()[1] == (934, :restore("x", 4.0, :saturated))
 }
 
 // What the error does at a lower gain.
@@ -59,33 +61,37 @@ test "a steady drift changes no event" (
   controller: Controller,
   rate: Thousandths,
 ) {
-  solo = Solo { gap: each(1, 7, 15) }
-  runs = [0.0, F64(rate) / 1000.0].map(slope => solo.run(1100, now => {
-    error = response.error(now)
-    Sample { ..now.sample(error), output: controller.output(now, error) + drift(now, slope) }
-  }))
+  gap = each(1, 7, 15)
+  runs = [0.0, F64(rate) / 1000.0].map(
+    slope => run_solo(1100, now => {
+      error = response.error(now)
+      Sample { ..now.sample(error), output: controller.output(now, error) + drift(now, slope) }
+    }, gap: gap)
+  )
 
-  expect runs[1] == runs[0]
+  expect runs[1].log == runs[0].log
 }
 
 // Whether the first trial is saturated. The error is a sine, whatever the gain.
-fn is_saturated(solo: Solo, lead: Int, output: fn(Now, F64) -> F64) -> Bool {
-  solo.news(1000, now => {
+fn is_saturated(options: Options, lead: Int, output: fn(Now, F64) -> F64) -> Bool {
+  rig = run_solo(1000, now => {
     error = sine(F64(now.second + lead), 60.0)
     Sample { ..now.sample(error), output: output(now, error) }
-  })[1].1 == :restore("x", 4.0, :saturated)
+  }, options: options)
+
+  rig.news()[1].1 == :restore("x", 4.0, :saturated)
 }
 
 test "none of a swing is taken for drift, so even a slight cut shows whether it eased off" {
-  solo = Solo { options: Options { gain_ratio: each(0.5, 0.9, 0.99) } }
+  options = Options { gain_ratio: each(0.5, 0.9, 0.99) }
   (lead, slope, lag) = (each(0, 11, 23), each(0.0, -0.2), each(0.0, 15.0))
   expect not is_saturated(
-    solo,
+    options,
     lead,
     (now, _) => now.gain * sine(F64(now.second) - lag, 60.0) + drift(now, slope),
   )
   expect is_saturated(
-    solo,
+    options,
     lead,
     (now, _) => 4.0 * sine(F64(now.second) - lag, 60.0) + drift(now, slope),
   )
@@ -94,7 +100,7 @@ test "none of a swing is taken for drift, so even a slight cut shows whether it 
 test "a step in the output before a trial isn't taken for drift" {
   (second, jump) = (160 + 10 * each(0..29), each(-50.0, 50.0))
   expect is_saturated(
-    Solo {},
+    Options {},
     0,
     (now, error) => 4.0 * error + (if now.second < second { 0.0 } else { jump }),
   )
@@ -102,7 +108,7 @@ test "a step in the output before a trial isn't taken for drift" {
 
 test "a drift may change as the trial begins" {
   (before, during) = each((0.0, 0.2), (0.2, 0.0), (0.2, -0.1))
-  expect not is_saturated(Solo {}, 0, (now, error) => {
+  expect not is_saturated(Options {}, 0, (now, error) => {
     now.gain * error + (if now.second < 454 { before } else { during }) * F64(now.second - 454)
   })
 }

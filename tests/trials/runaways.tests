@@ -3,15 +3,15 @@
 import math { pi }
 import watchdog { Event, Sample }
 import ../../src/signals { sine, tally_of, with_error }
-import ../helpers/rig { Rig, swing_if }
-import ../helpers/solo { Now, Solo }
+import ../helpers/rig { Now, Rig, run_solo, swing_if }
 
 // The error is the sine, times `size` while the gain is lowered.
 fn scaled_by(size: fn(Now) -> F64) -> List<(Int, Event)> {
-  Solo {}.news(
-    1000,
-    now => now.sample(now.sine() * (if now.gain == 4.0 { 1.0 } else { size(now) })),
-  )
+  rig = run_solo(1000, now => {
+    now.sample(now.sine() * (if now.gain == 4.0 { 1.0 } else { size(now) }))
+  })
+
+  rig.news()
 }
 
 test "an error that grows by a quarter in each period is stopped, and the cause is unclear" {
@@ -32,20 +32,17 @@ test "an error that doesn't quite triple is judged as usual" {
 }
 
 test "one wild reading only costs a cure a second trial" {
-  expect Solo {}
-      .news(3600, now => {
-        now.sample(
-          if now.second == 800 { 300.0 } else if now.gain == 4.0 { now.sine() } else { 0.0 }
-        )
-      })
-      .map(((second, event)) => "{second} {event}")
-    == [
-      "454 x: try lowering the gain from 4 to 2",
-      "934 x: restore the gain to 4, since the swing came and went",
-      "1534 x: try lowering the gain from 4 to 2",
-      "2014 x: the swing eased, so keep the gain at 2",
-      "2014 x: the cause looks like tuning",
-    ]
+  rig = run_solo(3600, now => {
+    now.sample(if now.second == 800 { 300.0 } else if now.gain == 4.0 { now.sine() } else { 0.0 })
+  })
+
+  expect rig.news().map(((second, event)) => "{second} {event}") == [
+    "454 x: try lowering the gain from 4 to 2",
+    "934 x: restore the gain to 4, since the swing came and went",
+    "1534 x: try lowering the gain from 4 to 2",
+    "2014 x: the swing eased, so keep the gain at 2",
+    "2014 x: the cause looks like tuning",
+  ]
 }
 
 type Shape = sine | square | offset | lopsided | pulses
@@ -64,11 +61,12 @@ fn Shape.at(self, second: Int) -> F64 {
 // How the trial of a sine ends, and after how many seconds. `during` gives the trial's error, in
 // units of the sine's mean error. The output never stands still.
 fn ending(during: fn(Now) -> F64, gap: Int = 1) -> (Int, Event) {
-  news = Solo { gap }.news(1100, now => {
+  rig = run_solo(1100, now => {
     error = if now.gain == 4.0 { Shape.sine.at(now.second + 8) } else { during(now) }
     now.sample(error, extra: 0.001 * F64(now.second / gap % 2))
-  })
+  }, gap: gap)
 
+  news = rig.news()
   (news[1].0 - news[0].0, news[1].1)
 }
 
@@ -144,7 +142,7 @@ test "nor is a brief upset" (at: Midway) {
 test "nor is a wild reading next to a gap in the samples" {
   (gap, is_after) = (each(20, 35, 45), each(false, true))
   (from, to) = if is_after { (820 - gap, 820) } else { (820, 820 + gap) }
-  var rig = Rig.of(["x"])
+  var rig = Rig.solo()
   for second in 0..1000 {
     if from < second < to { continue }
     rig.feed(

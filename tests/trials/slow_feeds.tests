@@ -6,7 +6,7 @@ import ../helpers/rig { Rig, swing_if }
 
 // The loop always swings, and is advised at 454 s. From 480 s, its samples are `gap` seconds apart.
 fn slowed_to(gap: Int) -> List<(Int, Event)> {
-  var rig = Rig.of(["x"])
+  var rig = Rig.solo()
   for second in 0..=1000 {
     if second < 480 or second % gap == 0 { rig.feed("x", second, swing_if(true, second)) }
   }
@@ -31,7 +31,7 @@ test "a trial is still judged if its feed slows to four samples a period, or to 
 // How the first trial ends, if samples are `before` seconds apart until the advice, and `during`
 // seconds apart from then. The trial scales the swing by `size`.
 fn verdict(before: Int, during: Int, size: F64, lead: Int) -> Event {
-  var rig = Rig.of(["x"]), second = 0
+  var rig = Rig.solo(), second = 0
   while second < 3600 {
     is_on = rig.status("x").is_under_trial
     second += if is_on { during } else { before }
@@ -56,7 +56,7 @@ test "a feed that was always slow can still earn a keep" {
 }
 
 test "a feed that slows just before a trial voids it, and the next is judged at the new rate" {
-  var rig = Rig.of(["x"])
+  var rig = Rig.solo()
   for second in 0..2400 {
     if second < 240 or second % 23 == 0 { rig.feed("x", second, swing_if(true, second)) }
   }

@@ -4,11 +4,11 @@ import random
 import watchdog { Cause, Event, Settings }
 import ../../src/signals { at, sine }
 import ../helpers/bench { Bench, Wave }
-import ../helpers/rig { Rig, swing_if }
+import ../helpers/rig { Rig, swing_if, usual_settings }
 
 // Ten cycles at the start of each stretch of `gap` hours, whatever the gain.
 fn bursts(gap: Int, hours: Int) -> Rig {
-  var rig = Rig.of(["x"])
+  var rig = Rig.solo()
   for second in 0..hours * 3600 {
     rig.feed("x", second, swing_if(second % (gap * 3600) < 600, second))
   }
@@ -35,7 +35,7 @@ test "only the burst that earned the keep is called tuning" {
 // Sixty bursts, each of its own size and period, and up to `longest` cycles long. The gain has no
 // effect on them, so every cut that's kept is a loss.
 fn random_bursts(seed: Int, longest: Int) -> Rig {
-  var rig = Rig.of(["x"], floor: 0.0), rng = random.new(seed), second = 0
+  var rig = Rig.solo(Settings { ..usual_settings, floor: 0.0 }), rng = random.new(seed), second = 0
   for _ in 0..60 {
     (size, period) = ([1.0, 1.5, 9.0][rng.below(3)], [10, 10, 11, 24][rng.below(4)])
     (cycles, calm) = (6 + rng.below(longest - 5), [100, 300, 3000][rng.below(3)])
@@ -70,7 +70,7 @@ fn worsening(second: Int, gain: F64) -> F64 {
 }
 
 fn three_faults() -> Rig {
-  var rig = Rig.of(["x"])
+  var rig = Rig.solo()
   for second in 0..=18_000 {
     rig.feed("x", second, worsening(second, rig.status("x").gain))
   }
@@ -97,7 +97,7 @@ test "each real fault is called tuning with its own keep, and not before" {
 }
 
 test "a loop that's retuned doesn't wait" {
-  var rig = Rig.of(["x"])
+  var rig = Rig.solo()
   for second in 0..4100 {
     if second == 3000 {
       rig.dog.retune("x", Settings { gain: 2.0, floor: 0.1, noise_band: 0.3 })

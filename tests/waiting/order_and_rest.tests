@@ -13,7 +13,7 @@ test "advice comes two periods after a swing is recognized" {
 }
 
 test "a swing that's recognized again after a pause isn't advised at once" {
-  var rig = Rig.of(["x"])
+  var rig = Rig.solo()
   for second in 0..650 {
     // It stands still for 80 s, just past a crossing and inside its band.
     rig.feed("x", second, swing_if(true, second - (second - 451).clamp(0, 80)))
