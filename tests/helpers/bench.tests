@@ -1,7 +1,11 @@
-// Loops whose errors are sines, with a size and a period that each test sets as it likes.
+// Drives loops for a caller who answers advice by hand: late, wrongly or never. Their errors are
+// sines, which the test changes between steps. To have all advice followed at once, use a Rig.
 
 import watchdog { Event, Options, Sample, Settings, Status, Watchdog }
 import ../../src/signals { at, sine }
+import ./filters { is_advice }
+
+pub const bench_settings = Settings { gain: 4.0, floor: 0.75, noise_band: 0.1 }
 
 pub data Wave {
   period: F64 = 60.0,
@@ -17,7 +21,7 @@ pub data Bench { dog: Watchdog, waves: Map<Text, Wave> = Map(), second: Int = 0 
 pub fn Bench.of(waves: [(Str, Wave)], options: Options = Options {}) -> Bench {
   var bench = Bench { dog: Watchdog.new(options) }
   for (name, wave) in waves {
-    bench.dog.watch(name, Settings { gain: wave.gain, floor: 0.75, noise_band: 0.1 })
+    bench.dog.watch(name, Settings { ..bench_settings, gain: wave.gain })
     bench.waves[name] = wave
   }
 
@@ -45,11 +49,11 @@ pub fn Bench.step(edit self) -> List<Event> {
   events
 }
 
-// Runs until there's news of a gain, or returns none after an hour.
+// Runs until there's advice, or returns none after an hour.
 pub fn Bench.next_advice(edit self) -> Event? {
   for _ in 0..3600 {
     for event in @step() {
-      if event is :lower(_, _, _) | :keep(_, _) | :restore(_, _, _) { return event }
+      if is_advice(event) { return event }
     }
   }
 

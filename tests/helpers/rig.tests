@@ -1,8 +1,9 @@
 // Drives loops for a caller who applies and confirms all advice at once. The test makes the
 // samples, and reads the log afterward. To answer advice by hand, use a Bench.
 
-import watchdog { Event, Options, Sample, Settings, Status, Watchdog }
+import watchdog { Cause, Event, Options, Sample, Settings, Status, Watchdog }
 import ../../src/signals { at, sine, with_error }
+import ./filters { is_advice, is_news }
 
 pub const usual_settings = Settings { gain: 4.0, floor: 0.1, noise_band: 0.3 }
 
@@ -74,9 +75,23 @@ pub fn run_solo(
 
 pub fn Rig.status(self, name: Str) -> Status { @dog.status(name) else panic("not watched") }
 
-// The advice and the causes.
-pub fn Rig.news(self) -> List<(Int, Event)> {
-  @log.filter(((_, event)) => event is not :swinging(_, _) | :stopped(_))
+pub fn Rig.news(self) -> List<(Int, Event)> { @log.filter(((_, event)) => is_news(event)) }
+pub fn Rig.advice(self) -> List<(Int, Event)> { @log.filter(((_, event)) => is_advice(event)) }
+
+// Each piece of advice to lower a gain.
+pub data Cut { second: Int, name: Text, to: F64 }
+
+pub fn Rig.cuts(self) -> List<Cut> {
+  @log.filter_map(((second, event)) => {
+    if event is :lower(name, _, to) { some(Cut { second, name, to }) } else { none }
+  })
+}
+
+// Each cause that was reported for this loop.
+pub fn Rig.causes(self, name: Str) -> List<Cause> {
+  @log.filter_map(((_, event)) => {
+    if event is :diagnosed(who, cause) and who == name { some(cause) } else { none }
+  })
 }
 
 pub fn Rig.times(self, is_wanted: fn(Event) -> Bool) -> List<Int> {

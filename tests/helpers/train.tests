@@ -1,6 +1,5 @@
-// Loops a, b and c, whose swings have sizes 1, 2 and 3, with the links that a test gives them.
+// A Rig for the tests of links. Loops a, b and c have swings of sizes 1, 2 and 3.
 
-import watchdog { Event }
 import ../../src/signals { sine }
 import ./rig { Rig }
 
@@ -32,14 +31,5 @@ pub fn Train.sources(self) -> List<Text> {
   @periods.map((name, _) => @rig.status(name).sources.join(" "))
 }
 
-// Each `lower`, `keep` and `restore`, with its second.
-pub fn Train.trials(self) -> List<(Int, Event)> {
-  @rig.log.filter(((_, event)) => event is :lower(_, _, _) | :keep(_, _) | :restore(_, _, _))
-}
-
 // Who was advised to lower a gain, and when, as in "a 454".
-pub fn Train.advice(self) -> List<Text> {
-  @rig.log.filter_map(((second, event)) => {
-    if event is :lower(name, _, _) { some("{name} {second}") } else { none }
-  })
-}
+pub fn Train.cuts(self) -> List<Text> { @rig.cuts().map(cut => "{cut.name} {cut.second}") }

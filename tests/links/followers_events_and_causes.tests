@@ -1,22 +1,16 @@
 // What a follower's events and cause say. The loops are recognized at about 334 s.
 
-import watchdog { Cause, Sample, Settings }
+import watchdog { Sample, Settings }
 import ../../src/signals { at, sine }
-import ../helpers/rig { Rig, swing_if }
+import ../helpers/rig { Rig, swing_if, usual_settings }
 import ../helpers/train { Train }
 
-const at_floor = Settings { gain: 4.0, floor: 4.0, noise_band: 0.3 }
+const at_floor = Settings { ..usual_settings, floor: 4.0 }
 
 // Each event that names sources, with its second.
 fn named(rig: Rig) -> List<Text> {
   rig.log.filter_map(((second, event)) => {
     if event is :follows(_, _) { some("{second} {event}") } else { none }
-  })
-}
-
-fn diagnoses(rig: Rig, name: Str) -> List<Cause> {
-  rig.log.filter_map(((_, event)) => {
-    if event is :diagnosed(who, cause) and who == name { some(cause) } else { none }
   })
 }
 
@@ -27,7 +21,7 @@ test "each follower names its source once, and its cause is a disturbance" {
   train.swing_until(24 * 3600)
   expect named(train.rig)
     == ["363 b: the swing seems to come from a", "363 c: the swing seems to come from a"]
-  for name in ["a", "b", "c"] { expect diagnoses(train.rig, name) == [:disturbance] }
+  for name in ["a", "b", "c"] { expect train.rig.causes(name) == [:disturbance] }
 }
 
 test "followers that start and stop with their source name it alone, and keep their cause" {
@@ -89,7 +83,7 @@ test "a follower that stops and swings again names its source again" {
   train.swing_until(1000)
   train.run_until(2000, (_, name) => name == "c")
   train.swing_until(3000)
-  expect named(train.rig).size == 2 and diagnoses(train.rig, "c") == [:disturbance, :disturbance]
+  expect named(train.rig).size == 2 and train.rig.causes("c") == [:disturbance, :disturbance]
 }
 
 test "a borrowed cause goes within a period if the swing goes on" {
@@ -105,11 +99,11 @@ test "a floor that leaves no room makes a source unclear, but not a follower" {
   for name in ["a", "c"] { train.rig.dog.retune(name, at_floor) }
   train.run_until(100, (_, name) => name == "c")
   train.swing_until(3600)
-  expect diagnoses(train.rig, "a") == [:unclear] and diagnoses(train.rig, "c") == [:disturbance]
+  expect train.rig.causes("a") == [:unclear] and train.rig.causes("c") == [:disturbance]
 
   train.rig.dog.unlink("a", "c")
   train.swing_until(3660)
-  expect diagnoses(train.rig, "c") == [:disturbance, :unclear]
+  expect train.rig.causes("c") == [:disturbance, :unclear]
 }
 
 test "a follower under trial borrows the cause, and keeps it if the trial is void" {
@@ -121,7 +115,7 @@ test "a follower under trial borrows the cause, and keeps it if the trial is voi
 
   train.second += 50
   train.swing_until(620)
-  expect train.trials()[1].1 == :restore("c", 4.0, :missing_samples)
+  expect train.rig.advice()[1].1 == :restore("c", 4.0, :missing_samples)
   expect train.rig.status("c").cause == :disturbance
 }
 
@@ -133,7 +127,7 @@ test "a cause that a follower's own trial has shown stands" {
     for name in ["a", "c"] { train.rig.feed(name, second, swing_if(true, second)) }
   }
 
-  expect train.sources() == ["", "a"] and diagnoses(train.rig, "c") == [:disturbance, :tuning]
+  expect train.sources() == ["", "a"] and train.rig.causes("c") == [:disturbance, :tuning]
 }
 
 test "a cause that a follower's own signals show stands" {
@@ -142,9 +136,8 @@ test "a cause that a follower's own signals show stands" {
   for second in 0..420 {
     error = swing_if(true, second)
     rig.feed("a", second, error)
-    sample = Sample { time: at(second), target: error, measurement: 0.0, output: error }
-    for event in rig.dog.observe("c", sample) { rig.log.push((second, event)) }
+    rig.send("c", Sample { time: at(second), target: error, measurement: 0.0, output: error })
   }
 
-  expect named(rig).size == 1 and diagnoses(rig, "c") == [:moving_target]
+  expect named(rig).size == 1 and rig.causes("c") == [:moving_target]
 }

@@ -1,9 +1,6 @@
 // Making and removing links, with no samples.
 
-import watchdog { Settings }
-import ../helpers/rig { Rig }
-
-const settings = Settings { gain: 4.0, floor: 0.1, noise_band: 0.3 }
+import ../helpers/rig { Rig, usual_settings }
 
 fn train() -> Rig {
   var rig = Rig.of(["a", "b", "c"])
@@ -50,11 +47,11 @@ test "a loop may feed many and be fed by many, which are sorted by name" {
 
 test "retuning keeps a loop's links, and unwatching removes them without joining its neighbors" {
   var rig = train()
-  rig.dog.retune("b", settings)
+  rig.dog.retune("b", usual_settings)
   expect rig.dog.link("c", "a") fails :circular_link
 
   rig.dog.unwatch("b")
-  rig.dog.watch("b", settings)
+  rig.dog.watch("b", usual_settings)
   expect feeders(rig) == ["", "", ""]
   rig.dog.link("c", "a")
   expect feeders(rig) == ["c", "", ""]

@@ -3,12 +3,12 @@
 // watchdog.
 
 import random
-import watchdog { Event, Settings }
+import watchdog { Event }
 import ../../src/signals { sine }
-import ../helpers/rig { Rig }
+import ../helpers/filters { untimed }
+import ../helpers/rig { Rig, usual_settings }
 
 const names: List<Text> = ["a", "b", "c", "d", "e"]
-const settings = Settings { gain: 4.0, floor: 0.1, noise_band: 0.3 }
 
 data Member {
   size: F64,
@@ -64,7 +64,7 @@ fn Network.relink(edit self, edit rng: random.Rng) {
 fn Network.feed(edit self, name: Str) -> List<Event> {
   @members[name].phase += 1.0 / @members[name].period
   @rig.feed(name, @second, @members[name].size * sine(@members[name].phase, 1.0))
-  events = replace(edit @rig.log, []).map(((_, event)) => event)
+  events = untimed(replace(edit @rig.log, []))
   sources = @followed(name).filter(other => @followed(other).is_empty())
   status = @rig.status(name)
   expect status.sources == sources
@@ -99,10 +99,10 @@ test "whatever changes, followers are told their sources in time, and get no adv
       0..=7 => network.relink(edit rng)
       8 => network.members[name].size = [0.0, 1.0, 3.0, 8.0][rng.below(4)]
       9 => network.members[name].period = [12.0, 12.0, 16.0][rng.below(3)]
-      10 => network.rig.dog.retune(name, settings)
+      10 => network.rig.dog.retune(name, usual_settings)
       11 => if not network.rig.status(name).is_under_trial {
         network.rig.dog.unwatch(name)
-        network.rig.dog.watch(name, settings)
+        network.rig.dog.watch(name, usual_settings)
         network.links.retain(((from, to)) => from != name and to != name)
       }
       else => {}

@@ -1,7 +1,7 @@
 // The sources that a loop's status gives. The loops are recognized at about 334 s.
 
-import watchdog { Settings }
 import ../../src/signals { at }
+import ../helpers/rig { usual_settings }
 import ../helpers/train { Train }
 
 test "a source is a swinging loop upstream that follows none itself" {
@@ -31,10 +31,10 @@ test "sources are true as soon as any call returns" {
   train.swing_until(400)
   match each(0..3) {
     0 => train.rig.dog.unlink("a", "b")
-    1 => train.rig.dog.retune("a", Settings { gain: 4.0, floor: 0.1, noise_band: 0.3 })
+    1 => train.rig.dog.retune("a", usual_settings)
     else => {
       train.rig.dog.unwatch("a")
-      train.rig.dog.watch("a", Settings { gain: 4.0, floor: 0.1, noise_band: 0.3 })
+      train.rig.dog.watch("a", usual_settings)
     }
   }
 

@@ -3,6 +3,7 @@
 import watchdog { Event, Sample, Settings }
 import ../../src/signals { at }
 import ../helpers/bench { Bench, Wave }
+import ../helpers/filters { untimed }
 import ../helpers/rig { Now, run_solo, usual_settings }
 
 fn with_band(noise_band: F64) -> Settings { Settings { ..usual_settings, noise_band } }
@@ -58,7 +59,7 @@ fn Sensor.news(self, offset: fn(Now) -> Int, is_resting: fn(Now) -> Bool) -> Lis
     if is_resting(now) { Sample { ..sample, output: 0.0 } } else { sample }
   }, with_band(@typed(@band)))
 
-  rig.news().map(((_, event)) => event)
+  untimed(rig.news())
 }
 
 fn side(now: Now) -> Int {

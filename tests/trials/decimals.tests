@@ -3,12 +3,13 @@
 import random
 import watchdog { Cause, Event, Options, Settings }
 import ../../src/signals { with_error }
-import ../helpers/rig { Rig, swing_if }
+import ../helpers/filters { untimed }
+import ../helpers/rig { Rig, swing_if, usual_settings }
 
 const hour = 3600
 
 fn settings(gain: F64, floor: F64, decimals: Int?) -> Settings {
-  Settings { gain, floor, noise_band: 0.3, decimals }
+  Settings { ..usual_settings, gain, floor, decimals }
 }
 
 fn watching(gain: F64, floor: F64, decimals: Int?, gain_ratio: F64 = 0.5) -> Rig {
@@ -22,9 +23,7 @@ fn run(edit rig: Rig, from: Int, to: Int, limit: F64 = -1.0, fixed_gain: F64? = 
   }
 }
 
-fn advised(rig: Rig) -> List<F64> {
-  rig.log.filter_map(((_, event)) => if event is :lower(_, _, to) { some(to) } else { none })
-}
+fn advised(rig: Rig) -> List<F64> { rig.cuts().map(cut => cut.to) }
 
 fn first_advice(take rig: Rig) -> F64? {
   run(edit rig, 0, 500)
@@ -141,7 +140,7 @@ test "a saturated trial at the smallest step is the swing's last" {
     Event.restore("x", 2.5, :saturated),
   ])
   news = rig.news()
-  expect news.map(((_, event)) => event) == trials + [Event.diagnosed("x", :unclear)]
+  expect untimed(news) == trials + [Event.diagnosed("x", :unclear)]
   expect news[7].0 == 4264 and news[8].0 == 4264
 }
 

@@ -2,7 +2,8 @@
 
 import random
 import watchdog { Event, Options, Settings }
-import ../helpers/bench { Bench, Wave }
+import ../helpers/bench { Bench, Wave, bench_settings }
+import ../helpers/filters { untimed }
 import ../helpers/rig { Rig, swing_if, usual_settings }
 
 // A day of a loop with no floor, which swings while its gain is over `limit`.
@@ -22,19 +23,19 @@ fn saturated_trials(gains: [F64]) -> List<Event> {
 test "cuts end with the fifth saturated trial, and the cause is unclear" {
   news = day(limit: -1.0).news()
   expect news.size == 11
-  expect news.map(((_, event)) => event)
+  expect untimed(news)
     == saturated_trials([2.0, 1.0, 0.5, 0.25, 0.125]) + [Event.diagnosed("x", :unclear)]
   expect news[9].0 == 5374 and news[10].0 == 5374
 }
 
 test "the fifth cut can still be kept" {
   news = day(limit: 0.2).news()
-  expect news[..8].map(((_, event)) => event) == saturated_trials([2.0, 1.0, 0.5, 0.25])
+  expect untimed(news[..8]) == saturated_trials([2.0, 1.0, 0.5, 0.25])
   expect news[8..] is [(_, :lower("x", _, _)), (5374, kept), (5374, :diagnosed("x", :tuning))]
     and kept == :keep("x", 0.125)
 }
 
-const no_floor = Settings { gain: 4.0, floor: 0.0, noise_band: 0.1 }
+const no_floor = Settings { ..bench_settings, floor: 0.0 }
 
 fn stubborn(options: Options = Options {}) -> Bench {
   var bench = Bench.of([("x", Wave { period: 20.0 })], options)

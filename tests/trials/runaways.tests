@@ -3,6 +3,7 @@
 import math { pi }
 import watchdog { Event, Sample }
 import ../../src/signals { sine, tally_of, with_error }
+import ../helpers/filters { untimed }
 import ../helpers/rig { Now, Rig, run_solo, swing_if }
 
 // The error is the sine, times `size` while the gain is lowered.
@@ -16,7 +17,7 @@ fn scaled_by(size: fn(Now) -> F64) -> List<(Int, Event)> {
 
 test "an error that grows by a quarter in each period is stopped, and the cause is unclear" {
   news = scaled_by(now => 1.25.pow(F64(now.lowered_for) / 60.0))
-  expect news.map(((_, event)) => event)
+  expect untimed(news)
     == [:lower("x", 4.0, 2.0), :restore("x", 4.0, :worse), :diagnosed("x", :unclear)]
   expect news[0].0 == 454 and 750 <= news[1].0 <= 870
 }

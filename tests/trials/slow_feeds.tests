@@ -2,6 +2,7 @@
 
 import watchdog { Event }
 import ../../src/signals { sine }
+import ../helpers/filters { untimed }
 import ../helpers/rig { Rig, swing_if }
 
 // The loop always swings, and is advised at 454 s. From 480 s, its samples are `gap` seconds apart.
@@ -61,7 +62,7 @@ test "a feed that slows just before a trial voids it, and the next is judged at 
     if second < 240 or second % 23 == 0 { rig.feed("x", second, swing_if(true, second)) }
   }
 
-  expect rig.news().map(((_, event)) => event) == [
+  expect untimed(rig.news()) == [
     :lower("x", 4.0, 2.0),
     :restore("x", 4.0, :missing_samples),
     :lower("x", 4.0, 2.0),

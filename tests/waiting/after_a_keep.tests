@@ -3,7 +3,8 @@
 import random
 import watchdog { Cause, Event, Settings }
 import ../../src/signals { at, sine }
-import ../helpers/bench { Bench, Wave }
+import ../helpers/bench { Bench, Wave, bench_settings }
+import ../helpers/filters { untimed }
 import ../helpers/rig { Rig, swing_if, usual_settings }
 
 // Ten cycles at the start of each stretch of `gap` hours, whatever the gain.
@@ -85,7 +86,7 @@ test "each real fault is cured, but waits 20 periods longer than the last" {
   expect began.size == 3 and advised.size == 3 and advised[0] == 454
   expect 20 * 60 <= advised[1] - began[1] <= 24 * 60
   expect 40 * 60 <= advised[2] - began[2] <= 44 * 60
-  expect rig.log.map(((_, event)) => event).filter(event => event is :keep(_, _))
+  expect untimed(rig.log).filter(event => event is :keep(_, _))
     == [:keep("x", 2.0), :keep("x", 1.0), :keep("x", 0.5)]
 }
 
@@ -100,7 +101,7 @@ test "a loop that's retuned doesn't wait" {
   var rig = Rig.solo()
   for second in 0..4100 {
     if second == 3000 {
-      rig.dog.retune("x", Settings { gain: 2.0, floor: 0.1, noise_band: 0.3 })
+      rig.dog.retune("x", Settings { ..usual_settings, gain: 2.0 })
     }
 
     rig.feed("x", second, worsening(second, rig.status("x").gain))
@@ -229,7 +230,7 @@ fn advice_beside_a_slowing_swing(delay: Int, lag: F64, can_a_bid: Bool) -> (Even
 
   began = relapse(edit bench)
   if not can_a_bid {
-    bench.dog.retune("a", Settings { gain: 1.0, floor: 1.0, noise_band: 0.1 })
+    bench.dog.retune("a", Settings { ..bench_settings, gain: 1.0, floor: 1.0 })
   }
 
   while bench.second < began + 2400 {

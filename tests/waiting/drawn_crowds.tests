@@ -3,9 +3,7 @@
 import random
 import watchdog { Event, Settings }
 import ../../src/signals { sine }
-import ../helpers/rig { Rig }
-
-const settings = Settings { gain: 4.0, floor: 0.1, noise_band: 0.3 }
+import ../helpers/rig { Rig, usual_settings }
 
 data Member {
   size: F64,
@@ -38,7 +36,7 @@ fn Crowd.grow(edit self, most: Int, periods_apart: F64) {
   if not @rng.chance(2.0 / @period) { return }
   name = "loop {@members.size}"
   size = 1.1.powi(@members.size) * if @rng.chance(0.85) { 4.0 } else { 2.0 }
-  @rig.dog.watch(name, settings)
+  @rig.dog.watch(name, usual_settings)
   @members[name] = Member { size, period: @period }
 }
 
@@ -51,7 +49,7 @@ fn Crowd.upset(edit self, name: Str, kind: Int) {
     0 => member.size = 0.0
     1 => member.is_sending = false
     2 => member.period *= 2.0
-    3 => @rig.dog.retune(name, Settings { ..settings, floor: 4.0 })
+    3 => @rig.dog.retune(name, Settings { ..usual_settings, floor: 4.0 })
     4 => {
       member.is_sending = false
       @rig.dog.unwatch(name)

@@ -1,7 +1,7 @@
 // When a loop is tried, and when it's tried again.
 
 import watchdog { Reason, Settings }
-import ../helpers/bench { Bench, Wave }
+import ../helpers/bench { Bench, Wave, bench_settings }
 import ../helpers/rig { Rig, swing_if }
 
 test "advice comes two periods after a swing is recognized" {
@@ -36,7 +36,7 @@ test "however a new swing changes, advice waits two of its periods, and little l
 
 test "the largest swing is the one that's furthest outside its own noise band" {
   var bench = Bench.of([("a", Wave { size: 3.0 }), ("b", Wave {})])
-  bench.dog.retune("a", Settings { gain: 4.0, floor: 0.75, noise_band: 1.0 })
+  bench.dog.retune("a", Settings { ..bench_settings, noise_band: 1.0 })
   expect bench.next_advice() == :lower("b", 4.0, 2.0)
 }
 
@@ -64,7 +64,7 @@ test "however and whenever the favorite drops out, the largest of the rest goes 
   for _ in 0..each(340, 410) { _ = bench.step() }
   match each(0..4) {
     0 => bench.waves["favorite"].size = 0.0
-    1 => bench.dog.retune("favorite", Settings { gain: 4.0, floor: 4.0, noise_band: 0.1 })
+    1 => bench.dog.retune("favorite", Settings { ..bench_settings, floor: 4.0 })
     2 => _ = bench.waves.swap_remove("favorite")
     else => {
       _ = bench.waves.swap_remove("favorite")

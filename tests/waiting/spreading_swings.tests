@@ -1,6 +1,7 @@
 // Swings that spread from loop to loop, so that each is recognized at a different time.
 
 import watchdog { Event }
+import ../helpers/filters { untimed }
 import ../helpers/rig { Rig, swing_if }
 
 // The loops are named for their sizes, which are 1, 2, 3 and so on.
@@ -28,13 +29,8 @@ fn disturbed(count: Size, apart: Int, hours: Int) -> Rig {
   spread(count, apart, hours, (_, _, _) => false)
 }
 
-fn advice_times(rig: Rig) -> List<Int> { rig.times(event => event is :lower(_, _, _)) }
-
-fn advised(rig: Rig) -> List<Text> {
-  rig.log.filter_map(((_, event)) => if event is :lower(name, _, _) { some(name) } else { none })
-}
-
-fn story(rig: Rig) -> List<Event> { rig.news().map(((_, event)) => event) }
+fn advice_times(rig: Rig) -> List<Int> { rig.cuts().map(cut => cut.second) }
+fn advised(rig: Rig) -> List<Text> { rig.cuts().map(cut => cut.name) }
 
 // One trial of each, which ends before the next begins.
 fn failed_trials(names: [Text]) -> List<Event> {
@@ -50,13 +46,13 @@ fn failed_trials(names: [Text]) -> List<Event> {
 
 test "three swings that begin 80 s apart are each tried, from the largest down" {
   rig = disturbed(3, apart: 80, hours: 24)
-  expect story(rig) == failed_trials(["3", "2", "1"])
+  expect untimed(rig.news()) == failed_trials(["3", "2", "1"])
   expect 614 <= advice_times(rig)[0] <= 934
 }
 
 test "a source that's the smallest swing is found, and cures the others" {
   rig = spread(3, 80, 24, (now, _, _) => now.status("1").gain <= 3.0)
-  expect story(rig)
+  expect untimed(rig.news())
     == failed_trials(["3", "2"])
       + [:lower("1", 4.0, 2.0), :keep("1", 2.0), :diagnosed("1", :tuning)]
   expect rig.times(event => event is :keep(_, _))[0] <= 4800
@@ -65,33 +61,33 @@ test "a source that's the smallest swing is found, and cures the others" {
 
 test "six swings that begin 40 s apart are each tried, from the largest down" {
   rig = disturbed(6, apart: 40, hours: 4)
-  expect story(rig) == failed_trials(sizes(6).reversed())
+  expect untimed(rig.news()) == failed_trials(sizes(6).reversed())
   expect 654 <= advice_times(rig)[0] <= 934
 }
 
 test "ever larger newcomers don't put off the first advice" {
   rig = disturbed(20, apart: 80, hours: 12)
   order = advised(rig)
-  expect order.sorted() == sizes(20).sorted() and story(rig) == failed_trials(order)
+  expect order.sorted() == sizes(20).sorted() and untimed(rig.news()) == failed_trials(order)
   recognized = rig.times(event => event is :swinging(name, _) and name == order[0])[0]
   expect recognized + 120 <= advice_times(rig)[0] <= 934
 }
 
 test "one larger newcomer is waited for, and no longer than it needs" {
   rig = disturbed(2, apart: 80, hours: 24)
-  expect story(rig) == failed_trials(["2", "1"])
+  expect untimed(rig.news()) == failed_trials(["2", "1"])
   expect advice_times(rig) == [534, 1624]
 }
 
 test "swings that begin together are tried after the usual two periods" {
   rig = disturbed(3, apart: 0, hours: 24)
-  expect story(rig) == failed_trials(["3", "2", "1"])
+  expect untimed(rig.news()) == failed_trials(["3", "2", "1"])
   expect advice_times(rig) == [454, 1564, 2673]
 }
 
 test "a largest swing that ends before its turn is passed over" {
   rig = spread(3, 0, 24, (_, name, second) => name == "3" and second >= 390)
-  expect story(rig) == failed_trials(["2", "1"])
+  expect untimed(rig.news()) == failed_trials(["2", "1"])
   expect advice_times(rig)[0] <= 934
 }
 

@@ -3,7 +3,7 @@
 import random
 import watchdog { Event, Settings }
 import ../../src/signals { at }
-import ../helpers/bench { Bench, Wave }
+import ../helpers/bench { Bench, Wave, bench_settings }
 
 const names: List<Text> = ["a", "b", "c", "d"]
 
@@ -44,12 +44,7 @@ fn meddle(edit bench: Bench, edit book: Logbook, edit rng: random.Rng) -> List<E
     4 => return bench.dog.cancel(name)
     5 => {
       bench.waves[name].gain = 5.0 + rng.float()
-      bench.dog.retune(name, Settings {
-        gain: bench.waves[name].gain,
-        floor: 0.75,
-        noise_band: 0.1,
-      })
-
+      bench.dog.retune(name, Settings { ..bench_settings, gain: bench.waves[name].gain })
       _ = book.before_trial.swap_remove(name)
       _ = book.to_apply.swap_remove(name)
     }
