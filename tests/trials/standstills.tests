@@ -1,38 +1,28 @@
 // Outputs that stand still during a trial, because the loop is at rest or for some other reason.
 
-import watchdog { Event, Sample, Settings, Watchdog }
-import ../../src/signals { at, sine, with_error }
-
-fn watching(gain: F64) -> Watchdog {
-  var dog = Watchdog.new()
-  dog.watch("x", Settings { gain, floor: 0.05, noise_band: 0.3 })
-  dog
-}
+import watchdog { Event, Sample, Settings }
+import ../../src/signals { at, with_error }
+import ../helpers/filters { untimed }
+import ../helpers/rig { run_solo, usual_settings }
 
 // Follows all advice for four hours, on a PI loop with no noise that a gain of 7 sets swinging. Its
 // controller ignores errors smaller than `deadband`, and rounds its output to any `step`. Returns
 // the advice and the causes, each with its time.
 fn run_coarse_loop(deadband: F64 = 0.0, step: F64? = none) -> List<(Int, Event)> {
-  var gain = 7.0, measurement = 52.0, integral = 50.0, outputs = List.filled(10, 50.0)
-  var dog = watching(gain), news = List<(Int, Event)>()
-  for second in 0..4 * 3600 {
+  var measurement = 52.0, integral = 50.0, outputs = List.filled(10, 50.0)
+  settings = Settings { ..usual_settings, gain: 7.0, floor: 0.05 }
+  rig = run_solo(4 * 3600, now => {
     error = if (50.0 - measurement).abs() < deadband { 0.0 } else { 50.0 - measurement }
-    integral += gain * error / 40.0
-    wanted = (integral + gain * error).clamp(0.0, 100.0)
+    integral += now.gain * error / 40.0
+    wanted = (integral + now.gain * error).clamp(0.0, 100.0)
     output = if step is some(size) { (wanted / size).round() * size } else { wanted }
-    for event in dog.observe("x", Sample { time: at(second), target: 50.0, measurement, output }) {
-      if event is not :swinging(_, _) | :stopped(_) { news.push((second, event)) }
-      if event is :lower(_, _, to) | :restore(_, to, _) {
-        gain = to
-        dog.confirm("x", to)
-      }
-    }
-
+    sample = Sample { time: at(now.second), target: 50.0, measurement, output }
     outputs.push(output)
-    measurement += (outputs[second] - measurement) / 40.0
-  }
+    measurement += (outputs[now.second] - measurement) / 40.0
+    sample
+  }, settings)
 
-  news
+  rig.news()
 }
 
 test "a cured loop keeps its gain when its controller has a deadband" {
@@ -47,7 +37,7 @@ test "a cured loop keeps its gain when its output moves in steps" {
 
 test "a cure is kept at the first trial, with any mix of a narrow deadband and small steps" {
   (deadband, step) = (each(0.0, 0.02, 0.1, 0.2, 0.25), each(0.01, 0.1, 0.25, 0.5))
-  expect run_coarse_loop(deadband, step).map(((_, event)) => event)
+  expect untimed(run_coarse_loop(deadband, step))
     == [:lower("x", 7.0, 3.5), :keep("x", 3.5), :diagnosed("x", :tuning)]
 }
 
@@ -59,21 +49,14 @@ test "a deadband that's wider than the noise band can void a trial" {
 // its output follows for `moves_for` seconds before it stays at 0. Returns how the trial ended, and
 // when. Those times count from the confirmation.
 fn run_trial(moves_for: Int, error: fn(Int) -> F64) -> (Int, Event) {
-  var dog = watching(4.0), start = 0
-  while dog.status("x")?.is_under_trial == false {
-    start += 1
-    _ = dog.observe("x", with_error(start, sine(F64(start), 60.0), 4.0))
-  }
+  rig = run_solo(1500, now => {
+    if now.gain == 4.0 { return now.sample(now.sine()) }
+    gain = if now.lowered_for <= moves_for { now.gain } else { 0.0 }
+    with_error(now.second, error(now.lowered_for), gain)
+  })
 
-  dog.confirm("x", 2.0)
-  for second in 1..1000 {
-    sample = with_error(start + second, error(second), if second <= moves_for { 2.0 } else { 0.0 })
-    for event in dog.observe("x", sample) {
-      if event is :keep(_, _) | :restore(_, _, _) { return (second, event) }
-    }
-  }
-
-  panic("the trial never ended")
+  [(start, _), (end, ending), ..] = rig.advice() else panic("the trial never ended")
+  (end - start, ending)
 }
 
 fn ripple(second: Int, size: F64 = 0.1) -> F64 {

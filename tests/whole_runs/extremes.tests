@@ -1,7 +1,9 @@
 // The largest and smallest swings and time steps that a caller can give.
 
-import watchdog { Event, Reason, Sample, Settings, Watchdog }
+import watchdog { Reason, Sample, Settings, Watchdog }
 import ../../src/signals { sine, stream }
+import ../helpers/filters { untimed }
+import ../helpers/rig { run_solo }
 
 test "swings of any size and speed get a trial" {
   (size, step) = (each(1e-100, 1.0, 1e100), each(1us, 1s, 24h * 365 * 100))
@@ -25,24 +27,17 @@ test "swings of any size and speed get a trial" {
 test "a trial is judged alike at any size and speed, with a ramp and a drift" {
   (size, step) = (each(1e-100, 1.0, 1e97), each(1us, 1s, 24h * 365 * 10))
   (growth, reason) = each((1.0, Reason.no_better), (3.5, Reason.worse))
-  var dog = Watchdog.new(), gain = 4.0, lowered_for = 0, endings = List<Event>()
-  dog.watch("x", Settings { gain, floor: 0.0, noise_band: 0.3 * size })
-  for i in 0..160 {
-    if gain < 4.0 { lowered_for += 1 }
-    error = size * (0.2 + sine(F64(i) + 0.5, 8.0)) * (if lowered_for > 24 { growth } else { 1.0 })
-    line = size * F64(i)
-    time = Moment.epoch() + step * i
-    sample = Sample { time, target: line, measurement: line - error, output: gain * error - line }
-    for event in dog.observe("x", sample) {
-      if event is :keep(_, _) | :restore(_, _, _) { endings.push(event) }
-      if event is :lower(_, _, to) {
-        gain = to
-        dog.confirm("x", to)
-      }
-    }
-  }
+  settings = Settings { gain: 4.0, floor: 0.0, noise_band: 0.3 * size }
+  rig = run_solo(160, now => {
+    // A second of the run stands for one step.
+    swing = size * (0.2 + sine(F64(now.second) + 0.5, 8.0))
+    error = if now.lowered_for > 24 { growth * swing } else { swing }
+    line = size * F64(now.second)
+    time = Moment.epoch() + step * now.second
+    Sample { ..now.sample(error, target: line, extra: -line), time }
+  }, settings)
 
-  expect endings == [:restore("x", 4.0, reason)]
+  expect untimed(rig.advice()) == [:lower("x", 4.0, 2.0), :restore("x", 4.0, reason)]
 }
 
 test "however small a swing is, a steady target and a working output aren't blamed for it" {

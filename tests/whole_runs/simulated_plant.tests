@@ -1,24 +1,21 @@
 // The watchdog on a simulated process, which goes unstable at a gain of about 6.
 
-import watchdog { Cause, Event, Options, Sample, Settings, Status, Watchdog }
+import watchdog { Cause, Event, Options, Sample, Settings, Status }
 import ../../demo/plant { Plant, wave }
+import ../helpers/filters { untimed }
+import ../helpers/rig { run_solo, usual_settings }
+
+fn settings(gain: F64) -> Settings { Settings { ..usual_settings, gain, floor: 0.2 } }
 
 // Follows all advice for four hours, and returns the final gain and the causes that were reported.
 fn run(gain: F64, step: fn(edit Plant, Int) -> Sample) -> (F64, List<Cause>) {
   var plant = Plant.new(gain, lag: 40.0, dead_time: 10, seed: 1)
-  var dog = Watchdog.new(), causes = List<Cause>()
-  dog.watch("heat", Settings { gain, floor: 0.2, noise_band: 0.3 })
-  for second in 0..4 * 3600 {
-    for event in dog.observe("heat", step(edit plant, second)) {
-      if event is :diagnosed(_, cause) { causes.push(cause) }
-      if event is :lower(_, _, to) | :restore(_, to, _) {
-        plant.gain = to
-        dog.confirm("heat", to)
-      }
-    }
-  }
+  rig = run_solo(4 * 3600, now => {
+    plant.gain = now.gain
+    step(edit plant, now.second)
+  }, settings(gain))
 
-  (plant.gain, causes)
+  (rig.status("x").gain, rig.causes("x"))
 }
 
 test "a well-tuned loop is left alone" {
@@ -89,54 +86,39 @@ test "a target that a lively loop amplifies isn't mistaken for a disturbance" {
 
 // Puts a loop in manual, with this output, `delay` seconds into its trial. Returns what came of it.
 fn go_to_manual(delay: Int, output: F64) -> List<Event> {
-  var plant = Plant.new(7.0, lag: 40.0, dead_time: 10, seed: 1)
-  var dog = Watchdog.new(), manual_at: Int? = none, outcome = List<Event>()
-  dog.watch("heat", Settings { gain: 7.0, floor: 0.2, noise_band: 0.3 })
-  for second in 0..1200 {
-    if manual_at == second { plant = Plant { ..plant, gain: 0.0, integral: output } }
-    for event in dog.observe("heat", plant.step(second)) {
-      match event {
-        :lower(_, _, to) => {
-          plant.gain = to
-          dog.confirm("heat", to)
-          manual_at = second + delay
-        }
-        :keep(_, _) | :restore(_, _, _) | :diagnosed(_, _) => outcome.push(event)
-        :swinging(_, _) | :stopped(_) | :follows(_, _) => {}
-      }
+  var plant = Plant.new(7.0, lag: 40.0, dead_time: 10, seed: 1), is_manual = false
+  rig = run_solo(1200, now => {
+    if now.lowered_for == delay {
+      is_manual = true
+      plant.integral = output
     }
-  }
 
-  outcome
+    plant.gain = if is_manual { 0.0 } else { now.gain }
+    plant.step(now.second)
+  }, settings(7.0))
+
+  untimed(rig.news()).filter(event => event is not :lower(_, _, _))
 }
 
 test "a loop that's put in manual during its trial gets its gain back if it leaves the band" {
   (delay, output) = each((1, 50.0), (30, 50.0), (100, 50.0), (150, 55.0), (250, 55.0))
-  expect go_to_manual(delay, output) == [:restore("heat", 7.0, :output_idle)]
+  expect go_to_manual(delay, output) == [:restore("x", 7.0, :output_idle)]
 }
 
 test "a loop in manual that stays inside the band can't be told from one at rest" {
-  expect go_to_manual(each(150, 250, 325), 50.0)
-    == [:keep("heat", 3.5), :diagnosed("heat", :tuning)]
+  expect go_to_manual(each(150, 250, 325), 50.0) == [:keep("x", 3.5), :diagnosed("x", :tuning)]
 }
 
 fn run_tank(seconds: Int, noise_band: F64, options: Options = Options {}) -> Status {
-  var gain = 2.0, level = 1.0, dog = Watchdog.new(options)
-  dog.watch("tank", Settings { gain, floor: 0.25, noise_band })
-  for second in 0..seconds {
-    output = gain * (0.0 - level)
-    time = Moment.epoch() + 1s * second
-    for event in dog.observe("tank", Sample { time, target: 0.0, measurement: level, output }) {
-      if event is :lower(_, _, to) | :restore(_, to, _) {
-        gain = to
-        dog.confirm("tank", to)
-      }
-    }
+  var level = 1.0
+  tank = Settings { gain: 2.0, floor: 0.25, noise_band }
+  rig = run_solo(seconds - 1, now => {
+    sample = now.sample(0.0 - level)
+    level += sample.output
+    sample
+  }, tank, options)
 
-    level += output
-  }
-
-  dog.status("tank") else panic("not watched")
+  rig.status("x")
 }
 
 test "README's tank, which settles in one step at half the gain, keeps that gain" {
