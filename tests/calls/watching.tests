@@ -1,8 +1,9 @@
 // Watching and unwatching loops, refusing bad input, and reporting swings and groups.
 
-import watchdog { Sample, Settings, Watchdog }
+import watchdog { Refusal, Sample, Settings, Watchdog }
 import ../../src/signals { sine, stream, with_error }
 import ../helpers/bench { Bench, Wave }
+import ../helpers/rig { Rig }
 
 const settings = Settings { gain: 1.0, floor: 1.0, noise_band: 0.1 }
 
@@ -35,6 +36,20 @@ test "a noise band has to be a size" {
   var dog = Watchdog.new()
   noise_band = each(-0.1, F64.nan(), F64.infinity())
   expect dog.watch("flow", Settings { ..settings, noise_band }) fails :bad_noise_band
+}
+
+test "settings that are bad in several ways are refused for the band, the decimals, then the gain" {
+  (noise_band, decimals, refusal) = each(
+    (-1.0, 7, Refusal.bad_noise_band),
+    (0.3, 7, Refusal.bad_decimals),
+    (0.3, 2, Refusal.bad_gain),
+  )
+  bad = Settings { gain: 1.0, floor: 2.0, noise_band, decimals }
+  var rig = Rig.solo(), refusals = List<Refusal>()
+  rig.dog.watch("y", bad) catch e { refusals.push(e) }
+  rig.dog.retune("x", bad) catch e { refusals.push(e) }
+  expect refusals == [refusal, refusal]
+  expect rig.dog.status("y") is none and rig.status("x").gain == 4.0
 }
 
 test "a bad sample is refused, and the stream can go on" {

@@ -141,3 +141,23 @@ test "a cause that a follower's own signals show stands" {
 
   expect named(rig).size == 1 and rig.causes("c") == [:moving_target]
 }
+
+test "an `unclear` from a follower's own trial stands" {
+  var rig = Rig.of(["a", "b"])
+  rig.dog.retune("a", at_floor)
+  for second in 0..=3600 {
+    size = if rig.status("b").gain < 4.0 { 10.0 } else { 1.0 }
+    rig.feed("a", second, swing_if(true, second))
+    rig.feed("b", second, size * swing_if(true, second))
+    if second == 1000 { rig.dog.link("a", "b") }
+  }
+
+  expect rig.news() == [
+    (334, :diagnosed("a", :unclear)),
+    (454, :lower("b", 4.0, 2.0)),
+    (468, :restore("b", 4.0, :worse)),
+    (468, :diagnosed("b", :unclear)),
+    (1030, :follows("b", ["a"])),
+  ]
+  expect rig.status("b").cause == :unclear
+}

@@ -24,6 +24,11 @@ test "an output that drifts, and swings as hard as before, is saturated" {
   expect rig.news()[1] == (934, :restore("x", 4.0, :saturated))
 }
 
+test "an output that only drifts shows a disturbance, with no trial" {
+  rig = run_solo(3600, now => Sample { ..now.sample(now.sine()), output: 40.0 + drift(now, 0.02) })
+  expect rig.log == [(334, :swinging("x", 60s)), (334, :diagnosed("x", :disturbance))]
+}
+
 // What the error does at a lower gain.
 type Response = same | cured | slower | much_slower | growing | irregular
 

@@ -1,6 +1,7 @@
 // A trial, from its advice until its gain is kept or restored.
 
 import ../helpers/bench { Bench, Wave }
+import ../helpers/rig { run_solo }
 
 test "a gain that helps is kept, step by step, down to the floor" {
   var bench = Bench.of([("flow", Wave { size: 8.0 })])
@@ -42,4 +43,14 @@ test "advice is withdrawn once the swing is dying out, and before it has stopped
   bench.waves["flow"].size = 0.5
   expect bench.next_advice() == :restore("flow", 4.0, :withdrawn)
   expect bench.status("flow").period is not none
+}
+
+test "a target that stops swinging doesn't void a trial" {
+  rig = run_solo(3600, now => {
+    error = if now.gain == 4.0 { now.sine() } else { 0.0 }
+    now.sample(error, target: 0.3 * error)
+  })
+
+  expect rig.news()
+    == [(454, :lower("x", 4.0, 2.0)), (934, :keep("x", 2.0)), (934, :diagnosed("x", :tuning))]
 }

@@ -88,3 +88,14 @@ test "a verdict waits for a suspect standstill, even if the error is back in the
   expect run_trial(449, t => if t == 460 { 0.4 } else { ripple(t) })
     == (510, :restore("x", 4.0, :output_idle))
 }
+
+test "a drift ends a standstill" {
+  (slope, ending) =
+    each((0.0, (515, Event.restore("x", 4.0, :output_idle))), (0.001, (934, Event.keep("x", 2.0))))
+  rig = run_solo(1000, now => {
+    if now.gain == 4.0 { return now.sample(now.sine()) }
+    Sample { ..now.sample(0.4), output: slope * F64(now.second) }
+  })
+
+  expect rig.advice() == [(454, :lower("x", 4.0, 2.0)), ending]
+}
