@@ -18,8 +18,9 @@ import ./src/monitor {
 import ./src/options
 import ./src/rules {
   adds_remarks, is_only_held_back, announces, counts_readiness, counts_sample, forgets_nothing,
-  has_lasted, is_due, is_established, is_lost, is_lowered, may_be_idle, may_keep, measures_nothing,
-  reads_outside, ready_for, remembers, restores, starts_if_advised, swings_outside,
+  has_waited_for_keeps, is_due, is_established, is_lost, is_lowered, may_be_idle, may_keep,
+  measures_nothing, reads_outside, ready_for, remembers, restores, starts_if_advised,
+  swings_outside,
 }
 import ./src/tally
 import ./src/tracer { Tracer, is_calm_upstream, keeps_track, keeps_track_of_others }
@@ -262,7 +263,7 @@ pub fn Watchdog.observe(edit self, name: Str, sample: Sample) -> List<Event> fai
 
   claim if succeeds {
     every event in result {
-      if event is :lower(_, _, _) { has_lasted(@monitors[name], sample.time) }
+      if event is :lower(_, _, _) { has_waited_for_keeps(@monitors[name], sample.time) }
     }
   }
 
@@ -435,7 +436,10 @@ fn release_turn(name: Str, monitor: Monitor, edit turns: Turns) {
 
 // A trial changes the periods of the loops around it, so nobody leaves a group that has one.
 fn regroup(edit monitor: Monitor, edit grouping: Groups, turns: Turns, options: Options) {
-  if monitor.group is some(id) and turns.holder(id) is not none { return monitor.note_trial() }
+  if monitor.group is some(id) and turns.holder(id) is not none {
+    return monitor.note_ongoing_trial()
+  }
+
   monitor.group =
     grouping.place(monitor.name, monitor.group, monitor.detector.swing?.period, options)
 }
@@ -456,7 +460,7 @@ inline fn heed_links(
   // A loop is only left ready if nothing swings upstream.
   claim if is_tracked(name, old monitor, old tracer)
       and is_grounded(monitor)
-      and monitor.waited > 0 {
+      and monitor.wait.is_ready() {
     if monitor.swinging_group() is some(id) { is_calm_upstream(old tracer, name, id) }
   }
 
@@ -481,6 +485,9 @@ fn seek_turn(
   options: Options,
   edit news: List<Event>,
 ) {
+  proved require is_wait_sound(monitor)
+  claim is_wait_sound(monitor)
+
   // Only a loop that has rested, and whose swing has lasted, is given advice.
   claim identical(monitor.latest, old monitor.latest) and forgets_nothing(old monitor, monitor)
   claim has_same_settings(monitor, old monitor)
@@ -489,11 +496,11 @@ fn seek_turn(
     identical(news, old news)
   } else {
     (old monitor).gain.stage is :steady
-      and old monitor.waited > 0
+      and (old monitor).wait.is_ready()
       and monitor.gain.stage is :proposed(lower)
       and identical(news, old news + [:lower(monitor.name, monitor.gain.kept, lower)])
       and monitor.latest is some(latest)
-      and has_lasted(monitor, latest.time)
+      and has_waited_for_keeps(monitor, latest.time)
       and is_established(monitor, latest.time)
   }
 
@@ -516,10 +523,8 @@ fn seek_turn(
   claim identical(monitor.detector, old monitor.detector)
 
   // And it has time left, or it would have been advised.
-  claim if monitor.group is not none and monitor.latest is some(latest) {
-    if has_lasted(monitor, latest.time) and monitor.detector.since_half_cycle == 0s {
-      has_time_left(monitor)
-    }
+  claim if monitor.group is not none and monitor.detector.since_half_cycle == 0s {
+    has_time_left(monitor)
   }
 
   id = monitor.group else return

@@ -13,7 +13,7 @@ pub type Urgency =
 pub data Bid {
   rank: (Int, F64),  // A higher one goes first.
   urgency: Urgency,
-  waited: Int,  // In half cycles.
+  ready_half_cycles: Int,
 }
 
 // A loop that goes silent can't take its bid back. So a bid lapses if it isn't renewed in this many
@@ -28,7 +28,7 @@ type Bidder {
 }
 
 fn Bidder.renew(edit self, bid: Bid, number: Int) {
-  if @number == 0 or bid.waited != @bid.waited {
+  if @number == 0 or bid.ready_half_cycles != @bid.ready_half_cycles {
     for age in reverse 0..patience { @marks[age + 1] = @marks[age] }
     @marks[0] = number
   }

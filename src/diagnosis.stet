@@ -107,7 +107,7 @@ pub fn Diagnosis.next_gain_ratio(self, options: Options) -> F64 {
   if @finding is :cut_deeper(ratio) { ratio } else { options.gain_ratio }
 }
 
-pub fn Diagnosis.note_trial(edit self, before: Swing) { @tried = before }
+pub fn Diagnosis.note_tried_swing(edit self, before: Swing) { @tried = before }
 
 pub fn Diagnosis.learn(edit self, verdict: Verdict, gain: Gain, options: Options) {
   :restore(reason) = verdict else {

@@ -1,6 +1,6 @@
 // All that the watchdog keeps about one loop.
 
-import ./auction { Bid, Urgency }
+import ./auction { Bid }
 import ./band { is_outside }
 import ./detector { Detector }
 import ./diagnosis { Cause, Diagnosis, Evidence }
@@ -10,27 +10,12 @@ import ./gain { Gain }
 import ./groups { GroupId }
 import ./options { Options }
 import ./rules {
-  announces, counts_readiness, counts_sample, has_lasted, is_due, is_established, is_lowered,
-  may_be_idle, may_keep, reads_outside, ready_for, remembers,
+  announces, counts_readiness, counts_sample, has_waited_for_keeps, is_due, is_established,
+  is_lowered, may_be_idle, may_keep, reads_outside, ready_for, remembers,
 }
-import ./swing { Swing, cycles_needed }
 import ./tally { Interval, Sample }
-import ./trial { Reason, Verdict, settling_cycles }
-
-// A trial upsets the loops around it. After one, they wait this many cycles, so that the next
-// trial is compared with cycles that the last one didn't touch.
-const rest_cycles = settling_cycles + cycles_needed
-
-// A burst that ends during a trial looks like a cure. So a swing has to last this many periods, for
-// each gain that its loop has already kept, before it's tried.
-const cycles_per_keep = 20
-
-// Loops that share a cause are recognized at slightly different times. So a loop bids for this many
-// cycles before it can be tried.
-const bidding_cycles = 2
-
-// A group gets advice by the time that one of its loops has been ready for this many periods.
-const most_ready_cycles = 10
+import ./trial { Reason, Verdict }
+import ./wait { Wait }
 
 pub type Monitor {
   pub readonly name: Text,
@@ -38,22 +23,23 @@ pub type Monitor {
   pub readonly detector: Detector,
   diagnosis: Diagnosis = Diagnosis.new(),
   pub readonly latest: Sample? = none,
-  pub readonly swinging_since: Moment? = none,  // The time of the latest `swinging` event.
   evidence: Evidence = :pending,
   // From a swing's first source until the going of its last has settled, so a swing that stops with
   // its sources keeps their blame. It's boxed, since a larger Monitor slows every sample.
   pub readonly following: Box<Following>? = none,
   pub readonly cause: Cause? = none,  // From those two.
   pub group: GroupId? = none,
-  // How many half cycles the loop has waited for a trial. It's negative while the loop rests.
-  pub readonly waited: Int = 0,
-  pub readonly unready_at: Moment? = none,  // When it was last found not to be ready for one.
-  trial_seen_at: Moment? = none,  // When a trial, its own or another loop's, last held it up.
+  pub readonly wait: Wait = Wait.new(),
   void_trials: Int = 0,  // How many in a row have ended without showing anything.
 }
 
 pub fn Monitor.new(name: Str, take gain: Gain, noise_band: F64) -> Monitor {
   Monitor { name, gain, detector: Detector.new(noise_band) }
+}
+
+// The time by the loop's own clock.
+fn Monitor.now(self) -> Moment {
+  @latest?.time else panic("swings and trials come from samples")
 }
 
 // A loop may be in a group without swinging, since nobody leaves a group that has a trial.
@@ -90,16 +76,19 @@ pub spec fn is_grounded(monitor: Monitor) -> Bool {
     and if is_swinging or is_lowered(monitor) { monitor.latest is not none }
 }
 
-// The times that a loop's wait is counted from are in its past, and it rests after a `restore`.
+// A loop's wait is counted from times in its past. It rests after a `restore`, and is only ready
+// once it has waited for its keeps.
 pub spec fn is_wait_sound(monitor: Monitor) -> Bool {
-  is_past(monitor.swinging_since, monitor)
-    and is_past(monitor.unready_at, monitor)
-    and (monitor.detector.swing is none or monitor.swinging_since is not none)
-    and (monitor.gain.stage is not :restoring(_) or monitor.waited < 0)
-}
-
-spec fn is_past(moment: Moment?, monitor: Monitor) -> Bool {
-  if moment is some(time) { monitor.latest is some(latest) and time <= latest.time }
+  wait = monitor.wait
+  is_counted = wait.swinging_since is some(since)
+    and wait.counted_from is some(from)
+    and monitor.latest is some(latest)
+    and since <= from <= latest.time
+  (monitor.detector.swing is none or is_counted)
+    and (monitor.gain.stage is not :restoring(_) or wait.readiness is :resting(_, _))
+    and if ready_for(monitor) is not none and monitor.latest is some(last) {
+      has_waited_for_keeps(monitor, last.time)
+    }
 }
 
 // If a ready loop finished no more half cycles, its swing would stop within its ten periods.
@@ -143,7 +132,6 @@ pub fn Monitor.observe(
   claim is_wait_sound(self)
   claim counts_readiness(old self, self, sample.time)
   claim if has_time_left(old self) and not result { has_time_left(self) }
-  claim if result and ready_for(self) is not none { has_lasted(self, sample.time) }
   claim if result { @detector.since_half_cycle == 0s }
   claim if is_due(old self, sample) { not is_lowered(self) }
   claim if @detector.swing is not none {
@@ -155,7 +143,7 @@ pub fn Monitor.observe(
   }
 
   // A loop rests after a `keep`, so the sample that ends one trial can't start the next.
-  claim if (old self).gain.is_under_trial() and not @gain.is_under_trial() { @waited < 0 }
+  claim if (old self).gain.is_under_trial() and not @gain.is_under_trial() { @wait.is_resting() }
 
   previous = replace(edit @latest, sample) else return false
   interval = Interval { from: previous, to: sample }
@@ -164,7 +152,12 @@ pub fn Monitor.observe(
   @announce_swing(was_swinging, edit events)
   @diagnosis.pass_time(interval.length(), @detector.swing is none and not @gain.is_under_trial())
 
-  if half is not none { @review(interval, options) }
+  if half is not none and not @gain.is_under_trial() {
+    @diagnose(options)
+    candidate = if @is_worth_trying(options) { @detector.swing } else { none }
+    @wait.pass_half_cycle(interval, candidate, @gain.keeps)
+  }
+
   if @gain.follow(interval, half, options) is some(verdict) {
     @conclude(verdict, edit events)
     @diagnosis.learn(verdict, @gain, options)
@@ -173,7 +166,10 @@ pub fn Monitor.observe(
     @report(edit events)
   }
 
-  if @gain.stage is :proposed(_) and not @is_suspect(options) { @abandon(:withdrawn, edit events) }
+  if @gain.stage is :proposed(_) and not @is_worth_trying(options) {
+    @abandon(:withdrawn, edit events)
+  }
+
   half is not none
 }
 
@@ -184,7 +180,7 @@ fn Monitor.announce_swing(edit self, was_swinging: Bool, edit events: List<Event
       @evidence = if @gain.is_under_trial() { @diagnosis.trial_evidence() } else { :pending }
       @following = none
       @cause = @evidence.cause(is_follower: false)
-      @swinging_since = @latest?.time
+      @wait.note_new_swing(@now())
       events.push(:swinging(@name, swing.period))
     }
     (true, none) => events.push(:stopped(@name))
@@ -192,31 +188,15 @@ fn Monitor.announce_swing(edit self, was_swinging: Bool, edit events: List<Event
   }
 }
 
-// Brings the diagnosis and the wait up to date, at the end of a half cycle. The cause isn't
-// reported until `follow_sources`, since a loop's sources depend on the group that it's then put
-// in.
-fn Monitor.review(edit self, interval: Interval, options: Options) {
-  if @gain.is_under_trial() { return }
-  if @detector.swing is some(swing) {
-    // Until the loop has rested, a swing may only look different because of the last trial.
-    if @waited >= 0 { @diagnosis.reconsider(swing, options) }
-    if @diagnosis.can_judge(swing, options) {
-      @evidence = @diagnosis.evidence(swing, @has_room(options))
-    }
-  }
+// Brings the evidence up to date, at the end of a half cycle. The cause isn't reported until
+// `follow_sources`, since a loop's sources depend on the group that it's then put in.
+fn Monitor.diagnose(edit self, options: Options) {
+  swing = @detector.swing else return
 
-  is_ready = @is_suspect(options) and @is_persistent()
-  @waited = if is_ready { @waited + 1 } else { min(@waited + 1, 0) }
-
-  // A swing can outlive a gap in its feed, and mustn't be overdue because of that.
-  was_silent = @detector.swing is some(swing) and interval.length() > swing.longest_pause()
-  now = interval.to.time
-  if not is_ready or was_silent {
-    @unready_at = now
-  } else if @waited <= 0 and @detector.swing is some(swing) and @trial_seen_at is some(seen) {
-    // A calm has no cycles, so it can leave some of a rest over. That doesn't put off the deadline.
-    resting_at = min(now, seen + swing.period * rest_cycles)
-    @unready_at = max(resting_at, @unready_at else resting_at)
+  // Until the loop has rested, a swing may only look different because of the last trial.
+  if not @wait.is_resting() { @diagnosis.reconsider(swing, options) }
+  if @diagnosis.can_judge(swing, options) {
+    @evidence = @diagnosis.evidence(swing, @has_room(options))
   }
 }
 
@@ -232,15 +212,14 @@ pub fn Monitor.note_sources(edit self, take sources: List<Text>, previous: Momen
   if edit @following is some(following) { following.update(sources, previous) }
 }
 
-// Acts on the loop's sources after a sample. A follower isn't ready, but its rest goes on.
+// Acts on the loop's sources after a sample. A follower isn't ready.
 pub fn Monitor.follow_sources(edit self, edit events: List<Event>) {
   period = @detector.swing?.period else return
-  now = @latest?.time else return
+  now = @now()
   if edit @following is some(following) {
     has_settled = following.settle(now, period)
     if not following.sources.is_empty() {
-      @waited = min(@waited, 0)
-      @unready_at = now
+      @wait.hold_back(now)
       if has_settled { events.push(:follows(@name, following.sources)) }
     } else if has_settled {
       @following = none
@@ -250,19 +229,8 @@ pub fn Monitor.follow_sources(edit self, edit events: List<Event>) {
   @report(edit events)
 }
 
-// Whether a lower gain is worth a try.
-fn Monitor.is_suspect(self, options: Options) -> Bool {
+fn Monitor.is_worth_trying(self, options: Options) -> Bool {
   @detector.swing is some(swing) and @diagnosis.calls_for_trial(swing) and @has_room(options)
-}
-
-// Whether the swing has gone on for long enough, given the gains that have been kept.
-fn Monitor.is_persistent(self) -> Bool {
-  claim result == (@latest is some(latest) and has_lasted(self, latest.time))
-
-  @detector.swing is some(swing)
-    and @swinging_since is some(since)
-    and @latest is some(latest)
-    and latest.time - since >= swing.period * cycles_per_keep * @gain.keeps
 }
 
 fn Monitor.has_room(self, options: Options) -> Bool {
@@ -272,47 +240,29 @@ fn Monitor.has_room(self, options: Options) -> Bool {
 // A swing is usually largest where it starts, so the loop that's furthest outside its noise band
 // goes first. But one whose trials keep being called off mustn't hold up the others.
 pub fn Monitor.bid(self) -> Bid? {
+  proved require is_wait_sound(self)
+
   claim if result is some(bid) and bid.urgency is not :early {
     @latest is some(latest) and is_established(self, latest.time)
   }
 
   swing = try @detector.swing
-  if @waited <= 0 or not @is_persistent() { return none }
+  :ready(ready_half_cycles) = @wait.readiness else return none
   rank = (-@void_trials, swing.size / @detector.noise_band)
-  urgency = @urgency(swing, try @swinging_since, (try @latest).time)
-  Bid { rank, urgency, waited: @waited }
+  Bid { rank, urgency: try @wait.urgency(swing, @now()), ready_half_cycles }
 }
-
-fn Monitor.urgency(self, swing: Swing, recognized: Moment, now: Moment) -> Urgency {
-  ready_for = now - max(recognized, @unready_at else recognized)
-
-  // The error may pause inside the noise band, where the loop stays ready but can't be advised.
-  at_worst = ready_for + swing.longest_pause()
-  limit = swing.period * most_ready_cycles
-  if at_worst > limit { return :overdue }
-  if not @has_bid_enough() or now - recognized < swing.period * bidding_cycles { return :early }
-
-  // A better loop needs up to half a period to leave its band and take the turn.
-  if at_worst + swing.period / 2 >= limit { :late } else { :due }
-}
-
-fn Monitor.has_bid_enough(self) -> Bool { @waited > 2 * bidding_cycles }
 
 // A loop that may be tried bids with each sample outside its band, so that it misses no last call.
 pub fn Monitor.is_eager(self, sample: Sample) -> Bool {
-  @has_bid_enough() and not @gain.is_under_trial() and is_outside(sample, @detector.noise_band)
+  @wait.has_bid_enough() and not @gain.is_under_trial() and is_outside(sample, @detector.noise_band)
 }
 
-pub fn Monitor.note_trial(edit self) { @trial_seen_at = @latest?.time }
-
-pub fn Monitor.start_resting(edit self) {
-  @note_trial()
-  @waited = -2 * rest_cycles
-}
+pub fn Monitor.note_ongoing_trial(edit self) { @wait.note_ongoing_trial(@now()) }
+pub fn Monitor.start_resting(edit self) { @wait.start_resting(@now()) }
 
 pub fn Monitor.propose(edit self, options: Options, edit events: List<Event>) {
   ratio = @diagnosis.next_gain_ratio(options)
-  lower = @gain.propose(ratio) else panic("a suspect's gain has room for a cut")
+  lower = @gain.propose(ratio) else panic("a swing that's worth trying has room for a cut")
   events.push(:lower(@name, @gain.kept, lower))
 }
 
@@ -321,7 +271,7 @@ pub fn Monitor.confirm(edit self, value: F64) -> Bool {
   match @gain.stage {
     :proposed(lower) if value == lower => {
       before = @detector.swing else panic("a proposal is withdrawn when the swing stops")
-      @diagnosis.note_trial(before)
+      @diagnosis.note_tried_swing(before)
       @gain.begin_trial(before, @detector.noise_band)
     }
     :restoring(_) if value == @gain.kept => @gain.finish_restoring()

@@ -145,29 +145,28 @@ pub spec fn remembers(events: [Event], before: Monitor, after: Monitor, now: Mom
   has_kept = any event in events { event is :keep(_, _) }
   has_begun = any event in events { event is :swinging(_, _) }
   after.gain.keeps == before.gain.keeps + (if has_kept { 1 } else { 0 })
-    and after.swinging_since == if has_begun { some(now) } else { before.swinging_since }
+    and after.wait.swinging_since == if has_begun { some(now) } else { before.wait.swinging_since }
 }
 
 // The swing has lasted 20 of its present periods for each gain that the loop has kept.
-pub spec fn has_lasted(monitor: Monitor, now: Moment) -> Bool {
+pub spec fn has_waited_for_keeps(monitor: Monitor, now: Moment) -> Bool {
   monitor.detector.swing is some(swing)
-    and monitor.swinging_since is some(since)
+    and monitor.wait.swinging_since is some(since)
     and now - since >= swing.period * 20 * monitor.gain.keeps
 }
 
 // The swing was recognized at least two of its present periods ago.
 pub spec fn is_established(monitor: Monitor, now: Moment) -> Bool {
   monitor.detector.swing is some(swing)
-    and monitor.swinging_since is some(since)
+    and monitor.wait.swinging_since is some(since)
     and now - since >= swing.period * 2
 }
 
 // For how long only the loop's turn has been missing, or none if it isn't ready.
 pub spec fn ready_for(monitor: Monitor) -> Duration? {
   if monitor.gain.stage is not :steady or monitor.detector.swing is none { return none }
-  if monitor.waited <= 0 { return none }
-  recognized = try monitor.swinging_since
-  (try monitor.latest).time - max(recognized, monitor.unready_at else recognized)
+  if monitor.wait.readiness is not :ready(_) { return none }
+  (try monitor.latest).time - (try monitor.wait.counted_from)
 }
 
 // A loop that stays ready, with no gap of over one and a half periods, has all of that counted.
@@ -180,19 +179,20 @@ pub spec fn counts_readiness(before: Monitor, after: Monitor, now: Moment) -> Bo
 }
 
 pub spec fn forgets_nothing(before: Monitor, after: Monitor) -> Bool {
-  after.gain.keeps == before.gain.keeps and after.swinging_since == before.swinging_since
+  after.gain.keeps == before.gain.keeps and after.wait.swinging_since == before.wait.swinging_since
 }
 
 // The loop is as it was, but for its sources and its cause, and perhaps for no longer being ready.
 pub spec fn is_only_held_back(before: Monitor, after: Monitor) -> Bool {
-  is_same_wait = after.waited == before.waited and after.unready_at == before.unready_at
-  is_unready = after.waited == min(before.waited, 0) and after.unready_at == after.latest?.time
+  was = before.wait.readiness
+  is_unready = after.wait.readiness == (if was is :ready(_) { :unready } else { was })
+    and after.wait.counted_from == after.latest?.time
   identical((after.name, after.group), (before.name, before.group))
     and identical(after.gain, before.gain)
     and identical(after.detector, before.detector)
     and identical(after.latest, before.latest)
-    and after.swinging_since == before.swinging_since
-    and (is_same_wait or is_unready)
+    and after.wait.swinging_since == before.wait.swinging_since
+    and (identical(after.wait, before.wait) or is_unready)
 }
 
 // Any further events only name a loop's sources or its cause.
