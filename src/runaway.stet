@@ -1,6 +1,11 @@
-// Notices an error whose mean stays over a limit for two periods, whenever that begins.
+// Notices an error that has tripled in a trial, either on average since the trial began, or in each
+// of its last two periods.
 
+import ./swing { Swing }
 import ./tally { Tally }
+
+// The limit for a mean error is this many times that of the worst cycle before the trial.
+const alarming_growth = 3.0
 
 // Samples that come faster than this many to a period share a mark, which bounds the memory.
 const most_marks = 64
@@ -14,8 +19,8 @@ pub type Runaway {
   marks: List<Mark> = [Mark {}],
 }
 
-pub fn Runaway.new(period: Duration, limit: F64) -> Runaway {
-  Runaway { period: period.float_seconds(), limit }
+pub fn Runaway.new(before: Swing) -> Runaway {
+  Runaway { period: before.period.float_seconds(), limit: alarming_growth * before.worst_error }
 }
 
 // Takes the trial's totals after each sample.
@@ -28,8 +33,12 @@ pub fn Runaway.follow(edit self, whole: Tally) {
   @marks.push(Mark { seconds: whole.seconds, area: whole.area })
 }
 
-// Whether the mean error was over the limit in each of the last two periods.
-pub fn Runaway.has_lasted(self) -> Bool {
+pub fn Runaway.has_tripled(self) -> Bool { @is_over_since_start() or @is_over_for_two_periods() }
+
+// A trial counts as at least a period long, since a part of a swing doesn't have the swing's mean.
+fn Runaway.is_over_since_start(self) -> Bool { @totals().area > @limit * max(@end(), @period) }
+
+fn Runaway.is_over_for_two_periods(self) -> Bool {
   middle = @end() - @period
   @end() >= 2.0 * @period
     and @mean_without(middle, @end()) > @limit
@@ -54,7 +63,8 @@ fn Runaway.is_brief_upset(self, middle: F64) -> Bool {
   @mean_without(middle - @period / 2.0, middle + @period / 2.0) <= @limit / 2.0
 }
 
-fn Runaway.end(self) -> F64 { @marks[@marks.size - 1].seconds }
+fn Runaway.totals(self) -> Mark { @marks[@marks.size - 1] }
+fn Runaway.end(self) -> F64 { @totals().seconds }
 
 // The mean error of the last two periods, with this stretch left out.
 fn Runaway.mean_without(self, from: F64, to: F64) -> F64 {

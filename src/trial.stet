@@ -15,10 +15,6 @@ import ./tally { Interval, Tally }
 pub const settling_cycles = 3
 const measured_cycles = 5
 
-// A trial ends early if its mean error is this many times that of the worst cycle before it, either
-// since it began or for two periods.
-const alarming_growth = 3.0
-
 // With fewer samples than this to a period, they can all land near the crossings and hide a swing.
 const fewest_samples = 3
 
@@ -65,17 +61,11 @@ pub type Trial {
 }
 
 pub fn Trial.new(before: Swing, gain_ratio: F64, noise_band: F64) -> Trial {
-  runaway = Runaway.new(before.period, alarming_growth * before.worst_error)
-  Trial { before, gain_ratio, stillness: Stillness.new(noise_band), runaway }
+  Trial { before, gain_ratio, stillness: Stillness.new(noise_band), runaway: Runaway.new(before) }
 }
 
 // Takes the next interval, and any half cycle that it completed. Returns none until it can judge.
 pub fn Trial.follow(edit self, interval: Interval, half: HalfCycle?, options: Options) -> Verdict? {
-  claim if result == :keep {
-    @after.error_swing() < @before.size * (1.0 - options.easing)
-      and @after.mean_error() <= @before.mean_error
-  }
-
   claim identical(@before, old @before)
   claim if result == :keep { earns_keep(old self, interval, options) }
   claim if result == :restore(:output_idle) { is_suspect_after(old self, interval) }
@@ -106,35 +96,43 @@ pub fn Trial.follow(edit self, interval: Interval, half: HalfCycle?, options: Op
   }
 
   if @before.could_hide_in(interval.length()) { return :restore(:missing_samples) }
+  @record(interval, half)
+  @judge(options)
+}
 
-  period = @before.period.float_seconds()
+fn Trial.record(edit self, interval: Interval, half: HalfCycle?) {
   tally = interval.tally()
-  if @whole.seconds >= F64(settling_cycles) * period {
+  if @whole.seconds >= @seconds_in(settling_cycles) {
     @after.add(tally)
     if half is some(finished) { @halves.push(finished) }
   }
 
-  if @after.seconds > F64(measured_cycles - 1) * period { @ending.add(tally) }
+  if @after.seconds > @seconds_in(measured_cycles - 1) { @ending.add(tally) }
   @whole.add(tally)
   @stillness.follow(interval)
   @runaway.follow(@whole)
+}
+
+// Returns none if the trial has to go on. If several reasons apply, the first one is given.
+fn Trial.judge(self, options: Options) -> Verdict? {
   is_idle = @stillness.is_idle(@before.period)
-  is_alarming = @whole.area > alarming_growth * @before.worst_error * max(@whole.seconds, period)
-    or @runaway.has_lasted()
+  has_tripled = @runaway.has_tripled()
 
   // The loop may have just gone to manual, so the verdict waits for a still output to move.
-  is_due = @after.seconds >= F64(measured_cycles) * period and not @stillness.is_suspicious
-  if not (is_due or is_idle or is_alarming) { return none }
+  is_due = @after.seconds >= @seconds_in(measured_cycles) and not @stillness.is_suspicious
+  if not (is_due or is_idle or has_tripled) { return none }
 
   if @has_target_moved() { return :restore(:target_moved) }
   if is_idle { return :restore(:output_idle) }
-  if is_alarming { return :restore(:worse) }
+  if has_tripled { return :restore(:worse) }
   if @has_feed_slowed() { return :restore(:missing_samples) }
   if not has_eased(@before, @after, options) { return :restore(@explain_failure(options)) }
-  has_lasted = @ending.error_swing() < easing_goal(@before, options)
-  if not has_lasted { return :restore(:uneven) }
+  has_stayed_eased = @ending.error_swing() < easing_goal(@before, options)
+  if not has_stayed_eased { return :restore(:uneven) }
   if @has_come_closer(options) { :keep } else { :restore(:off_target) }
 }
+
+fn Trial.seconds_in(self, cycles: Int) -> F64 { F64(cycles) * @before.period.float_seconds() }
 
 fn easing_goal(before: Swing, options: Options) -> F64 { before.size * (1.0 - options.easing) }
 
