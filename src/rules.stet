@@ -91,13 +91,13 @@ pub spec fn ends_in_suspect_standstill(history: [Interval], noise_band: F64) -> 
 }
 
 pub spec fn is_suspect_after(trial: Trial, last: Interval) -> Bool {
-  ends_in_suspect_standstill(trial.stillness.history + [last], trial.stillness.noise_band)
+  ends_in_suspect_standstill(trial.stillness.history + [last], trial.noise_band)
 }
 
 // The trial's history has gained just this interval, and is judged by the same band.
 pub spec fn records(before: Trial, after: Trial, interval: Interval) -> Bool {
   identical(after.stillness.history, before.stillness.history + [interval])
-    and identical(after.stillness.noise_band, before.stillness.noise_band)
+    and identical(after.noise_band, before.noise_band)
 }
 
 // Whether a trial that ends with this interval may keep its gain.
@@ -106,7 +106,7 @@ pub spec fn earns_keep(trial: Trial, last: Interval, options: Options) -> Bool {
   is_long_enough(after, trial.before)
     and kept_pace(trial.before, after)
     and shrank(trial.before, after, options)
-    and came_closer(trial.before, after, trial.stillness.noise_band, options)
+    and came_closer(trial.before, after, trial.noise_band, options)
     and measured_last(trial, last).error_swing() < trial.before.size * (1.0 - options.easing)
     and not is_suspect_after(trial, last)
 }
@@ -221,7 +221,7 @@ pub spec fn starts_if_advised(before: Monitor, after: Monitor, confirmed: F64) -
       and identical((trial.whole, trial.after), (Tally.empty(), Tally.empty()))
       and identical(trial.ending, Tally.empty())
       and trial.stillness.history.size == 0
-      and identical(trial.stillness.noise_band, before.detector.noise_band)
+      and identical(trial.noise_band, before.detector.noise_band)
   } else {
     measures_nothing(before, after) and if is_lowered(before) { identical(after, before) }
   }

@@ -6,7 +6,6 @@ import ./rules { ends_in_suspect_standstill, has_moved }
 import ./tally { Interval, Sample }
 
 pub type Stillness {
-  pub readonly noise_band: F64,
   has_begun: Bool = false,
   has_acted: Bool = false,  // The first move doesn't count, since the change of gain may cause it.
   length: Duration = 0s,  // Since the output last moved.
@@ -14,14 +13,17 @@ pub type Stillness {
   pub readonly history: ProofOnly<List<Interval>> = proof_only([]),
 }
   claim @has_begun == (@history.size > 0) and @has_acted == has_moved(@history, @history.size)
-  claim @is_suspicious == ends_in_suspect_standstill(@history, @noise_band)
 
-pub fn Stillness.new(noise_band: F64) -> Stillness { Stillness { noise_band } }
+pub fn Stillness.new() -> Stillness { Stillness {} }
 
-pub fn Stillness.follow(edit self, interval: Interval) {
+pub fn Stillness.follow(edit self, interval: Interval, noise_band: F64) {
+  proved require @is_suspicious == ends_in_suspect_standstill(@history, noise_band)
+  claim @is_suspicious == ends_in_suspect_standstill(@history, noise_band)
+  claim identical(@history, old @history + [interval])
+
   if interval.to.output == interval.from.output {
     @length += interval.length()
-    if @calls_for_action(interval.to) { @is_suspicious = true }
+    if @calls_for_action(interval.to, noise_band) { @is_suspicious = true }
   } else {
     @has_acted = @has_begun
     @length = 0s
@@ -34,8 +36,8 @@ pub fn Stillness.follow(edit self, interval: Interval) {
 
 // A controller may ignore small errors, or move in steps. So once it has shown that it's working,
 // it may rest anywhere in the noise band.
-fn Stillness.calls_for_action(self, sample: Sample) -> Bool {
-  sample.error() != 0.0 and (not @has_acted or is_outside(sample, @noise_band))
+fn Stillness.calls_for_action(self, sample: Sample, noise_band: F64) -> Bool {
+  sample.error() != 0.0 and (not @has_acted or is_outside(sample, noise_band))
 }
 
 // An output at its limits stands still too, but only for a part of each cycle.

@@ -4,7 +4,8 @@ import ./band { is_mean_outside }
 import ./crossings { HalfCycle }
 import ./options { Options }
 import ./rules {
-  came_closer, earns_keep, is_suspect_after, kept_pace, measured, measured_last, records, shrank,
+  came_closer, earns_keep, ends_in_suspect_standstill, is_suspect_after, kept_pace, measured,
+  measured_last, records, shrank,
 }
 import ./runaway { Runaway }
 import ./stillness { Stillness }
@@ -52,16 +53,18 @@ pub fn Reason.is_void(self) -> Bool {
 pub type Trial {
   pub readonly before: Swing,
   gain_ratio: F64,  // The trial's gain, as a share of the previous one.
-  pub readonly stillness: Stillness,
+  pub readonly noise_band: F64,
+  pub readonly stillness: Stillness = Stillness.new(),
   runaway: Runaway,
   pub readonly whole: Tally = Tally.empty(),
   pub readonly after: Tally = Tally.empty(),  // This and the next leave out the settling time.
   halves: List<HalfCycle> = [],
   pub readonly ending: Tally = Tally.empty(),  // From the start of the last measured period.
 }
+  claim @stillness.is_suspicious == ends_in_suspect_standstill(@stillness.history, @noise_band)
 
 pub fn Trial.new(before: Swing, gain_ratio: F64, noise_band: F64) -> Trial {
-  Trial { before, gain_ratio, stillness: Stillness.new(noise_band), runaway: Runaway.new(before) }
+  Trial { before, gain_ratio, noise_band, runaway: Runaway.new(before) }
 }
 
 // Takes the next interval, and any half cycle that it completed. Returns none until it can judge.
@@ -74,7 +77,7 @@ pub fn Trial.follow(edit self, interval: Interval, half: HalfCycle?, options: Op
   }
 
   claim if result == :restore(:off_target) {
-    not came_closer(@before, measured(old self, interval), @stillness.noise_band, options)
+    not came_closer(@before, measured(old self, interval), @noise_band, options)
   }
 
   // A feed that slowed is no ground for blame either, and one that didn't is only void for a gap.
@@ -109,7 +112,7 @@ fn Trial.record(edit self, interval: Interval, half: HalfCycle?) {
 
   if @after.seconds > @seconds_in(measured_cycles - 1) { @ending.add(tally) }
   @whole.add(tally)
-  @stillness.follow(interval)
+  @stillness.follow(interval, @noise_band)
   @runaway.follow(@whole)
 }
 
@@ -148,7 +151,7 @@ fn has_eased(before: Swing, after: Tally, options: Options) -> Bool {
 fn Trial.has_come_closer(self, options: Options) -> Bool {
   error = @after.mean_error()
   has_shrunk = error < @before.mean_error * (1.0 - options.easing)
-  error <= @before.mean_error and (has_shrunk or not is_mean_outside(@after, @stillness.noise_band))
+  error <= @before.mean_error and (has_shrunk or not is_mean_outside(@after, @noise_band))
 }
 
 // A trial is longer than the cycles before it, so a steady ramp covers up to twice as much.
