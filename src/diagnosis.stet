@@ -126,14 +126,14 @@ pub fn Diagnosis.learn(edit self, verdict: Verdict, gain: Gain, options: Options
   ratio = @next_gain_ratio(options)
   @finding = match reason {
     // If the cut was stopped less than halfway, too little was tried to rule tuning out.
-    :no_better | :uneven if gain.lowest() / gain.kept > (1.0 + ratio) / 2.0 => :closed(:unclear)
+    :no_better | :uneven if not gain.has_room_for_half(ratio) => :closed(:unclear)
     :no_better | :uneven =>
       :closed(outside_cause(@tried else panic("a trial is noted as it begins")))
     // An outside disturbance keeps its own period, whatever the gain.
     :period_shifted => :closed(:tuning)
     :off_target => :closed(:tuning)  // The swing did ease, though not at a price worth paying.
     // A gain that's far too high still drives the output from limit to limit after one cut.
-    :saturated if gain.has_room_below(ratio) and @saturated_trials < most_saturated_trials =>
+    :saturated if gain.has_room_to_spare(ratio) and @saturated_trials < most_saturated_trials =>
       :cut_deeper(ratio * options.gain_ratio)
     :saturated | :worse => :closed(:unclear)
     :target_moved | :output_idle | :missing_samples | :withdrawn | :canceled => return

@@ -55,7 +55,7 @@ pub fn Gain.recommended(self) -> F64 {
 
 // Where cuts stop. With decimals, that's the first gain that fits, is above 0 and isn't below the
 // floor.
-pub fn Gain.lowest(self) -> F64 {
+fn Gain.lowest(self) -> F64 {
   claim result >= @floor and is_usable(result, @decimals)
 
   decimals = @decimals else return @floor
@@ -63,7 +63,7 @@ pub fn Gain.lowest(self) -> F64 {
 }
 
 // Returns the gain that a cut would lead to, or none if there's no room for one.
-pub fn Gain.after_cut(self, ratio: F64) -> F64? {
+fn Gain.after_cut(self, ratio: F64) -> F64? {
   claim if result is some(cut) { @floor <= cut < @kept and is_usable(cut, @decimals) }
 
   // Without decimals, nothing is rounded, and only the floor stops a cut.
@@ -79,12 +79,26 @@ pub fn Gain.after_cut(self, ratio: F64) -> F64? {
   if lower < @kept { lower } else { none }
 }
 
-// Whether a deeper cut than this one could reach a lower gain.
-pub fn Gain.has_room_below(self, ratio: F64) -> Bool {
-  if @decimals is none { return @floor / @kept < ratio }
+// The next three ask how much room `lowest` leaves for a cut, from the least room to the most. For
+// a cut from 4 to 2, they're true if it's under 4, at most 3, and under 2.
 
-  // Rounding may take a cut all the way down, though its ratio alone wouldn't.
-  @after_cut(ratio) is some(lower) and lower > @lowest()
+// Whether the cut would lower the gain at all.
+pub fn Gain.has_room_to_cut(self, ratio: F64) -> Bool { @after_cut(ratio) is not none }
+
+// Whether the cut can go at least halfway.
+pub fn Gain.has_room_for_half(self, ratio: F64) -> Bool { @lowest() / @kept <= (1.0 + ratio) / 2.0 }
+
+// Whether the cut ends above `lowest`, so that a deeper one could reach a lower gain.
+//
+// Neither way of finding that can stand in for the other. With one decimal, half of 1.1 is rounded
+// down to a floor of 0.5, though its ratio leaves room. Without decimals, three quarters of 1.3
+// comes out a hair over a floor of 0.975, though its ratio leaves none.
+pub fn Gain.has_room_to_spare(self, ratio: F64) -> Bool {
+  if @decimals is none {
+    @lowest() / @kept < ratio
+  } else {
+    @after_cut(ratio) is some(lower) and lower > @lowest()
+  }
 }
 
 // Returns the lower gain, or none if there's no room or a trial is already on.

@@ -44,6 +44,25 @@ test "cuts that help are kept, and stop at the floor" {
   expect gain.propose(0.5) is none and not gain.is_under_trial()
 }
 
+test "a floor leaves room for none of a cut, some of it, half of it, or more than all of it" {
+  (floor, rooms) = each((4.0, 0), (3.5, 1), (3.0, 2), (2.0, 2), (1.5, 3))
+  gain = Gain.of(4.0, floor, each(none, some(1))) else panic("a valid gain")
+  expect gain.has_room_to_cut(0.5) == (rooms >= 1)
+  expect gain.has_room_for_half(0.5) == (rooms >= 2)
+  expect gain.has_room_to_spare(0.5) == (rooms >= 3)
+}
+
+test "there's no room to spare if a cut is rounded down to the floor" {
+  expect gain_of(1.1, 0.5).has_room_to_spare(0.5)
+  expect Gain.of(1.1, 0.5, 1)?.has_room_to_spare(0.5) == false
+}
+
+test "nor is there if a cut ends a hair over the floor, and its ratio is the floor's" {
+  gain = gain_of(1.3, 0.975)
+  expect gain.after_cut(0.75) is some(lower) and lower > 0.975
+  expect not gain.has_room_to_spare(0.75)
+}
+
 test "a cut that doesn't help is undone exactly, where dividing again would not be" {
   value = 3.0
   expect value * 0.7 / 0.7 != value

@@ -196,7 +196,7 @@ fn Monitor.diagnose(edit self, options: Options) {
   // Until the loop has rested, a swing may only look different because of the last trial.
   if not @wait.is_resting() { @diagnosis.reconsider(swing, options) }
   if @diagnosis.can_judge(swing, options) {
-    @evidence = @diagnosis.evidence(swing, @has_room(options))
+    @evidence = @diagnosis.evidence(swing, @has_room_for_next_cut(options))
   }
 }
 
@@ -230,11 +230,13 @@ pub fn Monitor.follow_sources(edit self, edit events: List<Event>) {
 }
 
 fn Monitor.is_worth_trying(self, options: Options) -> Bool {
-  @detector.swing is some(swing) and @diagnosis.calls_for_trial(swing) and @has_room(options)
+  @detector.swing is some(swing)
+    and @diagnosis.calls_for_trial(swing)
+    and @has_room_for_next_cut(options)
 }
 
-fn Monitor.has_room(self, options: Options) -> Bool {
-  @gain.after_cut(@diagnosis.next_gain_ratio(options)) is not none
+fn Monitor.has_room_for_next_cut(self, options: Options) -> Bool {
+  @gain.has_room_to_cut(@diagnosis.next_gain_ratio(options))
 }
 
 // A swing is usually largest where it starts, so the loop that's furthest outside its noise band
