@@ -14,10 +14,10 @@ import ./links { Links, adds_link, isolates, removes_link }
 type Traces = Map<Text, List<Text>>
 
 // One group's swing. A loop is only in `traces` if all of its feeders are.
-type Spread { swinging: Set<Text> = Set(), traces: Traces = Map() }
+type GroupSwing { swinging: Set<Text> = Set(), traces: Traces = Map() }
 
 // Returns the traces that are missing, for this loop and those upstream of it.
-fn Spread.search(self, links: Links, name: Str) -> Traces {
+fn GroupSwing.search(self, links: Links, name: Str) -> Traces {
   claim @accepts(links, result)
 
   var found: Traces = Map(), pending: List<Text> = [name]
@@ -39,7 +39,7 @@ fn Spread.search(self, links: Links, name: Str) -> Traces {
 }
 
 // A feeder passes on its own sources. If it has none, and swings, it's a source itself.
-fn Spread.sources_through(self, feeders: [Text], found: Traces) -> List<Text> {
+fn GroupSwing.sources_through(self, feeders: [Text], found: Traces) -> List<Text> {
   claim if result.is_empty() {
     every feeder in feeders { @passes_nothing(feeder, found) }
   }
@@ -56,7 +56,7 @@ fn Spread.sources_through(self, feeders: [Text], found: Traces) -> List<Text> {
   sources
 }
 
-fn Spread.trace(edit self, links: Links, name: Str) {
+fn GroupSwing.trace(edit self, links: Links, name: Str) {
   proved require @is_sound(links)
   claim @is_sound(links) and identical(@swinging, old @swinging)
   claim every other: Text {
@@ -82,7 +82,7 @@ fn Spread.trace(edit self, links: Links, name: Str) {
 }
 
 // Forgets the traces of this loop and those downstream of it, and marks those that swing as stale.
-fn Spread.forget(edit self, links: Links, name: Str, edit stale: Set<Text>) {
+fn GroupSwing.forget(edit self, links: Links, name: Str, edit stale: Set<Text>) {
   proved require @is_sound_but_for(links, [name])
   claim @is_sound(links) and identical(@swinging, old @swinging) and not @traces.has(name)
   claim marks_changes(old self, self, old stale, stale)
@@ -98,7 +98,7 @@ fn Spread.forget(edit self, links: Links, name: Str, edit stale: Set<Text>) {
   }
 }
 
-fn Spread.set_swinging(
+fn GroupSwing.set_swinging(
   edit self,
   links: Links,
   name: Str,
@@ -122,21 +122,21 @@ pub type Tracer {
   // Until the first link it ignores swings, so that it costs nothing. The caller then has to `move`
   // each swinging loop in.
   pub readonly is_active: Bool = false,
-  by_group: Map<GroupId, Spread> = Map(),
+  by_group: Map<GroupId, GroupSwing> = Map(),
   // The swinging loops whose sources may have changed since they last asked. There are usually
   // none, which saves looking up a loop's trace for each of its samples.
   stale: Set<Text> = Set(),
 }
   claim @is_active or every from: Text, to: Text { not @links.feeds(from, to) }
-  claim every _, spread in @by_group { spread.is_sound(@links) }
+  claim every _, swing in @by_group { swing.is_sound(@links) }
 
 pub spec fn Tracer.is_swinging(self, name: Str, group: GroupId) -> Bool {
-  @by_group.get(group) is some(spread) and spread.swinging.has(name)
+  @by_group.get(group) is some(swing) and swing.swinging.has(name)
 }
 
 // The loop is known to have no sources in this group.
 pub spec fn Tracer.is_clear(self, name: Str, group: GroupId) -> Bool {
-  @by_group.get(group) is some(spread) and spread.is_clear(name)
+  @by_group.get(group) is some(swing) and swing.is_clear(name)
 }
 
 // A loop that thinks that it has no sources is right, or else `refresh` will tell it.
@@ -180,7 +180,7 @@ pub fn Tracer.link(edit self, from: Str, to: Str) -> Bool {
   if @links.feeds(from, to) { return true }
   if not @links.add(from, to) { return false }
   @is_active = true
-  for _, edit spread in @by_group { spread.forget(@links, to, edit @stale) }
+  for _, edit swing in @by_group { swing.forget(@links, to, edit @stale) }
   true
 }
 
@@ -190,7 +190,7 @@ pub fn Tracer.unlink(edit self, from: Str, to: Str) {
   claim keeps_track(old self, self)
 
   if not @links.feeds(from, to) { return }
-  for _, edit spread in @by_group { spread.forget(@links, to, edit @stale) }
+  for _, edit swing in @by_group { swing.forget(@links, to, edit @stale) }
   @links.remove(from, to)
 }
 
@@ -199,7 +199,7 @@ pub fn Tracer.isolate(edit self, name: Str) {
   claim isolates(old @links, @links, name)
   claim keeps_track(old self, self)
 
-  for _, edit spread in @by_group { spread.forget(@links, name, edit @stale) }
+  for _, edit swing in @by_group { swing.forget(@links, name, edit @stale) }
   @links.isolate(name)
 }
 
@@ -214,14 +214,14 @@ pub fn Tracer.move(edit self, name: Str, from: GroupId?, to: GroupId?) {
 
   if not @is_active or from == to { return }
   if from is some(id) {
-    edit spread = @by_group[id]
-    spread.set_swinging(@links, name, false, edit @stale)
-    if spread.swinging.is_empty() { @by_group.swap_remove(id) }
+    edit swing = @by_group[id]
+    swing.set_swinging(@links, name, false, edit @stale)
+    if swing.swinging.is_empty() { @by_group.swap_remove(id) }
     @stale.swap_remove(name)
   }
 
   if to is some(id) {
-    @by_group.get_or_insert(id, Spread {}).set_swinging(@links, name, true, edit @stale)
+    @by_group.get_or_insert(id, GroupSwing {}).set_swinging(@links, name, true, edit @stale)
     @stale.add(name)
   }
 }
@@ -229,8 +229,8 @@ pub fn Tracer.move(edit self, name: Str, from: GroupId?, to: GroupId?) {
 // The sources of a loop that's swinging in this group, sorted by name.
 pub fn Tracer.sources(self, name: Str, group: GroupId) -> List<Text> {
   if not @is_active { return [] }
-  spread = @by_group[group]
-  spread.traces.get(name) else spread.search(@links, name)[name]
+  swing = @by_group[group]
+  swing.traces.get(name) else swing.search(@links, name)[name]
 }
 
 // Whether `refresh` may have something to say about any loop.
@@ -247,9 +247,9 @@ pub fn Tracer.refresh(edit self, name: Str, group: GroupId) -> List<Text>? {
   }
 
   if not @stale.swap_remove(name) { return none }
-  edit spread = @by_group[group]
-  spread.trace(@links, name)
-  spread.traces[name]
+  edit swing = @by_group[group]
+  swing.trace(@links, name)
+  swing.traces[name]
 }
 
 // Whether a loop that's swinging in this group follows another.
@@ -257,7 +257,7 @@ pub fn Tracer.is_follower(edit self, name: Str, group: GroupId) -> Bool {
   claim keeps_track(old self, self)
 
   if not @is_active { return false }
-  edit spread = @by_group[group]
-  spread.trace(@links, name)
-  not spread.traces[name].is_empty()
+  edit swing = @by_group[group]
+  swing.trace(@links, name)
+  not swing.traces[name].is_empty()
 }

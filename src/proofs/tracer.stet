@@ -3,22 +3,22 @@
 part of tracer
 
 // The loop is known to have no sources.
-spec fn Spread.is_clear(self, name: Str) -> Bool { @traces.get(name)?.is_empty() == true }
+spec fn GroupSwing.is_clear(self, name: Str) -> Bool { @traces.get(name)?.is_empty() == true }
 
 // A loop is only traced if its feeder is, and only clear if its feeder is clear and calm.
-spec fn Spread.fits(self, from: Str, to: Str) -> Bool {
+spec fn GroupSwing.fits(self, from: Str, to: Str) -> Bool {
   (@traces.has(from) or not @traces.has(to))
     and if @is_clear(to) { @is_clear(from) and not @swinging.has(from) }
 }
 
-spec fn Spread.is_sound(self, links: Links) -> Bool {
+spec fn GroupSwing.is_sound(self, links: Links) -> Bool {
   every from: Text, to: Text {
     if links.feeds(from, to) { @fits(from, to) }
   }
 }
 
 // It will be sound once these loops, and those downstream of them, have been forgotten.
-spec fn Spread.is_sound_but_for(self, links: Links, pending: [Text]) -> Bool {
+spec fn GroupSwing.is_sound_but_for(self, links: Links, pending: [Text]) -> Bool {
   every from: Text, to: Text {
     if links.feeds(from, to) {
       @fits(from, to) or pending.has(to) or (pending.has(from) and @traces.has(from))
@@ -27,7 +27,7 @@ spec fn Spread.is_sound_but_for(self, links: Links, pending: [Text]) -> Bool {
 }
 
 // The same is true of the traces that a search has found, beside those that were known.
-spec fn Spread.accepts(self, links: Links, found: Traces) -> Bool {
+spec fn GroupSwing.accepts(self, links: Links, found: Traces) -> Bool {
   (every name: Text { not (found.has(name) and @traces.has(name)) })
     and every from: Text, to: Text {
       if links.feeds(from, to) and found.get(to) is some(sources) {
@@ -37,14 +37,14 @@ spec fn Spread.accepts(self, links: Links, found: Traces) -> Bool {
     }
 }
 
-spec fn Spread.passes_nothing(self, feeder: Str, found: Traces) -> Bool {
+spec fn GroupSwing.passes_nothing(self, feeder: Str, found: Traces) -> Bool {
   (found.get(feeder) else @traces.get(feeder))?.is_empty() == true and not @swinging.has(feeder)
 }
 
 // Each swinging loop that was clear or stale still is.
 spec fn marks_changes(
-  before: Spread,
-  after: Spread,
+  before: GroupSwing,
+  after: GroupSwing,
   was_stale: Set<Text>,
   stale: Set<Text>,
 ) -> Bool {
