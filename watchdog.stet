@@ -12,17 +12,20 @@ import ./src/events
 import ./src/gain { Gain }
 import ./src/groups { GroupId, Groups }
 import ./src/links { adds_link, isolates, removes_link }
-import ./src/monitor {
-  Monitor, has_same_settings, has_sources, has_time_left, is_grounded, is_wait_sound,
-}
+import ./src/monitor { Monitor }
 import ./src/options
-import ./src/rules {
-  adds_remarks, is_only_held_back, announces, counts_readiness, counts_sample, forgets_nothing,
-  has_waited_for_keeps, is_due, is_established, is_lost, is_lowered, may_be_idle, may_keep,
-  measures_nothing, reads_outside, ready_for, remembers, restores, starts_if_advised,
-  swings_outside,
-}
 import ./src/tally
+import ./src/terms/advice { adds_remarks, announces, is_lowered, restores }
+import ./src/terms/loops { has_same_settings, has_sources, is_grounded }
+import ./src/terms/noise { reads_outside, swings_outside }
+import ./src/terms/standstills { may_be_idle }
+import ./src/terms/trials {
+  counts_sample, is_due, is_lost, may_keep, measures_nothing, starts_if_advised,
+}
+import ./src/terms/waits {
+  counts_readiness, forgets_nothing, has_time_left, has_waited_for_keeps, is_established,
+  is_only_held_back, is_wait_sound, ready_for, remembers,
+}
 import ./src/tracer { Tracer, is_calm_upstream, keeps_track, keeps_track_of_others }
 import ./src/trial
 import ./src/turns { Turns }

@@ -1,8 +1,8 @@
 // Cuts a loop's stream into half cycles, at the points where its measurement crosses its target.
 
 import ./band { excess, is_mean_outside, is_outside }
-import ./rules { reads_outside }
 import ./tally { Interval, Tally }
+import ./terms/noise { reads_outside }
 
 // The time from one crossing to the next.
 pub data HalfCycle {

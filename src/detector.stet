@@ -1,9 +1,9 @@
 // Follows one loop's samples, and knows whether it's swinging now.
 
 import ./crossings { Crossings, HalfCycle }
-import ./rules { reads_outside, swings_outside }
 import ./swing { Swing, cycles_needed, recognize }
 import ./tally { Interval }
+import ./terms/noise { reads_outside, swings_outside }
 
 pub type Detector {
   pub readonly noise_band: F64,

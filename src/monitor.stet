@@ -9,11 +9,13 @@ import ./following { Following }
 import ./gain { Gain }
 import ./groups { GroupId }
 import ./options { Options }
-import ./rules {
-  announces, counts_readiness, counts_sample, has_waited_for_keeps, is_due, is_established,
-  is_lowered, may_be_idle, may_keep, reads_outside, ready_for, remembers,
-}
 import ./tally { Interval, Sample }
+import ./terms/advice { announces, is_faithful, is_lowered }
+import ./terms/loops { has_same_settings, has_sources, is_grounded }
+import ./terms/noise { reads_outside }
+import ./terms/standstills { may_be_idle }
+import ./terms/trials { counts_sample, is_due, may_keep }
+import ./terms/waits { counts_readiness, has_time_left, is_established, is_wait_sound, remembers }
 import ./trial { Reason, Verdict }
 import ./wait { Wait }
 
@@ -45,57 +47,6 @@ fn Monitor.now(self) -> Moment {
 // A loop may be in a group without swinging, since nobody leaves a group that has a trial.
 pub fn Monitor.swinging_group(self) -> GroupId? {
   if @detector.swing is none { none } else { @group }
-}
-
-// The loop had sources at its latest sample.
-pub spec fn has_sources(monitor: Monitor) -> Bool {
-  monitor.following is some(following) and not following.sources.is_empty()
-}
-
-// What any event but `lower` may say about a gain, given the monitor before and after.
-pub spec fn is_faithful(event: Event, before: Monitor, after: Monitor) -> Bool {
-  match event {
-    :lower(_, _, _) => false
-    :keep(name, gain) => name == before.name and identical(gain, after.gain.kept)
-    :restore(name, to, _) => name == before.name and identical(to, before.gain.kept)
-    :swinging(_, _) | :stopped(_) | :follows(_, _) | :diagnosed(_, _) => true
-  }
-}
-
-pub spec fn has_same_settings(a: Monitor, b: Monitor) -> Bool {
-  a.name == b.name
-    and identical(a.gain.floor, b.gain.floor)
-    and a.gain.decimals == b.gain.decimals
-    and identical(a.detector.noise_band, b.detector.noise_band)
-}
-
-// Advice only stands while there's a swing, and a swing or a trial comes from samples.
-pub spec fn is_grounded(monitor: Monitor) -> Bool {
-  is_swinging = monitor.detector.swing is not none
-  (is_swinging or monitor.gain.stage is not :proposed(_))
-    and if is_swinging or is_lowered(monitor) { monitor.latest is not none }
-}
-
-// A loop's wait is counted from times in its past. It rests after a `restore`, and is only ready
-// once it has waited for its keeps.
-pub spec fn is_wait_sound(monitor: Monitor) -> Bool {
-  wait = monitor.wait
-  is_counted = wait.swinging_since is some(since)
-    and wait.counted_from is some(from)
-    and monitor.latest is some(latest)
-    and since <= from <= latest.time
-  (monitor.detector.swing is none or is_counted)
-    and (monitor.gain.stage is not :restoring(_) or wait.readiness is :resting(_, _))
-    and if ready_for(monitor) is not none and monitor.latest is some(last) {
-      has_waited_for_keeps(monitor, last.time)
-    }
-}
-
-// If a ready loop finished no more half cycles, its swing would stop within its ten periods.
-pub spec fn has_time_left(monitor: Monitor) -> Bool {
-  if ready_for(monitor) is some(time) and monitor.detector.swing is some(swing) {
-    time - monitor.detector.since_half_cycle + swing.period * 3 / 2 <= swing.period * 10
-  }
 }
 
 // Returns true if the sample shows that a half cycle is over.

@@ -2,8 +2,8 @@
 // a feed that repeats its last values, looks calm whatever the gain.
 
 import ./band { is_outside }
-import ./rules { ends_in_suspect_standstill, has_moved }
 import ./tally { Interval, Sample }
+import ./terms/standstills { ends_in_suspect_standstill, has_moved }
 
 pub type Stillness {
   has_begun: Bool = false,

@@ -3,8 +3,8 @@
 import math { pi }
 import ./band { is_mean_outside }
 import ./crossings { HalfCycle }
-import ./rules { swings_outside }
 import ./tally { Tally }
+import ./terms/noise { swings_outside }
 
 // A swing is recognized from this many cycles in a row.
 pub const cycles_needed = 5

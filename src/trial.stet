@@ -3,14 +3,14 @@
 import ./band { is_mean_outside }
 import ./crossings { HalfCycle }
 import ./options { Options }
-import ./rules {
-  came_closer, earns_keep, ends_in_suspect_standstill, is_suspect_after, kept_pace, measured,
-  measured_last, records, shrank,
-}
 import ./runaway { Runaway }
 import ./stillness { Stillness }
 import ./swing { Swing, drift, regular_period }
 import ./tally { Interval, Tally }
+import ./terms/standstills { ends_in_suspect_standstill, is_suspect_after }
+import ./terms/trials {
+  came_closer, earns_keep, kept_pace, measured, measured_last, records, shrank,
+}
 
 // A trial waits for the change to take effect, and then measures. Both are in periods of the swing.
 pub const settling_cycles = 3
