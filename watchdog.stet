@@ -6,6 +6,9 @@
 
 pub module
 
+part src/terms/calls
+
+import ./src/coordination { heed_links, regroup, release_turn, seek_turn }
 import ./src/decimals { Decimals, is_usable }
 import ./src/diagnosis
 import ./src/events
@@ -15,18 +18,18 @@ import ./src/links { adds_link, isolates, removes_link }
 import ./src/monitor { Monitor }
 import ./src/options
 import ./src/tally
-import ./src/terms/advice { adds_remarks, announces, is_lowered, restores }
-import ./src/terms/loops { has_same_settings, has_sources, is_grounded }
+import ./src/terms/advice { announces, is_lowered, restores }
+import ./src/terms/loops { is_grounded, is_tracked, others_keep_turns }
 import ./src/terms/noise { reads_outside, swings_outside }
 import ./src/terms/standstills { may_be_idle }
 import ./src/terms/trials {
   counts_sample, is_due, is_lost, may_keep, measures_nothing, starts_if_advised,
 }
 import ./src/terms/waits {
-  counts_readiness, forgets_nothing, has_time_left, has_waited_for_keeps, is_established,
-  is_only_held_back, is_wait_sound, ready_for, remembers,
+  counts_readiness, has_time_left, has_waited_for_keeps, is_established, is_wait_sound, ready_for,
+  remembers,
 }
-import ./src/tracer { Tracer, is_calm_upstream, keeps_track, keeps_track_of_others }
+import ./src/tracer { Tracer, keeps_track_of_others }
 import ./src/trial
 import ./src/turns { Turns }
 
@@ -433,115 +436,6 @@ pub fn Watchdog.expire(edit self, now: Moment) -> List<Event> {
   news
 }
 
-fn release_turn(name: Str, monitor: Monitor, edit turns: Turns) {
-  if monitor.group is some(id) and not monitor.gain.is_under_trial() { turns.release(id, name) }
-}
-
-// A trial changes the periods of the loops around it, so nobody leaves a group that has one.
-fn regroup(edit monitor: Monitor, edit grouping: Groups, turns: Turns, options: Options) {
-  if monitor.group is some(id) and turns.holder(id) is not none {
-    return monitor.note_ongoing_trial()
-  }
-
-  monitor.group =
-    grouping.place(monitor.name, monitor.group, monitor.detector.swing?.period, options)
-}
-
-// `previous` is the time of the loop's sample before its latest.
-inline fn heed_links(
-  name: Str,
-  edit monitor: Monitor,
-  edit tracer: Tracer,
-  has_turned: Bool,
-  previous: Moment,
-  edit news: List<Event>,
-) {
-  claim is_only_held_back(old monitor, monitor) and adds_remarks(old news, news)
-  claim keeps_track_of_others(old tracer, tracer, name)
-  claim if is_tracked(name, old monitor, old tracer) { is_tracked(name, monitor, tracer) }
-
-  // A loop is only left ready if nothing swings upstream.
-  claim if is_tracked(name, old monitor, old tracer)
-      and is_grounded(monitor)
-      and monitor.wait.is_ready() {
-    if monitor.swinging_group() is some(id) { is_calm_upstream(old tracer, name, id) }
-  }
-
-  if tracer.has_changes()
-      and monitor.swinging_group() is some(id)
-      and tracer.refresh(name, id) is some(sources) {
-    monitor.note_sources(sources, previous)
-  }
-
-  if has_turned or monitor.following is not none { monitor.follow_sources(edit news) }
-  if monitor.group is some(id) {
-    proof tracer.has_calm_upstream(name, id)
-  }
-}
-
-fn seek_turn(
-  name: Str,
-  edit monitor: Monitor,
-  edit grouping: Groups,
-  edit turns: Turns,
-  edit tracer: Tracer,
-  options: Options,
-  edit news: List<Event>,
-) {
-  proved require is_wait_sound(monitor)
-  claim is_wait_sound(monitor)
-
-  // Only a loop that has rested, and whose swing has lasted, is given advice.
-  claim identical(monitor.latest, old monitor.latest) and forgets_nothing(old monitor, monitor)
-  claim has_same_settings(monitor, old monitor)
-    and identical(monitor.gain.kept, old monitor.gain.kept)
-  claim if identical(monitor.gain, old monitor.gain) {
-    identical(news, old news)
-  } else {
-    (old monitor).gain.stage is :steady
-      and (old monitor).wait.is_ready()
-      and monitor.gain.stage is :proposed(lower)
-      and identical(news, old news + [:lower(monitor.name, monitor.gain.kept, lower)])
-      and monitor.latest is some(latest)
-      and has_waited_for_keeps(monitor, latest.time)
-      and is_established(monitor, latest.time)
-  }
-
-  // It takes its group's turn, if that's free, and no other turn changes hands.
-  claim identical(monitor.group, old monitor.group)
-  claim identical(monitor.gain, old monitor.gain) or monitor.group is not none
-  claim every id: GroupId {
-    if monitor.group == id and not identical(monitor.gain, old monitor.gain) {
-      (old turns).holder(id) is none and turns.holder(id) == name
-    } else {
-      turns.holder(id) == (old turns).holder(id)
-    }
-  }
-
-  claim keeps_track(old tracer, tracer) and has_sources(monitor) == has_sources(old monitor)
-  claim identical(tracer.links, old tracer.links) and tracer.is_active == old tracer.is_active
-
-  // A loop that's left ready has lost none of its wait.
-  claim ready_for(monitor) is none or ready_for(monitor) == ready_for(old monitor)
-  claim identical(monitor.detector, old monitor.detector)
-
-  // And it has time left, or it would have been advised.
-  claim if monitor.group is not none and monitor.detector.since_half_cycle == 0s {
-    has_time_left(monitor)
-  }
-
-  id = monitor.group else return
-  period = monitor.detector.swing?.period else return
-  if monitor.gain.is_under_trial() { return turns.note_period(id, period) }
-  if turns.is_blocked(id, period, options) { monitor.start_resting() }
-
-  bid = monitor.bid() else return grouping.withdraw(id, name)
-  if not grouping.bid(id, name, bid, rival => tracer.is_follower(rival, id)) { return }
-
-  turns.begin(id, name, period)
-  monitor.propose(options, edit news)
-}
-
 fn is_in_range(sample: Sample) -> Bool {
   [sample.target, sample.measurement, sample.output].all(value => value.abs() <= largest_value)
 }
@@ -586,115 +480,4 @@ pub fn Watchdog.groups(self) -> List<Group> {
     members.map((id, names) => Group { id, period: @grouping.period(id), members: names.sorted() })
   all.sort_by(group => group.period)
   all
-}
-
-// The claims above are written in these terms.
-
-// How a loop's gain stands, and its limits. Unlike `status`, it needs no search.
-spec data Standing {
-  gain: F64,
-  kept_gain: F64,
-  floor: F64,
-  noise_band: F64,
-  decimals: Decimals?,
-  is_under_trial: Bool,
-}
-
-spec fn Watchdog.standing(self, name: Str) -> Standing? {
-  monitor = try @monitors.get(name)
-  Standing {
-    gain: monitor.gain.recommended(),
-    kept_gain: monitor.gain.kept,
-    floor: monitor.gain.floor,
-    noise_band: monitor.detector.noise_band,
-    decimals: monitor.gain.decimals,
-    is_under_trial: monitor.gain.is_under_trial(),
-  }
-}
-
-spec fn Watchdog.is_led(self, name: Str) -> Bool {
-  any other, upstream in @monitors {
-    @tracer.links.is_upstream(other, name)
-      and upstream.detector.swing is not none
-      and upstream.group == @monitors.get(name)?.group
-  }
-}
-
-// The tracer knows of the loop's swing, and the loop won't wrongly think that it has no sources.
-spec fn is_tracked(name: Str, monitor: Monitor, tracer: Tracer) -> Bool {
-  if tracer.is_active and monitor.swinging_group() is some(id) {
-    tracer.is_swinging(name, id) and (has_sources(monitor) or tracer.is_clear_or_stale(name, id))
-  }
-}
-
-spec fn Watchdog.comes_next(self, name: Str, time: Moment) -> Bool {
-  monitor = @monitors.get(name) else return false
-  if monitor.latest is some(latest) { time > latest.time } else { true }
-}
-
-spec fn others_are_untouched(before: Watchdog, after: Watchdog, name: Str) -> Bool {
-  every other: Text {
-    other == name or identical(after.monitors.get(other), before.monitors.get(other))
-  }
-}
-
-spec fn others_keep_turns(before: Turns, after: Turns, name: Str) -> Bool {
-  every id: GroupId {
-    if before.holder(id) is some(other) and other != name { after.holder(id) == other }
-  }
-}
-
-spec fn is_measurable(sample: Sample) -> Bool {
-  -1e100 <= sample.target <= 1e100
-    and -1e100 <= sample.measurement <= 1e100
-    and -1e100 <= sample.output <= 1e100
-}
-
-spec fn is_valid(settings: Settings) -> Bool {
-  0.0 <= settings.floor <= settings.gain < F64.infinity()
-    and 0.0 <= settings.noise_band < F64.infinity()
-    and settings.decimals is none | some(0..=6)
-}
-
-spec fn starts_from(standing: Standing?, settings: Settings) -> Bool {
-  standing is some(now)
-    and identical(now.kept_gain, settings.gain)
-    and identical((now.floor, now.noise_band), (settings.floor, settings.noise_band))
-    and now.decimals == settings.decimals
-    and not now.is_under_trial
-}
-
-// The loop has the same gain to go back to and the same limits, and hasn't begun a trial.
-spec fn keeps_gain(before: Standing?, after: Standing?) -> Bool {
-  was = before else return after is none
-  after is some(now)
-    and identical(now.kept_gain, was.kept_gain)
-    and identical((now.floor, now.noise_band), (was.floor, was.noise_band))
-    and now.decimals == was.decimals
-    and (was.is_under_trial or not now.is_under_trial)
-}
-
-spec fn restores_exactly(event: Event, before: Watchdog) -> Bool {
-  event is :restore(name, to, _) and identical(some(to), before.standing(name)?.kept_gain)
-}
-
-// What one sample may do to its loop's gain, and say about it.
-spec fn is_fair_step(name: Str, before: Standing, after: Standing, news: [Event]) -> Bool {
-  is_kept = any event in news { event is :keep(_, _) }
-  identical((after.floor, after.noise_band), (before.floor, before.noise_band))
-    and after.decimals == before.decimals
-    and (is_kept or identical(after.kept_gain, before.kept_gain))
-    and (is_kept or after.is_under_trial or not before.is_under_trial)
-    and every event in news {
-      match event {
-        :lower(who, from, to) => who == name
-          and after.is_under_trial
-          and identical(from, after.kept_gain)
-          and after.floor <= to < from
-          and is_usable(to, after.decimals)
-        :keep(who, gain) => who == name and identical(gain, after.kept_gain)
-        :restore(who, to, _) => who == name and identical(to, before.kept_gain)
-        :swinging(_, _) | :stopped(_) | :follows(_, _) | :diagnosed(_, _) => true
-      }
-    }
 }

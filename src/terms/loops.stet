@@ -1,6 +1,9 @@
-// The terms of the claims about a loop's state as a whole.
+// The terms of the claims about a loop's state as a whole, and how it stands with the others.
 
+import ../groups { GroupId }
 import ../monitor { Monitor }
+import ../tracer { Tracer }
+import ../turns { Turns }
 import ./advice { is_lowered }
 
 pub spec fn has_same_settings(a: Monitor, b: Monitor) -> Bool {
@@ -20,4 +23,17 @@ pub spec fn is_grounded(monitor: Monitor) -> Bool {
 // The loop had sources at its latest sample.
 pub spec fn has_sources(monitor: Monitor) -> Bool {
   monitor.following is some(following) and not following.sources.is_empty()
+}
+
+// The tracer knows of the loop's swing, and the loop won't wrongly think that it has no sources.
+pub spec fn is_tracked(name: Str, monitor: Monitor, tracer: Tracer) -> Bool {
+  if tracer.is_active and monitor.swinging_group() is some(id) {
+    tracer.is_swinging(name, id) and (has_sources(monitor) or tracer.is_clear_or_stale(name, id))
+  }
+}
+
+pub spec fn others_keep_turns(before: Turns, after: Turns, name: Str) -> Bool {
+  every id: GroupId {
+    if before.holder(id) is some(other) and other != name { after.holder(id) == other }
+  }
 }
