@@ -18,7 +18,7 @@ import ./src/links { adds_link, isolates, removes_link }
 import ./src/monitor { Monitor }
 import ./src/options
 import ./src/tally
-import ./src/terms/advice { announces, is_lowered, restores }
+import ./src/terms/advice { announces, is_lowered, lowers, restores }
 import ./src/terms/loops { is_grounded, is_tracked, others_keep_turns }
 import ./src/terms/noise { reads_outside, swings_outside }
 import ./src/terms/standstills { may_be_idle }
@@ -173,13 +173,6 @@ pub fn Watchdog.retune(edit self, name: Str, settings: Settings) fails Refusal {
   }
 }
 
-fn new_monitor(name: Str, settings: Settings) -> Monitor fails Refusal {
-  if not (settings.noise_band.is_finite() and settings.noise_band >= 0.0) { fail :bad_noise_band }
-  decimals = settings.decimals.map(count => Decimals.of(count) else fail Refusal.bad_decimals)
-  gain = Gain.of(settings.gain, settings.floor, decimals) else fail :bad_gain
-  Monitor.new(name, gain, settings.noise_band)
-}
-
 pub fn Watchdog.unwatch(edit self, name: Str) fails Refusal {
   claim succeeds == ((old self).standing(name)?.is_under_trial == false)
   claim if succeeds { @standing(name) is none } else { identical(self, old self) }
@@ -216,6 +209,8 @@ pub fn Watchdog.link(edit self, from: Str, to: Str) fails Refusal {
   if not (@monitors.has(from) and @monitors.has(to)) { fail :unknown_loop }
   was_active = @tracer.is_active
   if not @tracer.link(from, to) { fail :circular_link }
+
+  // The tracer ignores swings until the first link, so it's now told of those that are going on.
   if was_active { return }
   for name, monitor in @monitors { @tracer.move(name, none, monitor.swinging_group()) }
 }
@@ -235,77 +230,63 @@ pub fn Watchdog.unlink(edit self, from: Str, to: Str) fails Refusal {
 pub fn Watchdog.observe(edit self, name: Str, sample: Sample) -> List<Event> fails Refusal {
   spec was = (old self).standing(name)
 
+  // Refusals, and what's left alone.
   claim succeeds == (is_measurable(sample) and (old self).comes_next(name, sample.time))
   claim if fails { identical(self, old self) }
   claim others_are_untouched(old self, self, name)
+
+  // Any event. Each step of a trial is announced once, and names the right gains.
+  claim if succeeds { announces(result, (old @monitors)[name], @monitors[name]) }
   claim if succeeds {
     was is some(before)
       and @standing(name) is some(after)
       and is_fair_step(name, before, after, result)
   }
 
-  // A sample inside the noise band never starts a trial, whatever came before it.
+  // `lower` and the noise band. A sample inside it never starts a trial, whatever came before, and
+  // advice is only given, and only stands, while the swing is outside.
   claim if succeeds and was is some(before) and not reads_outside(sample, before.noise_band) {
-    (every event in result { event is not :lower(_, _, _) })
-      and (before.is_under_trial or @standing(name)?.is_under_trial == false)
+    not lowers(result) and (before.is_under_trial or @standing(name)?.is_under_trial == false)
   }
 
-  // Nor does a swing inside it. Advice is only given, and only stands, while the swing is outside.
   claim if @monitors.get(name) is some(after) and after.gain.stage is :proposed(_) {
     swings_outside(after.detector.recent, after.detector.noise_band)
   }
 
-  // No loop is advised to lower its gain while a loop upstream of it is swinging in its group.
-  claim if succeeds {
-    every event in result {
-      if event is :lower(_, _, _) { not @is_led(name) }
-    }
-  }
+  // `lower` and the wait. It doesn't come while a loop upstream is swinging in the same group,
+  // until two periods after the swing was recognized, or until that has waited for each kept gain.
+  claim if succeeds and lowers(result) { not @is_led(name) }
+  claim if succeeds and lowers(result) { is_established(@monitors[name], sample.time) }
+  claim if succeeds and lowers(result) { has_waited_for_keeps(@monitors[name], sample.time) }
 
-  // Each gain that a loop has kept makes its swing wait for advice.
-  claim if succeeds {
-    remembers(result, (old @monitors)[name], @monitors[name], sample.time)
-  }
-
-  claim if succeeds {
-    every event in result {
-      if event is :lower(_, _, _) { has_waited_for_keeps(@monitors[name], sample.time) }
-    }
-  }
-
-  // No loop gets advice sooner than two periods after its swing is recognized.
-  claim if succeeds {
-    every event in result {
-      if event is :lower(_, _, _) { is_established(@monitors[name], sample.time) }
-    }
-  }
-
-  // Nothing that the other loops bid can start a ready loop's ten periods again.
-  claim if succeeds {
-    counts_readiness((old @monitors)[name], @monitors[name], sample.time)
-  }
-
-  // A gain is only kept if it was confirmed, and the samples since then show that the swing eased.
-  claim if succeeds {
-    counts_sample((old @monitors)[name], @monitors[name], sample)
-  }
-
+  // `keep`. The gain was confirmed, and the samples since then show that the swing eased.
   claim if succeeds {
     every event in result {
       if event is :keep(_, gain) { may_keep((old @monitors)[name], gain, sample, @options) }
     }
   }
 
-  // An output that's at rest never voids a trial.
+  // `restore`. A trial ends when it's due, and an output that's at rest never voids one.
+  claim if succeeds and is_due((old @monitors)[name], sample) { not is_lowered(@monitors[name]) }
   claim if succeeds {
     every event in result {
       if event is :restore(_, _, :output_idle) { may_be_idle((old @monitors)[name], sample) }
     }
   }
 
-  // A trial ends when it's due, and if its gain isn't kept, the caller gets a `restore`.
-  claim if succeeds { announces(result, (old @monitors)[name], @monitors[name]) }
-  claim if succeeds and is_due((old @monitors)[name], sample) { not is_lowered(@monitors[name]) }
+  // The records that the claims go by are true: a trial's samples, the loop's keeps and the start
+  // of its swing, and its time spent ready, which no other loop's bid can start again.
+  claim if succeeds {
+    counts_sample((old @monitors)[name], @monitors[name], sample)
+  }
+
+  claim if succeeds {
+    remembers(result, (old @monitors)[name], @monitors[name], sample.time)
+  }
+
+  claim if succeeds {
+    counts_readiness((old @monitors)[name], @monitors[name], sample.time)
+  }
 
   edit monitor = @monitors.get(name) else fail :unknown_loop
   if not is_in_range(sample) { fail :bad_sample }
@@ -436,10 +417,6 @@ pub fn Watchdog.expire(edit self, now: Moment) -> List<Event> {
   news
 }
 
-fn is_in_range(sample: Sample) -> Bool {
-  [sample.target, sample.measurement, sample.output].all(value => value.abs() <= largest_value)
-}
-
 // Returns none if the loop isn't being watched.
 pub fn Watchdog.status(self, name: Str) -> Status? {
   claim (result is none) == (@standing(name) is none)
@@ -480,4 +457,15 @@ pub fn Watchdog.groups(self) -> List<Group> {
     members.map((id, names) => Group { id, period: @grouping.period(id), members: names.sorted() })
   all.sort_by(group => group.period)
   all
+}
+
+fn new_monitor(name: Str, settings: Settings) -> Monitor fails Refusal {
+  if not (settings.noise_band.is_finite() and settings.noise_band >= 0.0) { fail :bad_noise_band }
+  decimals = settings.decimals.map(count => Decimals.of(count) else fail Refusal.bad_decimals)
+  gain = Gain.of(settings.gain, settings.floor, decimals) else fail :bad_gain
+  Monitor.new(name, gain, settings.noise_band)
+}
+
+fn is_in_range(sample: Sample) -> Bool {
+  [sample.target, sample.measurement, sample.output].all(value => value.abs() <= largest_value)
 }

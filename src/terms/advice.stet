@@ -8,6 +8,10 @@ pub spec fn is_lowered(monitor: Monitor) -> Bool {
   monitor.gain.stage is :proposed(_) | :trying(_, _)
 }
 
+pub spec fn lowers(events: [Event]) -> Bool {
+  any event in events { event is :lower(_, _, _) }
+}
+
 pub spec fn restores(event: Event, monitor: Monitor) -> Bool {
   event is :restore(name, to, _) and name == monitor.name and identical(to, monitor.gain.kept)
 }
