@@ -19,7 +19,7 @@ import ./src/monitor { Monitor }
 import ./src/options
 import ./src/tally
 import ./src/terms/advice { announces, is_lowered, lowers, restores }
-import ./src/terms/loops { is_grounded, is_tracked, others_keep_turns }
+import ./src/terms/loops { is_grounded, is_tracked, keeps_turns }
 import ./src/terms/noise { reads_outside, swings_outside }
 import ./src/terms/standstills { may_be_idle }
 import ./src/terms/trials {
@@ -301,17 +301,20 @@ pub fn Watchdog.observe(edit self, name: Str, sample: Sample) -> List<Event> fai
     @tracer.move(name, swung_in, monitor.swinging_group())
   }
 
+  // Each step below needs what the one before it kept true. The prover can't carry that through all
+  // of them at once, so it's restated in between. First, the tracer knows of this loop's swing.
   prove is_tracked(name, monitor, @tracer)
   heed_links(name, edit monitor, edit @tracer, has_turned, previous else sample.time, edit news)
-  prove if monitor.gain.is_under_trial() { monitor.group is some(id) and @turns.holder(id) == name }
-  prove others_keep_turns(old @turns, @turns, name)
+
+  // It still does, and has lost no other loop. No turn has been lost either.
   prove is_tracked(name, monitor, @tracer) and keeps_track_of_others(old @tracer, @tracer, name)
+  prove keeps_turns(name, monitor, old @turns, @turns)
   if has_turned or monitor.is_eager(sample) {
     seek_turn(name, edit monitor, edit @grouping, edit @turns, edit @tracer, @options, edit news)
   }
 
-  prove if monitor.gain.is_under_trial() { monitor.group is some(id) and @turns.holder(id) == name }
-  prove others_keep_turns(old @turns, @turns, name)
+  // Advising this loop took no turn from another, so no group has two trials.
+  prove keeps_turns(name, monitor, old @turns, @turns)
   news
 }
 

@@ -32,8 +32,10 @@ pub spec fn is_tracked(name: Str, monitor: Monitor, tracer: Tracer) -> Bool {
   }
 }
 
-pub spec fn others_keep_turns(before: Turns, after: Turns, name: Str) -> Bool {
-  every id: GroupId {
-    if before.holder(id) is some(other) and other != name { after.holder(id) == other }
-  }
+// The loop holds its group's turn if it's under trial, and no other loop has lost a turn.
+pub spec fn keeps_turns(name: Str, monitor: Monitor, before: Turns, after: Turns) -> Bool {
+  (if monitor.gain.is_under_trial() { monitor.group is some(own) and after.holder(own) == name })
+    and every id: GroupId {
+      if before.holder(id) is some(other) and other != name { after.holder(id) == other }
+    }
 }
