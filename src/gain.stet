@@ -116,8 +116,14 @@ pub fn Gain.begin_trial(edit self, before: Swing, noise_band: F64) {
   }
 }
 
-// Passes an interval to the running trial, if there is one, and acts on its verdict.
-pub fn Gain.follow(edit self, interval: Interval, half: HalfCycle?, options: Options) -> Verdict? {
+// Passes an interval to the running trial, if there is one, and acts on its verdict. It's inline,
+// since every sample comes here and few find a trial.
+pub inline fn Gain.follow(
+  edit self,
+  interval: Interval,
+  half: HalfCycle?,
+  options: Options,
+) -> Verdict? {
   claim identical(@floor, old @floor) and @decimals == old @decimals
   claim if result is not none { (old self).stage is :trying(_, _) }
   claim if result == :keep {
