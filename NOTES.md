@@ -20,16 +20,14 @@ There are none.
 ## Other rules
 
 ### Calls
-- Each loop declares one gain, which is meant to be its controller's overall gain.
-- A sample's values have to be within 1e100 of 0, so that their squares can be summed. Each loop's times have to rise. After a clock is set back, `retune` starts the loop afresh.
+- A sample's values have to be within 1e100 of 0, so that their squares can be summed. Each loop's times have to rise.
 - Settings that are bad in several ways are refused for their noise band first, then their decimals, and then their gain.
 - A loop under trial can't be unwatched, since its previous gain would be lost.
 - A link that names an unknown loop is refused for that, even if it would also join the loop to itself. So is unlinking one.
 
 ### Swings and the noise band
-- The noise band is a distance to either side of the target. A mean error on its edge is inside it, as a reading is. No allowance for rounding is wider than the band itself, so a band of 0 is exact.
+- A mean error on the band's edge is inside it, as a reading is. No allowance for rounding is wider than the band itself, so a band of 0 is exact.
 - A swing is outside the band if each of its last ten half cycles either averages outside it, or stays outside for over a quarter of its length without a break. Each also has to accumulate more error than a sine that just fills the band.
-- A clean sine with eight or more samples to a cycle is seen from about 1.1 times the band, and a very noisy one from about 1.7 times. A swing that never crosses its target isn't seen, and nor is one smaller than 1e-150.
 - A swing has stopped when its cycles become uneven, or after one and a half periods without a crossing.
 
 ### Waiting for a trial
@@ -43,8 +41,8 @@ There are none.
 
 ### Trials
 - Advice that isn't confirmed stands for as long as the swing does. Then it's withdrawn by a `restore`, which has to be confirmed like any other.
-- A trial is void, and restored, if the target moves unusually or samples are over three quarters of a period apart. It isn't void because its target stops swinging, since that would lose the real cure of a cascade's inner loop.
-- A loop whose trial was void, withdrawn or canceled is tried again later, and others that are waiting in its group go first.
+- A trial isn't void because its target stops swinging, since that would lose the real cure of a cascade's inner loop.
+- A withdrawn or canceled trial is void too. After any void trial, others that are waiting in the group go first.
 - A standstill is timed from the output's last move, and not from when it became suspect. So after a period at rest, one sample outside the band voids the trial at once. A drift counts as a move, since it's also how an integral answers a steady error.
 - An upset where the last two periods meet doesn't count as a tripled error. One of them has to be tripled without any one reading there, and their far halves have to average over half of the limit.
 - A trial is `worse` as soon as its error has tripled for two periods, even at its last sample or while it waits for a standstill. For a large error, that may be little over one period after it tripled.
